@@ -1,0 +1,7 @@
+// The quantities that the service works in. They're exact decimals, so adding them never rounds.
+
+// The octave bands, by their middle pitch. Every list of six values is in this order.
+pub const band_count = 6
+pub const band_hz: [Int; band_count] = [125, 250, 500, 1000, 2000, 4000]
+
+pub type Fraction = Decimal(3)
