@@ -3,7 +3,7 @@ import error
 import json { Json }
 import server/http { Request, Response, SignedIn, Staff }
 import server/verbs { Verbs }
-import ./catalog { Entry, Name }
+import ./catalog { Entry, Kind, Name }
 import ./paging { Page, PageWanted }
 import ./state { database }
 
@@ -18,10 +18,20 @@ pub fn add_routes(edit router: http.Router<Text>) {
 
 data NamedEntry is Json { name: Text, entry: Entry }
 
-fn list(_: SignedIn<Text>, request: Request, wanted: PageWanted) -> Page<NamedEntry> {
+data Filter is http.Query { kind: Kind? }
+
+fn list(
+  _: SignedIn<Text>,
+  request: Request,
+  filter: Filter,
+  wanted: PageWanted,
+) -> Page<NamedEntry> {
   database.read(request, state => {
-    page = state.catalog.all()
-      .page(wanted.from, wanted.limit, (name, entry) => NamedEntry { name, entry })
+    page = state.catalog.all().page(wanted.from, wanted.limit, (name, entry) => {
+      if filter.kind is some(kind) and kind != entry.kind() { return none }
+      some(NamedEntry { name, entry })
+    })
+
     Page { items: page.items, next: page.next }
   })
 }
@@ -32,9 +42,13 @@ fn show(_: SignedIn<Text>, request: Request, name: Str) -> Entry {
 
 fn save(caller: Staff<Text>, request: Request, name: Name, entry: Entry) -> Response {
   database.write(request, caller, (state, _) => {
-    status: u16 = if state.catalog.has(name) { 200 } else { 201 }
+    replaced = state.catalog.get(name)?.kind()
+    if replaced is some(kind) and kind != entry.kind() {
+      fail error.conflict("that name belongs to an entry of the kind {kind}", code: "other_kind")
+    }
+
     state.catalog.put(name, entry)
-    http.json_of(status, entry)
+    http.json_of(if replaced is none { 201 } else { 200 }, entry)
   })
 }
 

@@ -2,6 +2,7 @@
 import server/access_test { Customer }
 import server/request_search
 import server/scenarios { TestClient, anonymous, as_user, day, kill, start, wait }
+import ./examples
 
 fn with_server(scenario: fn()) {
   scenarios.run(main, settings: ["ADMIN_NAME=ayse", "ADMIN_PASSWORD=ayse password"], scenario)
@@ -56,11 +57,48 @@ test "a material needs six coefficients in range, and has to say if it's protect
   })
 }
 
+// Returns the admin, who has saved the example catalog.
+fn stock_catalog() -> TestClient {
+  ayse = admin()
+  for (name, entry) in examples.entries() { _ = ayse.put("/catalog/{name}", entry) }
+
+  ayse
+}
+
+test "the catalog lists one kind at a time, in pages" with scenarios {
+  with_server(() => {
+    ayse = stock_catalog()
+    first = ayse.get("/catalog?kind=formula&limit=1")
+    second = ayse.get("/catalog?kind=formula&limit=1&from={first.text_at("next")}")
+    expect first.text_at("items.0.name") == "eyring" and second.text_at("items.0.name") == "sabine"
+    expect ayse.get("/catalog?kind=formula").int_at("items.size") == 2
+    expect ayse.get("/catalog").int_at("items.size") == examples.entries().size
+    expect ayse.get("/catalog?kind=carpet").status() == 400
+  })
+}
+
+test "an entry can't replace one of another kind" with scenarios {
+  with_server(() => {
+    ayse = stock_catalog()
+    expect ayse.put("/catalog/sabine", tile).text_at("error") == "other_kind"
+    expect ayse.get("/catalog/sabine").text_at("kind") == "formula"
+  })
+}
+
+test "a target's range can't be upside down" with scenarios {
+  with_server(() => {
+    ayse = admin()
+    for (last, status) in [(`{"min":2,"max":1.999}`, 400), (`{"min":2,"max":2}`, 201)] {
+      body = `{"kind":"target","bands":[` + `{"min":1,"max":2},`.repeat(5) + last + "]}"
+      expect ayse.put("/catalog/speech", body).status() == status
+    }
+  })
+}
+
 // The next two tests find each route by themselves. If one can't make a request work, send that
 // route one here.
 fn set_up_customer(name: Str) -> Customer {
-  (owner, spare, ayse) = (sign_up(name), log_in(name), admin())
-  _ = ayse.put("/catalog/tile", tile)
+  (owner, spare, ayse) = (sign_up(name), log_in(name), stock_catalog())
   Customer {
     people: [owner],
     staff: [ayse],

@@ -1,0 +1,5 @@
+{
+  "kind": "material",
+  "absorption": [0.02, 0.02, 0.03, 0.04, 0.05, 0.05],
+  "protected": false
+}
