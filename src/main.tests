@@ -95,6 +95,23 @@ test "a target's range can't be upside down" with scenarios {
   })
 }
 
+test "only an admin appoints and dismisses acousticians" with scenarios {
+  with_server(() => {
+    (ayse, ann, bo) = (admin(), sign_up("ann"), sign_up("bo"))
+    expect ann.put("/acousticians/ann", "").status() == 403
+    expect ayse.put("/acousticians/nobody", "").status() == 404
+    expect ayse.put("/acousticians/ann", "").status() == 204
+    expect ann.put("/catalog/tile", tile).status() == 201
+
+    expect ann.put("/acousticians/bo", "").status() == 403
+    expect bo.put("/catalog/tile", tile).status() == 403
+    expect ayse.delete("/acousticians/ayse").status() == 403
+
+    expect ayse.delete("/acousticians/ann").status() == 204
+    expect ann.put("/catalog/tile", tile).status() == 403
+  })
+}
+
 // The next two tests find each route by themselves. If one can't make a request work, send that
 // route one here.
 fn set_up_customer(name: Str) -> Customer {
@@ -102,6 +119,7 @@ fn set_up_customer(name: Str) -> Customer {
   Customer {
     people: [owner],
     staff: [ayse],
+    staff_only: ["/acousticians/*"],
     refused: [(owner, "PUT DELETE /catalog/*")],
     leavers: [(spare, spare.new_request("POST", "/logout", ""))],
   }
