@@ -6,7 +6,9 @@ pub const band_hz: [Int; band_count] = [125, 250, 500, 1000, 2000, 4000]
 
 pub type Fraction = Decimal(3)
 pub type Seconds = Decimal(3)
+pub type Meters = Decimal(2)
 pub type SquareMeters = Decimal(4)
+pub type CubicMeters = Decimal(3)
 
 // All prices and budgets are in one currency, which the service doesn't name.
 pub type Money = Decimal(2)
