@@ -1,0 +1,76 @@
+import error
+import ./examples
+import ./hall { Join, Surface }
+import ./shapes { Cuboid }
+
+// Returns the refusal of the example hall after an edit, or "" if there's none.
+fn flaw_after(change: fn(edit Hall)) -> Text {
+  var hall = examples.hall()
+  change(edit hall)
+  _ = survey(hall) catch e { return e.public_message() }
+  ""
+}
+
+test "a dome on a drum on a box loses the faces where they meet" {
+  measured = survey(examples.hall())
+  expect measured.volume == 3474.787  // 2592 + 307.876 + 574.911
+  expect measured.areas == [324, 144, 144, 24, 120, 24, 120, 170.062, 87.9645, 30, 237.0353]
+}
+
+test "a doorway takes just its own area from both sides" {
+  var hall = examples.hall()
+  doorway = Join { face: :front, to: "hall", to_face: :back, area: 6 }
+  porch = Cuboid { length: 2, width: 4, height: 3 }
+  hall.parts.push(Part { name: "porch", shape: :box(porch), joins: [doorway] })
+  for face in Face.all[..6] {
+    hall.surfaces.push(Surface {
+      name: "porch {face}",
+      part: "porch",
+      face,
+      material: "stone",
+      area: none,
+    })
+  }
+
+  areas = survey(hall).areas
+  expect areas[2] == 138 and areas[11..] == [8, 8, 6, 12, 6, 6]
+}
+
+test "parts have to make one room" {
+  expect flaw_after(hall => hall.parts[1].joins = [])
+    == "parts[1].joins: each part after the first has to join an earlier one"
+  expect flaw_after(hall => hall.parts[1].joins[0].to = "dome")
+    == "parts[1].joins[0].to: no earlier part has that name"
+  expect flaw_after(hall => hall.parts[1].joins[0].to_face = :shell)
+    == "parts[1].joins[0].to_face: that part's shape has no face shell"
+  expect flaw_after(hall => hall.parts[1].joins[0].area = 160)
+    == "parts[1].joins[0]: needs 160.0000 m2, but the face floor has 153.9380 m2 left"
+  expect flaw_after(hall => hall.parts[2].name = "hall")
+    == "parts[2]: has the same name as an earlier one"
+}
+
+test "surfaces have to cover each face exactly once" {
+  expect flaw_after(hall => hall.surfaces[0].area = 324) == ""
+  expect flaw_after(hall => hall.surfaces[0].area = 323)
+    == "parts[0]: 1.0000 m2 of its face floor has no surface"
+  expect flaw_after(hall => hall.surfaces[0].area = 324.0001)
+    == "surfaces[0]: needs 324.0001 m2, but the face floor has 324.0000 m2 left"
+  expect flaw_after(hall => hall.surfaces[3].area = none)
+    == "surfaces[4].area: another surface already takes the rest of that face"
+  expect flaw_after(hall => hall.surfaces[0].part = "minaret")
+    == "surfaces[0].part: no part has that name"
+  expect flaw_after(hall => hall.surfaces[0].face = :cut)
+    == "surfaces[0].face: that part's shape has no face cut"
+  expect flaw_after(hall => hall.surfaces[1].name = "floor")
+    == "surfaces[1]: has the same name as an earlier one"
+}
+
+test "joins can't take away all of a hall's walls" {
+  message = flaw_after(hall => {
+    joins = Face.all[..6].map(face => Join { face, to: "hall", to_face: face, area: none })
+    hall.parts = [hall.parts[0], Part { ..hall.parts[0], name: "twin", joins }]
+    hall.surfaces = [hall.surfaces[0]]
+  })
+
+  expect message == "parts: the joins leave too little surface to enclose the hall"
+}
