@@ -10,5 +10,9 @@ pub type Meters = Decimal(2)
 pub type SquareMeters = Decimal(4)
 pub type CubicMeters = Decimal(3)
 
+// Absorption, as the square meters of open window that would absorb as much. An area times a
+// Fraction has exactly these places.
+pub type Sabins = Decimal(7)
+
 // All prices and budgets are in one currency, which the service doesn't name.
 pub type Money = Decimal(2)

@@ -1,0 +1,62 @@
+// Turns a hall's absorption into its reverberation time, and a range of times back into absorption.
+import ./catalog { Formula, Range }
+import ./units { band_count, CubicMeters, Sabins, Seconds, SquareMeters }
+
+pub type Band = Int where 0 <= it < band_count
+
+// All that the formulas need, apart from the absorption. Panels change none of it.
+pub data Enclosure { formula: Formula, volume: CubicMeters, area: SquareMeters }
+
+// Returns how long sound takes to fade by 60 dB, to the nearest millisecond.
+pub fn Enclosure.time(self, band: Band, absorption: Sabins) -> Seconds {
+  Seconds.from_float(@unrounded_time(band, absorption), :half_up)
+    else panic("every surface absorbs something")
+}
+
+fn Enclosure.unrounded_time(self, band: Band, absorption: Sabins) -> F64 {
+  (volume, area) = (F64(@volume), F64(@area))
+  by_surfaces = match @formula.method {
+    :sabine => F64(absorption)
+    :eyring => {
+      // The time falls to 0 as the mean coefficient nears 1, and a crowd can take it past that.
+      mean = F64(absorption) / area
+      if mean >= 1.0 { return 0.0 }
+      -area * (1.0 - mean).ln()
+    }
+  }
+
+  F64(@formula.constant) * volume / (by_surfaces + 4.0 * F64(@formula.air[band]) * volume)
+}
+
+// The amounts of absorption that meet a target. Both ends are included.
+pub data Window { least: Sabins, most: Sabins }
+
+pub fn Enclosure.window(self, band: Band, range: Range) -> Window {
+  Window {
+    least: @least_absorption(band, range.max),
+    most: @least_absorption(band, range.min - 0.001) - Sabins.units(1),
+  }
+}
+
+// How far an amount of absorption is from the window, on either side.
+pub fn Window.gap(self, absorption: Sabins) -> Sabins {
+  max(@least - absorption, 0) + max(absorption - @most, 0)
+}
+
+// This brings the largest hall that can be submitted under the shortest target.
+const ample_absorption: Sabins = 4_000_000_000
+
+// Returns the least absorption whose time is at most `limit`. It bisects, and doesn't invert the
+// formula, so that it agrees with `time` on which way a borderline case rounds.
+fn Enclosure.least_absorption(self, band: Band, limit: Seconds) -> Sabins {
+  var too_little = 0, enough = ample_absorption.units
+  while enough - too_little > 1 {
+    middle = too_little + (enough - too_little) / 2
+    time = Seconds.from_float(@unrounded_time(band, Sabins.units(middle)), :half_up)
+
+    // There's no time if it's too long to write down.
+    if time is some(seconds) and seconds <= limit { enough = middle } else { too_little = middle }
+  }
+
+  Sabins.units(enough)
+}
