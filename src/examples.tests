@@ -1,6 +1,8 @@
 // The files in example/, which README.md walks through, for other tests to use.
 
 import json
+import server/store
+import ./catalog { Catalog, Entry }
 import ./hall { Hall }
 
 const entry_files = embed "../example/catalog/"
@@ -12,3 +14,9 @@ pub fn entries() -> List<(Text, Text)> {
 }
 
 pub fn hall() -> Hall { json.decode<Hall>(hall_json) }
+
+pub fn catalog() -> Catalog {
+  var stocked: Catalog = store.Table()
+  for (name, entry) in entries() { stocked.put(name, json.decode<Entry>(entry)) }
+  stocked
+}

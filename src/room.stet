@@ -1,0 +1,116 @@
+// A hall that has been measured and looked up in the catalog, which is all that's needed to
+// estimate it. It's made for each request, so it always has the catalog's current values.
+import arrays
+import error
+import ./catalog { Catalog, Coefficient, Kind, Panel, Target }
+import ./hall { Attendance, check_distinct, Count, flaw, Hall, Surface }
+import ./reverberation { Enclosure, Window }
+import ./survey { survey }
+import ./units { band_count, Sabins, SquareMeters }
+
+pub type Absorption = [Sabins; band_count]
+
+pub data Room {
+  enclosure: Enclosure,
+  finishes: List<Finish>,  // One for each of the hall's surfaces.
+  cases: List<Case>,       // One for each of its attendances.
+}
+
+pub data Finish {
+  name: Text,
+  area: SquareMeters,
+  absorption: [Coefficient; band_count],
+  is_protected: Bool,
+  permits: List<PermittedPanel>,
+}
+
+pub data PermittedPanel { name: Text, panel: Panel, max_count: Count? }
+
+// `absorption` is that of the surfaces and the people, with no panels.
+pub data Case {
+  attendance: Attendance,
+  target: Target,
+  absorption: Absorption,
+  windows: [Window; band_count],
+}
+
+// Each permit is a dimension of the search for a proposal.
+const max_permits = 100
+
+// Fails with 400 if the hall contradicts itself, and with 409 if the catalog lacks what it names.
+pub fn room_for(hall: Hall, catalog: Catalog) -> Room {
+  measured = survey(hall)
+  check_distinct("attendances", hall.attendances.map(attendance => attendance.name))
+  if hall.surfaces.sum(surface => surface.panels.size) > max_permits {
+    fail flaw("surfaces", "may permit at most {max_permits} panels between them")
+  }
+
+  some(:formula(formula)) = catalog.get(hall.formula) else fail not_in_catalog("formula", :formula)
+  enclosure = Enclosure { formula, volume: measured.volume, area: measured.areas.sum() }
+
+  var finishes = List<Finish>()
+  for at, surface in hall.surfaces {
+    finishes.push(finish_for(surface, measured.areas[at], catalog, "surfaces[{at}]"))
+  }
+
+  by_surfaces: Absorption = arrays.filled_by(band => {
+    finishes.sum(finish => absorbed(finish.area, finish.absorption[band]))
+  })
+
+  var cases = List<Case>()
+  for at, attendance in hall.attendances {
+    cases.push(case_for(attendance, enclosure, by_surfaces, catalog, "attendances[{at}]"))
+  }
+
+  Room { enclosure, finishes, cases }
+}
+
+fn finish_for(surface: Surface, area: SquareMeters, catalog: Catalog, field: Str) -> Finish {
+  some(:material(material)) =
+    catalog.get(surface.material) else fail not_in_catalog("{field}.material", :material)
+
+  check_distinct("{field}.panels", surface.panels.map(permit => permit.panel))
+  var permits = List<PermittedPanel>()
+  for at, permit in surface.panels {
+    some(:panel(panel)) =
+      catalog.get(permit.panel) else fail not_in_catalog("{field}.panels[{at}].panel", :panel)
+    permits.push(PermittedPanel { name: permit.panel, panel, max_count: permit.max_count })
+  }
+
+  is_protected = surface.protected or material.protected
+  Finish { name: surface.name, area, absorption: material.absorption, is_protected, permits }
+}
+
+fn case_for(
+  attendance: Attendance,
+  enclosure: Enclosure,
+  by_surfaces: Absorption,
+  catalog: Catalog,
+  field: Str,
+) -> Case {
+  some(:occupant(occupant)) =
+    catalog.get(attendance.occupant) else fail not_in_catalog("{field}.occupant", :occupant)
+  some(:target(target)) =
+    catalog.get(attendance.target) else fail not_in_catalog("{field}.target", :target)
+
+  absorption: Absorption = arrays.filled_by(band => {
+    by_people = Sabins.from_decimal(occupant.absorption[band] * attendance.people, :down)
+      else panic("a crowd's size is limited")
+    by_surfaces[band] + by_people
+  })
+
+  windows: [Window; band_count] =
+    arrays.filled_by(band => enclosure.window(band, target.bands[band]))
+  Case { attendance, target, absorption, windows }
+}
+
+pub fn absorbed(area: SquareMeters, coefficient: Coefficient) -> Sabins {
+  Sabins.units(area.units * coefficient.units)
+}
+
+fn not_in_catalog(field: Str, kind: Kind) -> error.Error {
+  error.with_field(
+    error.conflict("the catalog has no {kind} of that name", code: "not_in_catalog"),
+    field,
+  )
+}
