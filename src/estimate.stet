@@ -1,0 +1,82 @@
+// Estimates a room at each attendance, and judges it against its targets.
+import arrays
+import json { Json }
+import ./catalog { Range }
+import ./reverberation { Band, Enclosure }
+import ./room { Absorption, Case, Room }
+import ./units { band_count, band_hz, Sabins, Seconds }
+
+// `absorption_gap` says how far the room is from passing. It adds up the absorption that's lacking
+// or in excess in each miss.
+pub data Estimate is Json {
+  passes: Bool,
+  absorption_gap: Sabins,
+  cases: List<CaseEstimate>,
+  misses: List<Miss>,
+}
+
+pub data CaseEstimate is Json { attendance: Text, people: Int, seconds: [Seconds; band_count] }
+
+pub type Problem = too_long | too_short
+
+pub data Miss is Json {
+  attendance: Text,
+  hz: Int,
+  seconds: Seconds,
+  target: Range,
+  problem: Problem,
+  absorption_gap: Sabins,
+}
+
+pub const no_panels: Absorption = [0; band_count]
+
+// `added` is the absorption that panels add, beyond that of the finishes that they hide.
+pub fn estimate(room: Room, added: Absorption) -> Estimate {
+  var cases = List<CaseEstimate>(), misses = List<Miss>()
+  for case in room.cases {
+    estimated = estimate_case(room.enclosure, case, added)
+    misses.append(misses_in(case, estimated.seconds, added))
+    cases.push(estimated)
+  }
+
+  Estimate { passes: misses.is_empty(), absorption_gap: total_gap(room, added), cases, misses }
+}
+
+pub fn total_gap(room: Room, added: Absorption) -> Sabins {
+  var total: Sabins = 0
+  for case in room.cases {
+    for band in 0..band_count { total += gap(case, band, added) }
+  }
+
+  total
+}
+
+fn gap(case: Case, band: Band, added: Absorption) -> Sabins {
+  case.windows[band].gap(case.absorption[band] + added[band])
+}
+
+fn estimate_case(enclosure: Enclosure, case: Case, added: Absorption) -> CaseEstimate {
+  CaseEstimate {
+    attendance: case.attendance.name,
+    people: case.attendance.people,
+    seconds: arrays.filled_by(band => enclosure.time(band, case.absorption[band] + added[band])),
+  }
+}
+
+fn misses_in(case: Case, times: [Seconds; band_count], added: Absorption) -> List<Miss> {
+  var misses = List<Miss>()
+  for band in 0..band_count {
+    (seconds, target) = (times[band], case.target.bands[band])
+    if target.min <= seconds <= target.max { continue }
+    misses.push(Miss {
+      attendance: case.attendance.name,
+      hz: band_hz[band],
+      seconds,
+      target,
+      problem: if seconds > target.max { :too_long } else { :too_short },
+      absorption_gap: gap(case, band, added),
+    })
+  }
+
+  misses
+}
