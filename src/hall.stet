@@ -53,7 +53,10 @@ pub fn flaw(field: Str, take reason: error.Sentence) -> error.Error {
 pub fn check_distinct(field: Str, names: [Text]) {
   var seen = Set<Text>()
   for at, name in names {
-    if seen.has(name) { fail flaw("{field}[{at}]", "has the same name as an earlier one") }
+    if seen.has(name) {
+      fail flaw("{field}[{at}]", "has the same name as an earlier one")
+    }
+
     seen.add(name)
   }
 }

@@ -8,15 +8,23 @@ import server/auth
 import server/config
 import server/http
 import server/members
+import server/private_rows
 import server/saved_state
 import ./accounts
 import ./catalog_routes
+import ./access
+import ./hall_routes
 import ./roles
 import ./state { database }
+
+// A saved hall can only be read for its architect. That takes this claim and the three in
+// access.stet.
+claim never uses private_rows.read_as except [access.viewer_for, access.writer_for]
 
 fn add_routes(edit router: http.Router<Text>) {
   accounts.add_routes(edit router)
   catalog_routes.add_routes(edit router)
+  hall_routes.add_routes(edit router)
   router.health("/healthz", () => true)
 }
 
@@ -33,7 +41,7 @@ fn main() {
   http_config = http.Config {
     max_body: 65_536,
     staff_role: roles.acoustician,
-    logged_params: ["name"],
+    logged_params: ["id", "name"],
   }
 
   // Check the settings first, since opening the data may upgrade it, and that can't be undone.

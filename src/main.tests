@@ -1,7 +1,9 @@
 // These tests run the real server on a simulated network, disk and clock.
+import tasks
 import server/access_test { Customer }
 import server/request_search
-import server/scenarios { TestClient, anonymous, as_user, day, kill, start, wait }
+import server/scenarios { Reply, TestClient, anonymous, as_user, day, kill, start, wait }
+import server/two_worlds
 import ./examples
 
 fn with_server(scenario: fn()) {
@@ -112,10 +114,132 @@ test "only an admin appoints and dismisses acousticians" with scenarios {
   })
 }
 
+// Submits the example hall, and returns its path.
+fn submit(architect: TestClient) -> Text {
+  "/halls/{architect.post("/halls", examples.hall_json).text_at("id")}"
+}
+
+test "an architect submits, revises and deletes a hall that nobody else sees" with scenarios {
+  with_server(() => {
+    (ayse, ann) = (stock_catalog(), sign_up("ann"))
+    hall = submit(ann)
+    expect ann.get("{hall}/estimate").json_at("volume") == "3474.787"
+    expect ann.get("{hall}/estimate").json_at("estimate.cases.0.seconds.0") == "7.006"
+    expect ayse.get(hall).status() == 404 and ayse.put(hall, examples.hall_json).status() == 404
+
+    expect ann.put(hall, ann.get(hall).body.replace("sabine", "eyring")).status() == 200
+    expect ann.get("{hall}/estimate").json_at("estimate.cases.0.seconds.0") == "6.814"
+    expect ann.get("/halls").text_at("items.0.name") == "Yeni Mahalle Camii"
+
+    expect ann.delete(hall).status() == 204
+    expect ann.get("{hall}/estimate").status() == 404
+  })
+}
+
+test "a hall that can't be estimated isn't saved, and the reply says where it's wrong"
+    with scenarios {
+  with_server(() => {
+    (_, ann) = (stock_catalog(), sign_up("ann"))
+    hall = submit(ann)
+    saved = ann.get(hall).body
+    for (good, bad, status, field) in [
+      (`"area": 30`, `"area": 300`, 400, "surfaces[9]"),
+      (`"max_count": 60`, `"max_count": 1.5`, 400, "surfaces[2].panels[0].max_count"),
+      (`"people": 60`, `"people": -1`, 400, "attendances[1].people"),
+      (`"protected"`, `"protect"`, 400, "surfaces[10].protect"),
+      (`"carpet"`, `"kilim"`, 409, "surfaces[0].material"),
+    ] {
+      body = examples.hall_json.replace(good, bad)
+      for reply in [ann.post("/halls", body), ann.put(hall, body)] {
+        expect reply.status() == status and reply.text_at("field") == field
+      }
+    }
+
+    expect ann.get("/halls").int_at("items.size") == 1 and ann.get(hall).body == saved
+  })
+}
+
+test "an estimate follows the catalog" with scenarios {
+  with_server(() => {
+    (ayse, ann) = (stock_catalog(), sign_up("ann"))
+    hall = submit(ann)
+    sabine = ayse.get("/catalog/sabine").body
+    expect ayse.delete("/catalog/sabine").status() == 204
+    expect ann.get("{hall}/estimate").text_at("error") == "not_in_catalog"
+
+    expect ayse.put("/catalog/sabine", sabine.replace("0.1610", "0.163")).status() == 201
+    expect ann.get("{hall}/estimate").json_at("estimate.cases.0.seconds.0") == "7.093"
+  })
+}
+
+test "a revision that races with two deletions doesn't bring the hall back" with scenarios {
+  with_server(() => {
+    (_, ann) = (stock_catalog(), sign_up("ann"))
+    hall = submit(ann)
+    statuses = simulate(only: [], () => tasks.map_index(3, i => {
+      if i == 0 { ann.put(hall, examples.hall_json).status() } else { ann.delete(hall).status() }
+    }))
+
+    expect statuses[1..].sorted() == [204, 404] and ann.get(hall).status() == 404
+  })
+}
+
+fn submit_once(architect: TestClient, key: Int) -> Reply {
+  architect.with_header("idempotency-key", "key-{key}").post("/halls", examples.hall_json)
+}
+
+test "whatever fails, an acknowledged hall is kept and a retry doesn't save it twice"
+    with scenarios {
+  with_server(() => {
+    (_, ann) = (stock_catalog(), sign_up("ann"))
+    replies = simulate(() => tasks.map_index(3, i => submit_once(ann, i)))
+    for reply in replies {
+      if reply.end is :status(201) {
+        expect ann.get("/halls/{reply.text_at("id")}/estimate").status() == 200
+      }
+    }
+
+    retries = tasks.map_index(3, i => submit_once(ann, i))
+    expect retries.all(reply => reply.status() == 201)
+    expect ann.get("/halls").int_at("items.size") == 3
+  })
+}
+
+// A small hall, for the tests that send thousands of requests.
+fn niche(name: Str) -> Text {
+  body = `{"name":"NAME","formula":"sabine","parts":[`
+    + `{"name":"a","shape":{"type":"dome","radius":2,"rise":2,"half":true}}],"surfaces":[`
+    + `{"name":"floor","part":"a","face":"floor","material":"carpet"},`
+    + `{"name":"shell","part":"a","face":"shell","material":"plaster"},`
+    + `{"name":"NAME","part":"a","face":"cut","material":"plaster"}],"attendances":[`
+    + `{"name":"NAME","people":1,"occupant":"seated","target":"sermon"}]}`
+  body.replace("NAME", name)
+}
+
+test "nobody else can tell that Ann has a hall" with scenarios {
+  set_time_limit(5m)
+  two_worlds.run(with_server, worlds => {
+    (_, ann, bo) = (stock_catalog(), sign_up("ann"), sign_up("bo"))
+    _ = worlds.secretly(
+      owner: ann,
+      outsiders: [bo, anonymous()],
+      () => ann.post("/halls", niche("ann")),
+    )
+    _ = bo.put("/halls/{bo.post("/halls", niche("bo")).text_at("id")}", niche("bo"))
+  })
+}
+
 // The next two tests find each route by themselves. If one can't make a request work, send that
 // route one here.
 fn set_up_customer(name: Str) -> Customer {
   (owner, spare, ayse) = (sign_up(name), log_in(name), stock_catalog())
+  for body in [
+    examples.hall_json.replace("Yeni Mahalle", name).replace("Friday", name),
+    niche(name),
+  ] {
+    _ = owner.put("/halls/{owner.post("/halls", body).text_at("id")}", body)
+  }
+
   Customer {
     people: [owner],
     staff: [ayse],

@@ -1,6 +1,7 @@
 // These tests break each rule in `State.rules` on purpose. The routes never do, so nothing else
 // would notice if a rule were weakened or removed.
 import ./catalog { Material }
+import ./examples
 
 // Returns whether the rules let an architect make this edit.
 fn is_allowed(user_id: Str, before: State, make_edit: fn(edit State)) -> Bool {
@@ -21,4 +22,35 @@ test "only acousticians change the catalog" {
   expect not is_allowed("ann", before, state => {
     state.catalog.put("tile", :material(Material { ..tile, protected: false }))
   })
+}
+
+// Returns a State in which Ann has this many halls, numbered from 0.
+fn with_halls(count: Int) -> State {
+  var state = State {}
+  hall = examples.hall()
+  for id in 0..count { state.halls.put(("ann", "{id}"), Private("ann", hall)) }
+  state
+}
+
+test "an architect can change only their own halls" {
+  expect is_allowed("ann", with_halls(1), state => state.halls.remove(("ann", "0")))
+  expect not is_allowed("bo", with_halls(1), state => state.halls.remove(("ann", "0")))
+}
+
+test "a hall belongs to the architect who submitted it" {
+  hall = Private("ann", examples.hall())
+  expect not is_allowed("bo", State {}, state => state.halls.insert(("bo", "1"), hall))
+}
+
+test "an architect has at most 500 halls" {
+  hall = Private("ann", examples.hall())
+  expect is_allowed("ann", with_halls(499), state => state.halls.insert(("ann", "new"), hall))
+  expect not is_allowed("ann", with_halls(500), state => state.halls.insert(("ann", "new"), hall))
+}
+
+test "a removed member's halls are deleted, and nobody else's are" {
+  var state = with_halls(2), tx = saved_state.fake_tx("ann", Moment.epoch())
+  state.halls.put(("bo", "0"), Private("bo", examples.hall()))
+  state.remove_member(edit tx, "ann")
+  expect state.halls.all().keys() == [("bo", "0")]
 }

@@ -1,4 +1,3 @@
-import error
 import ./examples
 import ./hall { Join, Surface }
 import ./shapes { Cuboid }

@@ -1,0 +1,42 @@
+// Who may see a hall, which is only its architect. Handlers look inside rows only through these
+// functions.
+import error
+import server/http
+import server/private_rows { Private, Reader }
+import server/saved_state { Tx }
+import ./hall { Hall }
+import ./state { State }
+
+// Who is asking. The field is private, so that handlers can't read a row themselves.
+pub check Viewer { reader: Reader }
+
+pub fn viewer_for(caller: http.SignedIn<Text>) -> Viewer {
+  claim result.reader.owner == caller.id
+
+  Viewer { reader: private_rows.read_as(caller.id) }
+}
+
+// Who a change is for, which a handler can't set.
+pub fn writer_for(tx: Tx) -> Viewer {
+  claim result.reader.owner == tx.user_id
+
+  Viewer { reader: private_rows.read_as(tx.user_id) }
+}
+
+pub fn Viewer.architect(self) -> Str { @reader.owner }
+
+// The key of one of the viewer's halls.
+pub fn Viewer.key(self, id: Str) -> (Text, Text) { (@architect(), id) }
+
+// Returns none if the viewer may not see this hall.
+pub fn read_hall(viewer: Viewer, stored: Private<Hall>) -> Hall? {
+  claim if result is not none { stored.owner == viewer.reader.owner }
+
+  stored.read(viewer.reader)
+}
+
+// Someone else's hall gets 404, as if it didn't exist.
+pub fn hall(state: State, viewer: Viewer, id: Str) -> Hall {
+  stored = error.found(state.halls.get(viewer.key(id)))
+  error.found(read_hall(viewer, stored))
+}

@@ -1,0 +1,93 @@
+// The routes for each architect's halls.
+import json { Json }
+import server/http { Created, Reply, Request, Response, SignedIn }
+import server/private_rows { Private }
+import server/verbs { Verbs }
+import ./access
+import ./estimate { Estimate, estimate, no_panels }
+import ./hall { Hall }
+import ./paging { Page, PageWanted }
+import ./room { Room, room_for }
+import ./state { database }
+import ./units { CubicMeters, SquareMeters }
+
+pub fn add_routes(edit router: http.Router<Text>) {
+  router.read("GET /halls", list)
+  router.read("GET /halls/:id", show)
+  router.write("DELETE /halls/:id", delete)
+  router.read("GET /halls/:id/estimate", show_estimate)
+
+  router.with(http.Options { max_body: 512 << 10 }, group => {
+    // allow(mass-assignment): An architect sets all of a hall, and its owner is kept outside it.
+    group.write("POST /halls", create)
+
+    // allow(mass-assignment): The same.
+    group.write("PUT /halls/:id", update)
+  })
+}
+
+data Summary is Json { id: Text, name: Text }
+
+fn list(caller: SignedIn<Text>, request: Request, wanted: PageWanted) -> Page<Summary> {
+  database.read(request, state => {
+    viewer = access.viewer_for(caller)
+    rows = state.halls.all().under(viewer.architect())
+    page = rows.page(wanted.from, wanted.limit, ((_, id), stored) => {
+      hall = try access.read_hall(viewer, stored)
+      Summary { id, name: hall.name }
+    })
+
+    Page { items: page.items, next: page.next }
+  })
+}
+
+fn show(caller: SignedIn<Text>, request: Request, id: Str) -> Hall {
+  database.read(request, state => access.hall(state, access.viewer_for(caller), id))
+}
+
+fn create(caller: SignedIn<Text>, request: Request, hall: Hall) -> Response {
+  database.write(request, caller, (state, tx) => {
+    _ = room_for(hall, state.catalog)  // This fails unless the hall can be estimated.
+    id = tx.new_id()
+    state.halls.insert(access.writer_for(tx).key(id), Private(tx.user_id, hall))
+    Created(Summary { id, name: hall.name }).respond()
+  })
+}
+
+fn update(caller: SignedIn<Text>, request: Request, id: Str, hall: Hall) -> Response {
+  database.write(request, caller, (state, tx) => {
+    viewer = access.writer_for(tx)
+    _ = access.hall(state, viewer, id)
+    _ = room_for(hall, state.catalog)
+    state.halls.put(viewer.key(id), Private(tx.user_id, hall))
+    http.json_of(200, Summary { id, name: hall.name })
+  })
+}
+
+fn delete(caller: SignedIn<Text>, request: Request, id: Str) -> Response {
+  database.write(request, caller, (state, tx) => {
+    viewer = access.writer_for(tx)
+    _ = access.hall(state, viewer, id)
+    state.halls.remove(viewer.key(id))
+    http.empty(204)
+  })
+}
+
+data SurfaceView is Json { name: Text, area: SquareMeters, protected: Bool }
+data EstimateView is Json { volume: CubicMeters, surfaces: List<SurfaceView>, estimate: Estimate }
+
+fn show_estimate(caller: SignedIn<Text>, request: Request, id: Str) -> EstimateView {
+  room = current_room(caller, request, id)
+  surfaces = room.finishes.map(finish => {
+    SurfaceView { name: finish.name, area: finish.area, protected: finish.is_protected }
+  })
+
+  EstimateView { volume: room.enclosure.volume, surfaces, estimate: estimate(room, no_panels) }
+}
+
+// The hall and the catalog are read at one moment.
+fn current_room(caller: SignedIn<Text>, request: Request, id: Str) -> Room {
+  database.read(request, state => {
+    room_for(access.hall(state, access.viewer_for(caller), id), state.catalog)
+  })
+}
