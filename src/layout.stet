@@ -1,0 +1,98 @@
+// Where panels may go, and the check that a layout of them has to pass before it's proposed.
+import arrays
+import json { Json }
+import ./room { absorbed, Absorption, Finish, PermittedPanel, Room }
+import ./units { band_count, Money, SquareMeters }
+
+pub type Budget = Money where 0 <= it <= 1_000_000_000_000
+
+// One kind of panel on one surface. The area and the cost are those of all of them.
+pub data Placement is Json {
+  surface: Text,
+  panel: Text,
+  count: Int,
+  area: SquareMeters,
+  cost: Money,
+}
+
+pub fn is_allowed(room: Room, budget: Budget, placements: [Placement]) -> Bool {
+  placements.all(placement => is_permitted(room, placement))
+    and room.finishes.all(finish => fits_on(finish, placements))
+    and placements.sum(placement => placement.cost) <= budget
+}
+
+fn is_permitted(room: Room, placement: Placement) -> Bool {
+  room.finishes.any(finish => {
+    finish.name == placement.surface and finish.permits.any(permit => follows(permit, placement))
+  })
+}
+
+fn follows(permit: PermittedPanel, placement: Placement) -> Bool {
+  placement.panel == permit.name
+    and placement.count >= 1
+    and (permit.max_count is none or permit.max_count is some(most) and placement.count <= most)
+    and placement.area == permit.panel.area * placement.count
+    and placement.cost == permit.panel.price * placement.count
+}
+
+fn fits_on(finish: Finish, placements: [Placement]) -> Bool {
+  here = placements.filter(placement => placement.surface == finish.name)
+  if finish.is_protected { return here.is_empty() }
+  here.sum(placement => placement.area) <= finish.area
+}
+
+// A permit that can be used. The search chooses a count for each.
+pub data Slot {
+  finish: Size,  // Its position in the room's list.
+  permit: PermittedPanel,
+  most: Int,         // How many there could be if every other slot were empty.
+  gain: Absorption,  // What one panel adds. It's negative where it hides something more absorbent.
+}
+
+pub fn slots_in(room: Room, budget: Budget) -> List<Slot> {
+  var slots = List<Slot>()
+  for at, finish in room.finishes {
+    if finish.is_protected { continue }
+    for permit in finish.permits {
+      panel = permit.panel
+      var most = finish.area.units / panel.area.units
+      if permit.max_count is some(count) { most = min(most, count) }
+      if panel.price > 0 { most = min(most, budget.units / panel.price.units) }
+
+      gain: Absorption = arrays.filled_by(band => {
+        absorbed(panel.area, panel.absorption[band]) - absorbed(panel.area, finish.absorption[band])
+      })
+
+      if most > 0 { slots.push(Slot { finish: at, permit, most, gain }) }
+    }
+  }
+
+  slots
+}
+
+// `counts` has a count for each slot, here and below.
+pub fn placements_for(room: Room, slots: [Slot], counts: [Int]) -> List<Placement> {
+  var placements = List<Placement>()
+  for at, slot in slots {
+    count = counts[at]
+    if count == 0 { continue }
+    placements.push(Placement {
+      surface: room.finishes[slot.finish].name,
+      panel: slot.permit.name,
+      count,
+      area: slot.permit.panel.area * count,
+      cost: slot.permit.panel.price * count,
+    })
+  }
+
+  placements
+}
+
+pub fn added_by(slots: [Slot], counts: [Int]) -> Absorption {
+  var added: Absorption = [0; band_count]
+  for at, slot in slots {
+    for band in 0..band_count { added[band] += slot.gain[band] * counts[at] }
+  }
+
+  added
+}
