@@ -1,0 +1,142 @@
+// The choice of panels as a linear program. A room's absorption is linear in the counts, and its
+// gap is convex and piecewise linear in the absorption, so nothing is approximated.
+//
+// The whole variables are the total of each kind of panel, and then each slot's count. Splitting on
+// a total first saves trying every way to spread the same panels over several similar walls.
+import ./branching { Program }
+import ./estimate { no_panels, total_gap }
+import ./layout { Budget, Slot }
+import ./reverberation { Band }
+import ./room { Room }
+import ./simplex { Bounds, Constraint, Term }
+import ./units { band_count, Money, Sabins }
+
+// A quantity that can be minimized. It's `base`, plus `scale` times the sum of `terms`, and it's
+// always a multiple of `step`. Those are in its Decimal's smallest units.
+pub data Objective { terms: List<Term>, base: Int, scale: F64, step: Int }
+
+// Returns the sum of the terms at which the quantity is `units`.
+pub fn Objective.level(self, units: Int) -> F64 { F64(units - @base) / @scale }
+
+// Returns the highest sum of the terms at which the quantity is less than `units`.
+pub fn Objective.level_under(self, units: Int) -> F64 { @level(units - @step) }
+
+pub data Relaxation { program: Program, first_count: Size, gap: Objective, cost: Objective }
+
+// Its whole points are the layouts that fit the surfaces and the budget, and leave at most
+// `max_gap`.
+pub fn relax(room: Room, slots: [Slot], budget: Budget, max_gap: Sabins) -> Relaxation {
+  var kinds = List<Text>()
+  for slot in slots { kinds.push_unique(slot.permit.name) }
+
+  var builder = Builder { slots, first_count: kinds.size }
+  for kind in kinds { builder.add_total(kind) }
+  for slot in slots { _ = builder.add_variable(0.0, F64(slot.most)) }
+  whole_count = builder.variables.size
+
+  for at, finish in room.finishes {
+    if slots.count(slot => slot.finish == at) < 2 { continue }  // One slot's `most` is enough.
+    _ = builder.limit(finish.area.units, slot => if slot.finish == at {
+      slot.permit.panel.area.units
+    } else {
+      0
+    })
+  }
+
+  cost = builder.limit(budget.units, slot => slot.permit.panel.price.units)
+  gap = builder.limit_gap(room, max_gap)
+  program = Program { variables: builder.variables, whole_count, constraints: builder.constraints }
+  Relaxation { program, first_count: kinds.size, gap, cost }
+}
+
+type Builder {
+  slots: [Slot],
+  first_count: Size,
+  variables: List<Bounds> = [],
+  constraints: List<Constraint> = [],
+}
+
+fn Builder.add_variable(edit self, low: F64, high: F64) -> Size {
+  @variables.push(Bounds { low, high })
+  @variables.size - 1
+}
+
+fn Builder.constrain(edit self, take terms: List<Term>, low: F64, high: F64) {
+  @constraints.push(Constraint { terms, bounds: Bounds { low, high } })
+}
+
+// Returns the slots' counts, each with a weight.
+fn Builder.counts(self, weight_of: fn(Slot) -> F64) -> List<Term> {
+  var terms = List<Term>()
+  for at, slot in @slots {
+    weight = weight_of(slot)
+    if weight != 0.0 { terms.push(Term { variable: @first_count + at, weight }) }
+  }
+
+  terms
+}
+
+fn Builder.add_total(edit self, kind: Str) {
+  most = @slots.sum(slot => if slot.permit.name == kind { slot.most } else { 0 })
+  total = Term { variable: @add_variable(0.0, F64(most)), weight: -1.0 }
+  counts = @counts(slot => if slot.permit.name == kind { 1.0 } else { 0.0 })
+  @constrain(counts + [total], 0.0, 0.0)
+}
+
+// Limits something that each panel uses up, such as money, and returns how much of it is used.
+fn Builder.limit(edit self, available: Int, used_by: fn(Slot) -> Int) -> Objective {
+  var divisor = 0, largest = 1
+  for slot in @slots {
+    divisor = divisor.gcd(used_by(slot))
+    largest = max(largest, used_by(slot))
+  }
+
+  // Scaling keeps the weights near 1, which the solver's tolerance is meant for.
+  (scale, step) = (F64(largest), max(divisor, 1))
+  used = Objective { terms: @counts(slot => F64(used_by(slot)) / scale), base: 0, scale, step }
+  usable = min(available - available % step, @slots.sum(slot => used_by(slot) * slot.most))
+  @constrain(used.terms, 0.0, used.level(usable))
+  used
+}
+
+fn Builder.limit_gap(edit self, room: Room, max_gap: Sabins) -> Objective {
+  var terms = List<Term>()
+  for band in 0..band_count { terms.append(@add_stretches(room, band)) }
+
+  gap = Objective {
+    terms,
+    base: total_gap(room, no_panels).units,
+    scale: F64(Sabins(1).units),
+    step: 1,
+  }
+
+  @constrain(gap.terms, gap.level(0), gap.level(max_gap.units))
+  gap
+}
+
+// Cuts the absorption that panels could add in a band into stretches, in each of which the gap has
+// one slope. Each gets a variable for how much of it is used, counting outward from no panels.
+// Returns the change in the gap.
+fn Builder.add_stretches(edit self, room: Room, band: Band) -> List<Term> {
+  lowest = @slots.sum(slot => min(slot.gain[band], 0) * slot.most)
+  highest = @slots.sum(slot => max(slot.gain[band], 0) * slot.most)
+  leasts = room.cases.map(case => case.windows[band].least - case.absorption[band])
+  mosts = room.cases.map(case => case.windows[band].most - case.absorption[band])
+  var corners =
+    (leasts + mosts + [lowest, 0, highest]).filter(corner => lowest <= corner <= highest)
+  corners.sort()
+  corners.dedup()
+
+  var balance = @counts(slot => F64(slot.gain[band])), change = List<Term>()
+  for at in 1..corners.size {
+    (start, end) = (corners[at - 1], corners[at])
+    width = F64(end - start)
+    variable = if start < 0 { @add_variable(-width, 0.0) } else { @add_variable(0.0, width) }
+    slope = mosts.count(most => most <= start) - leasts.count(least => least >= end)
+    balance.push(Term { variable, weight: -1.0 })
+    change.push(Term { variable, weight: F64(slope) })
+  }
+
+  @constrain(balance, 0.0, 0.0)
+  change
+}

@@ -1,0 +1,36 @@
+import ./examples
+import ./layout { added_by, is_allowed, placements_for, slots_in }
+import ./room { room_for }
+import ./simplex { Solver }
+
+// Returns the least that the objective can be once the counts are fixed, in its smallest units.
+fn least_at(relaxed: Relaxation, objective: Objective, counts: [Int]) -> F64 {
+  var bounds = copy relaxed.program.variables
+  for at, count in counts {
+    bounds[relaxed.first_count + at] = Bounds { low: F64(count), high: F64(count) }
+  }
+
+  var solver = Solver(bounds.size, objective.terms, relaxed.program.constraints)
+  F64(objective.base) + objective.scale * solver.solve(bounds).floor
+}
+
+type Percent = Int where 0 <= it <= 100
+
+test "at whole counts, the program has the layout's own gap and cost" (shares: [Percent; 7]) {
+  room = room_for(examples.hall(), examples.catalog())
+  budget: Budget = 1_200_000
+  slots = slots_in(room, budget)
+  counts = List.filled_by(slots.size, at => slots[at].most * shares[at] / 100)
+  placements = placements_for(room, slots, counts)
+  gap = total_gap(room, added_by(slots, counts))
+
+  max_gap: Sabins = 400
+  relaxed = relax(room, slots, budget, max_gap)
+  if is_allowed(room, budget, placements) and gap <= max_gap {
+    cost = placements.sum(placement => placement.cost)
+    expect 0.0 <= F64(gap.units) - least_at(relaxed, relaxed.gap, counts) < 1.0
+    expect 0.0 <= F64(cost.units) - least_at(relaxed, relaxed.cost, counts) < 1.0
+  } else {
+    expect least_at(relaxed, relaxed.gap, counts) == F64.infinity()
+  }
+}
