@@ -1,0 +1,68 @@
+// Finds the layout that comes closest to a room's targets within a budget, and of those the
+// cheapest.
+//
+// The linear program only suggests layouts. Each is judged in exact arithmetic, and is kept only if
+// `is_allowed` passes it, so a slip in the floats can cost a better answer but can't break a rule.
+import ./branching { Tree }
+import ./estimate { no_panels, total_gap }
+import ./layout { added_by, Budget, is_allowed, Placement, placements_for, Slot, slots_in }
+import ./relaxation { relax }
+import ./room { Absorption, Room }
+import ./units { Money, Sabins }
+
+pub data Plan { placements: List<Placement>, added: Absorption, gap: Sabins, cost: Money }
+
+// `is_best` is false if the work ran out before every better plan had been ruled out.
+pub data Found { plan: Plan, is_best: Bool }
+
+type Goal = least_gap | least_cost
+
+// Each of the two goals gets `max_work`, in the solver's units.
+pub fn search(room: Room, budget: Budget, max_work: Int) -> Found {
+  var plan = Plan { placements: [], added: no_panels, gap: total_gap(room, no_panels), cost: 0 }
+  is_closest = improve(room, budget, :least_gap, max_work, edit plan)
+  is_cheapest = improve(room, budget, :least_cost, max_work, edit plan)
+  Found { plan, is_best: is_closest and is_cheapest }
+}
+
+// Returns whether the plan is now known to be the best for this goal.
+fn improve(room: Room, budget: Budget, goal: Goal, max_work: Int, edit best: Plan) -> Bool {
+  slots = slots_in(room, budget)
+  relaxed = relax(room, slots, budget, max_gap: best.gap)
+  objective = if goal is :least_gap { relaxed.gap } else { relaxed.cost }
+  var tree = Tree(relaxed.program, objective.terms, max_work)
+  while best.measure(goal) > 0 {
+    cutoff = objective.level_under(best.measure(goal))
+    point = tree.next_point(cutoff) else return tree.is_finished(cutoff)
+
+    // The nearest counts may not fit, but rounding down always does.
+    for bias in [0.5, 1e-6] {
+      counts = point[relaxed.first_count..].map(count => {
+        (count + bias).floor().to_int() else panic("a count is within its slot's bounds")
+      })
+
+      consider(room, budget, slots, counts, edit best)
+    }
+  }
+
+  true
+}
+
+fn Plan.measure(self, goal: Goal) -> Int {
+  match goal {
+    :least_gap => @gap.units
+    :least_cost => @cost.units
+  }
+}
+
+fn consider(room: Room, budget: Budget, slots: [Slot], counts: [Int], edit best: Plan) {
+  added = added_by(slots, counts)
+  gap = total_gap(room, added)
+  if gap > best.gap { return }
+
+  placements = placements_for(room, slots, counts)
+  cost = placements.sum(placement => placement.cost)
+  if (gap < best.gap or cost < best.cost) and is_allowed(room, budget, placements) {
+    best = Plan { placements, added, gap, cost }
+  }
+}

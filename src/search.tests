@@ -1,0 +1,211 @@
+import arrays
+import server/store
+import ./catalog { Catalog, Formula, Material, Method, Occupant, Panel, Range, Target }
+import ./estimate { estimate }
+import ./examples
+import ./hall { Attendance, Hall, Part, Permit, Surface }
+import ./room { room_for }
+import ./shapes { Cuboid, Face }
+import ./units { Fraction, Seconds, SquareMeters }
+
+const ample_work = 100_000_000
+
+type Tenths = Int where 1 <= it <= 10
+type Few = Int where 0 <= it <= 4
+type Coins = Int where 0 <= it <= 60
+
+type SmallPanel { tenths: [Tenths; 6], area: Tenths, price: Few }
+type SmallWall { tenths: Tenths, is_protected: Bool, limits: [Few?; 2] }
+
+// A room of 3 m each way, whose front and back walls may each take two kinds of panel. Its target
+// is `slack` tenths of a second either side of the times with the `aim` counts, and nobody present.
+type World {
+  method: Method,
+  panels: [SmallPanel; 2],
+  walls: [SmallWall; 2],
+  aim: [Few; 4],
+  slack: Few,
+  people: Few,
+  budget: Coins,
+}
+
+fn SmallPanel.square_meters(self) -> F64 { 1.0 + F64(@area) / 4.0 }
+
+// The absorption in a band with these counts, worked out from the world alone.
+fn World.absorption(self, counts: [Int], people: Int, band: Int) -> F64 {
+  var total = 36.0 * 0.05 + 0.2 * F64(people)
+  for at, wall in @walls {
+    var bare = 9.0
+    for kind, panel in @panels {
+      covered = panel.square_meters() * F64(counts[2 * at + kind])
+      bare -= covered
+      total += covered * F64(panel.tenths[band]) / 10.0
+    }
+
+    total += max(bare, 0.0) * F64(wall.tenths) / 40.0
+  }
+
+  total
+}
+
+fn World.time(self, absorption: F64) -> F64 {
+  if @method is :sabine { return 0.161 * 27.0 / absorption }
+  if absorption >= 54.0 { 0.0 } else { 0.161 * 27.0 / (-54.0 * (1.0 - absorption / 54.0).ln()) }
+}
+
+// The opposite of `time`.
+fn World.absorption_for(self, time: F64) -> F64 {
+  sabine = 0.161 * 27.0 / time
+  if @method is :sabine { sabine } else { 54.0 * (1.0 - (-sabine / 54.0).exp()) }
+}
+
+fn World.range(self, band: Int) -> Range {
+  time = @time(@absorption(@aim.map(count => Int(count)), 0, band))
+  middle = (time * 1000.0).to_int() else panic("it's a few seconds")
+  Range {
+    min: Seconds.units(max(middle - 100 * @slack, 100)),
+    max: Seconds.units(max(middle + 100 * @slack + 1, 100)),
+  }
+}
+
+fn World.gap(self, counts: [Int], ranges: [Range]) -> F64 {
+  var total = 0.0
+  for people in [0, @people] {
+    for band, range in ranges {
+      absorption = @absorption(counts, people, band)
+      total += max(@absorption_for(F64(range.max) + 0.0005) - absorption, 0.0)
+      total += max(absorption - @absorption_for(F64(range.min) - 0.0005), 0.0)
+    }
+  }
+
+  total
+}
+
+// Returns none if the counts break a rule.
+fn World.cost(self, counts: [Int]) -> Int? {
+  var cost = 0
+  for at, wall in @walls {
+    var covered = 0.0
+    for kind, panel in @panels {
+      count = counts[2 * at + kind]
+      if wall.limits[kind] is some(limit) and count > limit { return none }
+      covered += panel.square_meters() * F64(count)
+      cost += panel.price * count
+    }
+
+    if covered > (if wall.is_protected { 0.0 } else { 9.0 }) { return none }
+  }
+
+  if cost <= @budget { cost } else { none }
+}
+
+fn World.catalog(self) -> Catalog {
+  var catalog: Catalog = store.Table()
+  catalog.put("formula", :formula(Formula { method: @method, constant: 0.161, air: [0; 6] }))
+  catalog.put("person", :occupant(Occupant { absorption: [0.2; 6] }))
+  catalog.put("target", :target(Target { bands: arrays.filled_by(band => @range(band)) }))
+  catalog.put("hard", :material(Material { absorption: [0.05; 6], protected: false }))
+  for at in 0..2 {
+    (wall, panel) = (@walls[at], @panels[at])
+    catalog.put("wall-{at}", :material(Material {
+      absorption: [Fraction.units(25 * wall.tenths); 6],
+      protected: wall.is_protected,
+    }))
+
+    catalog.put("panel-{at}", :panel(Panel {
+      absorption: arrays.filled_by(band => Fraction.units(100 * panel.tenths[band])),
+      area: SquareMeters.units(10_000 + 2500 * panel.area),
+      price: Money(panel.price),
+    }))
+  }
+
+  catalog
+}
+
+fn World.hall(self) -> Hall {
+  var surfaces = Face.all[..6].map(face => Surface {
+    name: face.name,
+    part: "room",
+    face,
+    material: "hard",
+    area: none,
+  })
+
+  for at, wall in @walls {
+    edit surface = surfaces[Int(Face.front) + at]
+    surface.material = "wall-{at}"
+    for kind, limit in wall.limits {
+      surface.panels.push(Permit { panel: "panel-{kind}", max_count: limit.map(most => most) })
+    }
+  }
+
+  empty = Attendance { name: "empty", people: 0, occupant: "person", target: "target" }
+  Hall {
+    name: "small",
+    formula: "formula",
+    parts: [Part { name: "room", shape: :box(Cuboid { length: 3, width: 3, height: 3 }) }],
+    surfaces,
+    attendances: [empty, Attendance { ..empty, name: "busy", people: @people }],
+  }
+}
+
+fn counts_in(plan: Plan) -> List<Int> {
+  var counts = List.filled(4, 0)
+  for placement in plan.placements {
+    at = (if placement.surface == "front" { 0 } else { 2 })
+      + (if placement.panel == "panel-0" { 0 } else { 1 })
+    counts[at] += placement.count
+  }
+
+  counts
+}
+
+test "in a small room, no layout is closer than the plan, or as close and cheaper" (world: World) {
+  room = room_for(world.hall(), world.catalog())
+  Found { plan, is_best } = search(room, Money(world.budget), ample_work)
+  chosen = counts_in(plan)
+  cost = world.cost(chosen) else panic("the plan breaks a rule")
+  expect is_best and plan.cost == Money(cost)
+
+  // The model's windows aren't rounded to the places of Sabins, in any of its twelve cases.
+  ranges = List.filled_by(6, band => world.range(band))
+  gap = world.gap(chosen, ranges)
+  expect (gap - F64(plan.gap)).abs() < 2e-6
+
+  // A wall takes seven panels at most.
+  for n in 0..4096 {
+    counts = [n % 8, n / 8 % 8, n / 64 % 8, n / 512]
+    other_cost = world.cost(counts) else continue
+    other_gap = world.gap(counts, ranges)
+    expect other_gap > gap - 2e-6
+    if other_cost < cost { expect other_gap > gap + 1e-9 }
+  }
+
+  treated = estimate(room, plan.added)
+  expect treated.passes == (plan.gap == 0)
+  for band, seconds in treated.cases[1].seconds {
+    expect (F64(seconds) - world.time(world.absorption(chosen, world.people, band))).abs()
+      < 0.000501
+  }
+}
+
+fn example_room() -> Room { room_for(examples.hall(), examples.catalog()) }
+
+test "the example passes at its price, and not for a coin less" {
+  enough = search(example_room(), 2_000_000, ample_work)
+  expect enough.is_best and enough.plan.gap == 0
+
+  expect search(example_room(), enough.plan.cost, ample_work).plan.gap == 0
+  short = search(example_room(), enough.plan.cost - 0.01, ample_work)
+  expect short.is_best and short.plan.gap > 0
+}
+
+test "with no budget, the hall is left as it is" {
+  found = search(example_room(), 0, ample_work)
+  expect found.is_best and found.plan.placements.is_empty()
+}
+
+test "a search that runs out of work keeps what it has found, and says so" {
+  found = search(example_room(), 300_000, 1)
+  expect not found.is_best and found.plan.gap < total_gap(example_room(), no_panels)
+}
