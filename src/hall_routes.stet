@@ -6,7 +6,9 @@ import server/verbs { Verbs }
 import ./access
 import ./estimate { Estimate, estimate, no_panels }
 import ./hall { Hall }
+import ./layout { Budget }
 import ./paging { Page, PageWanted }
+import ./proposal { Proposal, propose }
 import ./room { Room, room_for }
 import ./state { database }
 import ./units { CubicMeters, SquareMeters }
@@ -16,6 +18,10 @@ pub fn add_routes(edit router: http.Router<Text>) {
   router.read("GET /halls/:id", show)
   router.write("DELETE /halls/:id", delete)
   router.read("GET /halls/:id/estimate", show_estimate)
+
+  router.with(http.Options { cpu: 20s, time_limit: 60s }, group => {
+    group.read("GET /halls/:id/proposal", show_proposal)
+  })
 
   router.with(http.Options { max_body: 512 << 10 }, group => {
     // allow(mass-assignment): An architect sets all of a hall, and its owner is kept outside it.
@@ -83,6 +89,19 @@ fn show_estimate(caller: SignedIn<Text>, request: Request, id: Str) -> EstimateV
   })
 
   EstimateView { volume: room.enclosure.volume, surfaces, estimate: estimate(room, no_panels) }
+}
+
+data Spending is http.Query { budget: Budget }
+
+// Proposals aren't saved, so none can outlast a change to a price or to what's protected.
+fn show_proposal(
+  caller: SignedIn<Text>,
+  request: Request,
+  id: Str,
+  spending: Spending,
+) -> Proposal {
+  room = current_room(caller, request, id)
+  request.compute(() => propose(room, spending.budget))
 }
 
 // The hall and the catalog are read at one moment.

@@ -40,6 +40,7 @@ fn main() {
 
   http_config = http.Config {
     max_body: 65_536,
+    calls_per_tenant: 8,  // so that one member's searches can't fill the server
     staff_role: roles.acoustician,
     logged_params: ["id", "name"],
   }

@@ -172,6 +172,63 @@ test "an estimate follows the catalog" with scenarios {
   })
 }
 
+test "a proposal that's affordable meets every target" with scenarios {
+  with_server(() => {
+    (_, ann) = (stock_catalog(), sign_up("ann"))
+    proposal = ann.get("{submit(ann)}/proposal?budget=600000")
+    expect proposal.json_at("before.passes") == "false"
+      and proposal.json_at("after.passes") == "true"
+    expect proposal.json_at("cost") == "552650.00" and proposal.json_at("is_best") == "true"
+    expect proposal.json_at("panels.0")
+      == `{"surface":"back wall","panel":"slotted-wood","count":7,"area":10.0800,"cost":29400.00}`
+  })
+}
+
+test "a proposal on a small budget shows the targets that it still misses" with scenarios {
+  with_server(() => {
+    (_, ann) = (stock_catalog(), sign_up("ann"))
+    hall = submit(ann)
+    proposal = ann.get("{hall}/proposal?budget=300000")
+    expect proposal.json_at("cost") == "299900.00" and proposal.json_at("after.passes") == "false"
+    expect proposal.int_at("after.misses.size") == 6
+    expect proposal.int_at("after.misses.0.hz") == 125
+    expect proposal.text_at("after.misses.0.problem") == "too_long"
+
+    for query in ["", "budget=-1", "budget=0.001", "budget=lots"] {
+      expect ann.get("{hall}/proposal?{query}").status() == 400
+    }
+  })
+}
+
+test "protecting a material takes its panels out of the next proposal" with scenarios {
+  with_server(() => {
+    (ayse, ann) = (stock_catalog(), sign_up("ann"))
+    path = "{submit(ann)}/proposal?budget=600000"
+    expect ann.get(path).int_at("skipped_as_protected.size") == 0
+
+    _ = ayse.put("/catalog/plaster", ayse.get("/catalog/plaster").body.replace("false", "true"))
+    expect ann.get(path).json_at("panels") == "[]"
+    expect ann.get(path).json_at("skipped_as_protected")
+      == `["back wall","left wall","right wall","ceiling"]`
+  })
+}
+
+test "a proposal that races with a new price uses one price throughout" with scenarios {
+  with_server(() => {
+    (ayse, ann) = (stock_catalog(), sign_up("ann"))
+    path = "{submit(ann)}/proposal?budget=10000"
+    dearer = ayse.get("/catalog/wool-panel").body.replace("1450", "1500")
+    before = ann.get(path).body
+    replies = simulate(only: [], () => tasks.map_index(3, i => {
+      if i == 0 { ayse.put("/catalog/wool-panel", dearer) } else { ann.get(path) }
+    }))
+
+    after = ann.get(path).body
+    expect before != after
+      and replies[1..].all(reply => reply.body == before or reply.body == after)
+  })
+}
+
 test "a revision that races with two deletions doesn't bring the hall back" with scenarios {
   with_server(() => {
     (_, ann) = (stock_catalog(), sign_up("ann"))
@@ -237,7 +294,9 @@ fn set_up_customer(name: Str) -> Customer {
     examples.hall_json.replace("Yeni Mahalle", name).replace("Friday", name),
     niche(name),
   ] {
-    _ = owner.put("/halls/{owner.post("/halls", body).text_at("id")}", body)
+    hall = "/halls/{owner.post("/halls", body).text_at("id")}"
+    _ = owner.put(hall, body)
+    _ = owner.get("{hall}/proposal?budget=5000")
   }
 
   Customer {

@@ -1,0 +1,32 @@
+// What an architect is told to buy, and how the hall sounds before and after.
+import json { Json }
+import ./estimate { Estimate, estimate, no_panels }
+import ./layout { Budget, Placement }
+import ./room { Room }
+import ./search { search }
+import ./units { Money }
+
+pub data Proposal is Json {
+  panels: List<Placement>,
+  cost: Money,
+  is_best: Bool,
+  skipped_as_protected: List<Text>,  // The surfaces whose permits weren't used for that reason.
+  before: Estimate,
+  after: Estimate,
+}
+
+// A search that uses all of this takes about a second.
+const max_work = 500_000_000
+
+pub fn propose(room: Room, budget: Budget) -> Proposal {
+  found = search(room, budget, max_work)
+  skipped = room.finishes.filter(finish => finish.is_protected and not finish.permits.is_empty())
+  Proposal {
+    panels: found.plan.placements,
+    cost: found.plan.cost,
+    is_best: found.is_best,
+    skipped_as_protected: skipped.map(finish => finish.name),
+    before: estimate(room, no_panels),
+    after: estimate(room, found.plan.added),
+  }
+}
