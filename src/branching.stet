@@ -10,10 +10,15 @@ pub data Program { variables: List<Bounds>, whole_count: Size, constraints: List
 // Bounds for the whole variables, and a floor under the objective within them.
 data Node { bounds: List<Bounds>, floor: F64, depth: Int }
 
+// Each split leaves one more node open, which counts as work too. A program with few constraints
+// and many variables is cheap to solve, so its nodes could otherwise outgrow a request's memory.
+const work_per_bound = 200
+
 pub type Tree {
   solver: Solver,
   fractional: List<Bounds>,  // The bounds of the other variables.
   max_work: Int,
+  split_work: Int = 0,
   open: Heap<Node>,
   diving: Node? = none,  // An open node that goes next, out of turn, to reach a whole point soon.
   dive_left: Int = 0,
@@ -39,7 +44,7 @@ pub fn Tree.new(program: Program, objective: [Term], max_work: Int) -> Tree {
 // Returns values for the whole variables, near which the objective may be at most `cutoff`. Returns
 // none when there are no more, or the work has run out. A cutoff can't be higher than the last one.
 pub fn Tree.next_point(edit self, cutoff: F64) -> List<F64>? {
-  while @solver.work < @max_work {
+  while @solver.work + @split_work < @max_work {
     var node = try @next_node(cutoff)
     solution = @solver.solve(node.bounds + copy @fractional)
     node.floor = max(node.floor, solution.floor)
@@ -86,6 +91,7 @@ fn Tree.split(edit self, node: Node, point: [F64]) {
   lower.bounds[at].high = cut
   upper.bounds[at].low = cut + 1.0
 
+  @split_work += work_per_bound * node.bounds.size
   (near, far) = if point[at] - cut < 0.5 { (lower, upper) } else { (upper, lower) }
   @open.push(far, goes_before)
   @dive_left -= 1

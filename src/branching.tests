@@ -44,3 +44,13 @@ test "a tree that runs out of work doesn't say that it's finished" {
   expect tree.next_point(100.0) is not none and tree.next_point(100.0) is none
   expect not tree.is_finished(100.0)
 }
+
+test "the limit on work also limits the open nodes" {
+  // No whole point has an odd sum, but no floor can show that.
+  doubled = List.filled_by(100, variable => Term { variable, weight: 2.0 })
+  odd = Constraint { terms: doubled, bounds: Bounds { low: 101.0, high: 101.0 } }
+  variables = List.filled(100, Bounds { low: 0.0, high: 9.0 })
+  var tree = Tree(Program { variables, whole_count: 100, constraints: [odd] }, [], 2_000_000)
+  while tree.next_point(0.0) is not none { expect tree.open.size <= 101 }
+  expect not tree.is_finished(0.0)
+}
