@@ -1,0 +1,156 @@
+// Runs the built server: the README's example across a kill, and the largest hall that's allowed.
+//
+// It starts in an empty folder, with the program's path in PROGRAM and its address in URL.
+import exec
+import json { Json }
+import settings
+import web
+
+const entry_files = embed "../example/catalog/"
+const example_hall: Str = embed "../example/hall.json"
+
+type Money = Decimal(2)
+type SquareMeters = Decimal(4)
+
+data Joined is Json { token: Text }
+data Saved is Json { id: Text }
+data Placement is Json { surface: Text, area: SquareMeters }
+data Estimate is Json { passes: Bool, absorption_gap: F64 }
+data Proposal is Json { panels: List<Placement>, cost: Money, before: Estimate, after: Estimate }
+
+// Starts the server, and waits until it says that it's ready.
+fn start() -> exec.Child {
+  program = settings.program("PROGRAM") else panic("PROGRAM isn't set")
+  options = exec.Start {
+    output: :pipe,
+    error: :inherit,
+    env: [
+      exec.Variable { name: "ADMIN_NAME", value: "ayse" },
+      exec.Variable { name: "ADMIN_PASSWORD", value: "a long password" },
+    ],
+    overrides: exec.any_environment(),
+  }
+
+  :started(server) = exec.start(program, options) else panic("the server didn't start")
+  if Exec.stream(server, :output)?.next() is none { panic("the server didn't start") }
+  server
+}
+
+fn save_entry(api: web.Client, name: Str, entry: [u8]) {
+  _ = api.request("/catalog/{name}", web.Request {
+    method: "PUT",
+    body: :bytes("application/json", copy entry),
+  })
+}
+
+// 50 bays in a row, with 500 surfaces, 100 permits for as many kinds of panel, and 24 attendances.
+// Each bay's ceiling has a patch of 20 m2 that may be treated, and every tenth of those is
+// protected.
+fn largest_hall() -> Text {
+  var parts = List<Text>(), surfaces = List<Text>(), attendances = List<Text>()
+  for bay in 0..50 {
+    join = if bay == 0 {
+      ""
+    } else {
+      `{"face":"front","to_face":"back","to":"` + "{bay - 1}" + `"}`
+    }
+
+    parts.push(
+      `{"shape":{"type":"box","length":3,"width":20,"height":6},"name":"`
+        + "{bay}"
+        + `","joins":[`
+        + join
+        + "]}"
+    )
+
+    for face in ["floor", "ceiling", "front", "back", "left", "right"] {
+      surfaces.push(surface(bay, face, face).finish())
+    }
+
+    for i in 0..3 {
+      surfaces.push(surface(bay, "mat {i}", "floor").put("area", 1).finish())
+    }
+
+    permits = [Permit { panel: "panel-{2 * bay}" }, Permit { panel: "panel-{2 * bay + 1}" }]
+    surfaces.push(
+      surface(bay, "bay", "ceiling")
+        .put("area", 20)
+        .put("protected", bay % 10 == 0)
+        .put("panels", permits)
+        .finish()
+    )
+  }
+
+  for i in 0..24 {
+    attendances.push(
+      json.object()
+        .put("name", "{i}")
+        .put("people", 40 * i)
+        .put("occupant", "seated")
+        .put("target", "recitation")
+        .finish()
+    )
+  }
+
+  `{"name":"largest","formula":"eyring","parts":[`
+    + parts.join(",")
+    + `],"surfaces":[`
+    + surfaces.join(",")
+    + `],"attendances":[`
+    + attendances.join(",")
+    + "]}"
+}
+
+data Permit is Json { panel: Text }
+
+fn surface(bay: Int, name: Str, face: Str) -> json.Writer {
+  json.object()
+    .put("name", "{name} {bay}")
+    .put("part", "{bay}")
+    .put("face", face)
+    .put("material", "plaster")
+}
+
+fn try_largest(api: web.Client) {
+  for i in 0..100 {
+    absorption =
+      List.filled_by(6, band => F64(10 + (i * 37 + band * band * 11 + i * band * 7) % 90) / 100.0)
+    panel = json.object()
+      .put("kind", "panel")
+      .put("absorption", absorption)
+      .put("area", F64(3 + i % 7) / 4.0)
+      .put("price", 900 + i * 53 % 700)
+    save_entry(api, "panel-{i}", panel.finish())
+  }
+
+  id = api.post_json<Saved>("/halls", largest_hall()).id
+  for budget in [200_000, 1_000_000_000_000] {
+    proposal = api.get_json<Proposal>("/halls/{id}/proposal?budget={budget}")
+    if proposal.cost > Money(budget) { panic("it's over budget") }
+    if proposal.after.absorption_gap >= proposal.before.absorption_gap { panic("it's no better") }
+    for bay in 0..50 {
+      covered = proposal.panels.filter(each => each.surface == "bay {bay}").sum(each => each.area)
+      if covered > (if bay % 10 == 0 { 0 } else { 20 }) { panic("too much is covered") }
+    }
+  }
+}
+
+fn main() {
+  url = settings.url("URL") else panic("URL isn't set")
+  var api = web.Client { site: web.site(url) }, server = start()
+  token = api.post_json<Joined>("/login", `{"name":"ayse","password":"a long password"}`).token
+  api.auth = web.bearer_from_secret(copy token, url)
+  for (file, entry) in entry_files { save_entry(api, file.trim_suffix(".json"), entry) }
+  id = api.post_json<Saved>("/halls", example_hall).id
+
+  // The catalog and the hall are really on the disk.
+  _ = exec.stop(server, :kill, 0s)
+  server = start()
+  proposal = api.get_json<Proposal>("/halls/{id}/proposal?budget=600000")
+  if not proposal.after.passes or proposal.cost != 552_650 {
+    panic("the example's proposal changed")
+  }
+
+  try_largest(api)
+  if exec.stop(server, :term, 10s) is not :exited(0) { panic("the server didn't stop cleanly") }
+}
