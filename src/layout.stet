@@ -15,8 +15,49 @@ pub data Placement is Json {
   cost: Money,
 }
 
+pub spec fn spares_protected(room: Room, placements: [Placement]) -> Bool {
+  every finish in room.finishes {
+    every placement in placements {
+      if finish.is_protected { placement.surface != finish.name }
+    }
+  }
+}
+
+spec fn area_on(surface: Str, placements: [Placement]) -> Int {
+  placements.sum(placement => if placement.surface == surface { placement.area.units } else { 0 })
+}
+
+pub spec fn fits_surfaces(room: Room, placements: [Placement]) -> Bool {
+  every finish in room.finishes {
+    finish.is_protected or area_on(finish.name, placements) <= finish.area.units
+  }
+}
+
+// Each placement is a whole number of a permitted panel, and has their true area and cost. No
+// permit is used twice.
+pub spec fn keeps_to_permits(room: Room, placements: [Placement]) -> Bool {
+  every placement in placements {
+    placements.count(other => other.surface == placement.surface and other.panel == placement.panel)
+        == 1
+      and any finish in room.finishes {
+        finish.name == placement.surface and any permit in finish.permits {
+          permit.name == placement.panel
+            and 1 <= placement.count <= (permit.max_count else placement.count)
+            and placement.area.units == placement.count * permit.panel.area.units
+            and placement.cost.units == placement.count * permit.panel.price.units
+        }
+      }
+  }
+}
+
 pub fn is_allowed(room: Room, budget: Budget, placements: [Placement]) -> Bool {
-  placements.all(placement => is_permitted(room, placement))
+  claim result
+    == (spares_protected(room, placements)
+      and fits_surfaces(room, placements)
+      and keeps_to_permits(room, placements)
+      and placements.sum(placement => placement.cost.units) <= budget.units)
+
+  placements.all(placement => is_permitted(room, placement) and is_alone(placement, placements))
     and room.finishes.all(finish => fits_on(finish, placements))
     and placements.sum(placement => placement.cost) <= budget
 }
@@ -25,6 +66,11 @@ fn is_permitted(room: Room, placement: Placement) -> Bool {
   room.finishes.any(finish => {
     finish.name == placement.surface and finish.permits.any(permit => follows(permit, placement))
   })
+}
+
+fn is_alone(placement: Placement, placements: [Placement]) -> Bool {
+  placements.count(other => other.surface == placement.surface and other.panel == placement.panel)
+    == 1
 }
 
 fn follows(permit: PermittedPanel, placement: Placement) -> Bool {

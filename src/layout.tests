@@ -48,6 +48,7 @@ test "panels of different kinds share a surface's area" {
 
 test "a placement needs a permit, and has to be true to it" {
   expect allows([wood(60)]) and not allows([wood(61)]) and not allows([wood(0)])
+  expect not allows([wood(40), wood(40)])
   expect not allows([wool(each("ceiling", "minaret"), 1)])
   expect not allows([Placement { ..wood(2), area: 1.44 }])
   expect not allows([Placement { ..wood(2), cost: 4200 }])

@@ -1,7 +1,7 @@
 // What an architect is told to buy, and how the hall sounds before and after.
 import json { Json }
 import ./estimate { Estimate, estimate, no_panels }
-import ./layout { Budget, Placement }
+import ./layout { Budget, fits_surfaces, keeps_to_permits, Placement, spares_protected }
 import ./room { Room }
 import ./search { search }
 import ./units { Money }
@@ -19,6 +19,13 @@ pub data Proposal is Json {
 const max_work = 500_000_000
 
 pub fn propose(room: Room, budget: Budget) -> Proposal {
+  claim spares_protected(room, result.panels)
+  claim fits_surfaces(room, result.panels)
+  claim keeps_to_permits(room, result.panels)
+  claim result.cost.units == result.panels.sum(placement => placement.cost.units)
+  claim result.cost <= budget
+  claim result.after.absorption_gap <= result.before.absorption_gap
+
   found = search(room, budget, max_work)
   skipped = room.finishes.filter(finish => finish.is_protected and not finish.permits.is_empty())
   Proposal {

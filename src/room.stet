@@ -16,9 +16,11 @@ pub data Room {
   cases: List<Case>,       // One for each of its attendances.
 }
 
+pub type FinishArea = SquareMeters where it >= 0
+
 pub data Finish {
   name: Text,
-  area: SquareMeters,
+  area: FinishArea,
   absorption: [Coefficient; band_count],
   is_protected: Bool,
   permits: List<PermittedPanel>,
@@ -34,11 +36,31 @@ pub data Case {
   windows: [Window; band_count],
 }
 
+// A finish has its surface's name and permits, at the catalog's sizes and prices, and is protected
+// if either the architect or the catalog says so.
+spec fn is_finish_of(finish: Finish, surface: Surface, catalog: Catalog) -> Bool {
+  finish.name == surface.name
+    and catalog.get(surface.material) is some(:material(material))
+    and finish.is_protected == (surface.protected or material.protected)
+    and finish.permits.size == surface.panels.size
+    and every at, permit in surface.panels {
+      finish.permits[at].name == permit.panel
+        and finish.permits[at].max_count == permit.max_count
+        and catalog.get(permit.panel) is some(:panel(panel))
+        and finish.permits[at].panel == panel
+    }
+}
+
 // Each permit is a dimension of the search for a proposal.
 const max_permits = 100
 
 // Fails with 400 if the hall contradicts itself, and with 409 if the catalog lacks what it names.
 pub fn room_for(hall: Hall, catalog: Catalog) -> Room {
+  claim if succeeds {
+    result.finishes.size == hall.surfaces.size
+      and every at, surface in hall.surfaces { is_finish_of(result.finishes[at], surface, catalog) }
+  }
+
   measured = survey(hall)
   check_distinct("attendances", hall.attendances.map(attendance => attendance.name))
   if hall.surfaces.sum(surface => surface.panels.size) > max_permits {
@@ -66,6 +88,8 @@ pub fn room_for(hall: Hall, catalog: Catalog) -> Room {
 }
 
 fn finish_for(surface: Surface, area: SquareMeters, catalog: Catalog, field: Str) -> Finish {
+  claim if succeeds { is_finish_of(result, surface, catalog) }
+
   some(:material(material)) =
     catalog.get(surface.material) else fail not_in_catalog("{field}.material", :material)
 

@@ -5,12 +5,26 @@
 // `is_allowed` passes it, so a slip in the floats can cost a better answer but can't break a rule.
 import ./branching { Tree }
 import ./estimate { no_panels, total_gap }
-import ./layout { added_by, Budget, is_allowed, Placement, placements_for, Slot, slots_in }
+import ./layout {
+  added_by, Budget, fits_surfaces, is_allowed, keeps_to_permits, Placement, placements_for, Slot,
+  slots_in, spares_protected,
+}
 import ./relaxation { relax }
 import ./room { Absorption, Room }
 import ./units { Money, Sabins }
 
 pub data Plan { placements: List<Placement>, added: Absorption, gap: Sabins, cost: Money }
+
+// The plan keeps every rule, its totals are true, and it's no worse than doing nothing.
+pub spec fn Plan.is_sound(self, room: Room, budget: Budget) -> Bool {
+  spares_protected(room, @placements)
+    and fits_surfaces(room, @placements)
+    and keeps_to_permits(room, @placements)
+    and @cost.units == @placements.sum(placement => placement.cost.units)
+    and @cost <= budget
+    and @gap == total_gap(room, @added)
+    and @gap <= total_gap(room, no_panels)
+}
 
 // `is_best` is false if the work ran out before every better plan had been ruled out.
 pub data Found { plan: Plan, is_best: Bool }
@@ -19,6 +33,8 @@ type Goal = least_gap | least_cost
 
 // Each of the two goals gets `max_work`, in the solver's units.
 pub fn search(room: Room, budget: Budget, max_work: Int) -> Found {
+  claim result.plan.is_sound(room, budget)
+
   var plan = Plan { placements: [], added: no_panels, gap: total_gap(room, no_panels), cost: 0 }
   is_closest = improve(room, budget, :least_gap, max_work, edit plan)
   is_cheapest = improve(room, budget, :least_cost, max_work, edit plan)
@@ -27,6 +43,9 @@ pub fn search(room: Room, budget: Budget, max_work: Int) -> Found {
 
 // Returns whether the plan is now known to be the best for this goal.
 fn improve(room: Room, budget: Budget, goal: Goal, max_work: Int, edit best: Plan) -> Bool {
+  proved require best.is_sound(room, budget)
+  claim best.is_sound(room, budget)
+
   slots = slots_in(room, budget)
   relaxed = relax(room, slots, budget, max_gap: best.gap)
   objective = if goal is :least_gap { relaxed.gap } else { relaxed.cost }
@@ -56,6 +75,9 @@ fn Plan.measure(self, goal: Goal) -> Int {
 }
 
 fn consider(room: Room, budget: Budget, slots: [Slot], counts: [Int], edit best: Plan) {
+  proved require best.is_sound(room, budget)
+  claim best.is_sound(room, budget)
+
   added = added_by(slots, counts)
   gap = total_gap(room, added)
   if gap > best.gap { return }
