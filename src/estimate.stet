@@ -30,8 +30,37 @@ pub data Miss is Json {
 
 pub const no_panels: Absorption = [0; band_count]
 
+spec fn is_met(case: Case, estimated: CaseEstimate, band: Band) -> Bool {
+  case.target.bands[band].min <= estimated.seconds[band] <= case.target.bands[band].max
+}
+
+spec fn is_listed(case: Case, estimated: CaseEstimate, band: Band, misses: [Miss]) -> Bool {
+  any miss in misses {
+    miss.attendance == case.attendance.name
+      and miss.hz == band_hz[band]
+      and miss.seconds == estimated.seconds[band]
+  }
+}
+
+// It has times for every attendance, passes just when all of them are in range, and lists each that
+// isn't.
+pub spec fn Estimate.judges(self, room: Room) -> Bool {
+  @cases.size == room.cases.size
+    and (every at, case in room.cases { @cases[at].attendance == case.attendance.name })
+    and @passes == (every at, case in room.cases {
+      every band in 0..band_count { is_met(case, @cases[at], band) }
+    })
+    and every at, case in room.cases {
+      every band in 0..band_count {
+        is_met(case, @cases[at], band) or is_listed(case, @cases[at], band, @misses)
+      }
+    }
+}
+
 // `added` is the absorption that panels add, beyond that of the finishes that they hide.
 pub fn estimate(room: Room, added: Absorption) -> Estimate {
+  claim result.judges(room)
+
   var cases = List<CaseEstimate>(), misses = List<Miss>()
   for case in room.cases {
     estimated = estimate_case(room.enclosure, case, added)

@@ -24,6 +24,7 @@ pub fn propose(room: Room, budget: Budget) -> Proposal {
   claim keeps_to_permits(room, result.panels)
   claim result.cost.units == result.panels.sum(placement => placement.cost.units)
   claim result.cost <= budget
+  claim result.before.judges(room) and result.after.judges(room)
   claim result.after.absorption_gap <= result.before.absorption_gap
 
   found = search(room, budget, max_work)

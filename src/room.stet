@@ -51,6 +51,12 @@ spec fn is_finish_of(finish: Finish, surface: Surface, catalog: Catalog) -> Bool
     }
 }
 
+spec fn is_case_of(case: Case, attendance: Attendance, catalog: Catalog) -> Bool {
+  case.attendance == attendance
+    and catalog.get(attendance.target) is some(:target(target))
+    and case.target == target
+}
+
 // Each permit is a dimension of the search for a proposal.
 const max_permits = 100
 
@@ -59,6 +65,12 @@ pub fn room_for(hall: Hall, catalog: Catalog) -> Room {
   claim if succeeds {
     result.finishes.size == hall.surfaces.size
       and every at, surface in hall.surfaces { is_finish_of(result.finishes[at], surface, catalog) }
+  }
+
+  claim if succeeds {
+    result.cases.size == hall.attendances.size and every at, attendance in hall.attendances {
+      is_case_of(result.cases[at], attendance, catalog)
+    }
   }
 
   measured = survey(hall)
