@@ -16,9 +16,9 @@ pub data Proposal is Json {
 }
 
 // A search that uses all of this takes about a second.
-const max_work = 500_000_000
+const usual_work = 500_000_000
 
-pub fn propose(room: Room, budget: Budget) -> Proposal {
+pub fn propose(room: Room, budget: Budget, max_work: Int = usual_work) -> Proposal {
   claim spares_protected(room, result.panels)
   claim fits_surfaces(room, result.panels)
   claim keeps_to_permits(room, result.panels)
