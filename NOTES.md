@@ -18,3 +18,24 @@
 5. A proposal never leaves my hall further from its targets than it was.
 6. Only acousticians change the catalog, and nobody else sees or changes my halls.
 7. What the service said it saved is still there after a crash.
+
+## Other rules
+- A time is rounded to the millisecond before it's judged, and both ends of a target's range pass.
+- Eyring's time is 0 once the absorption, with the people's, is as much as the hall's whole area.
+- A panel takes the place of the absorption of the finish that it hides. People hide nothing.
+- Panels and joins are fitted by area alone, as parts have no positions and surfaces no outlines.
+  A curved face's area is rounded down to the square centimeter.
+- A hall is refused if a face isn't covered exactly, or its joins leave too little to enclose it.
+- A permit on a protected surface is accepted and never used. The proposal names that surface in
+  `skipped_as_protected`.
+- Estimates and proposals aren't saved. Each is worked out from the catalog as it is then, and the
+  same hall, catalog and budget give the same proposal.
+- A catalog entry may be deleted while halls use it. Their estimates and proposals then get 409
+  `not_in_catalog`, until it's put back or they're revised.
+- Catalog entries of all kinds share one set of names, and one can't replace another kind's.
+- When two people save the same hall or entry, the later save wins.
+- All money is in one unnamed currency, with two decimal places. A price may be 0.
+- A number with more decimal places than its field has is refused. Lengths have two, and areas four.
+- Lengths are 0.1 to 200 m, coefficients 0.001 to 1.5, and target times 0.1 to 60 s.
+- A hall has at most 50 parts, 500 surfaces, 100 permits and 24 attendances, in 512 KiB of JSON. A
+  member has at most 500 halls, and 8 requests open at once.
