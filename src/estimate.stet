@@ -1,10 +1,9 @@
 // Estimates a room at each attendance, and judges it against its targets.
-import arrays
 import json { Json }
 import ./catalog { Range }
-import ./reverberation { Band, Enclosure }
+import ./reverberation { Enclosure }
 import ./room { Absorption, Case, Room }
-import ./units { band_count, band_hz, Sabins, Seconds }
+import ./units { Band, band_count, band_hz, by_band, Sabins, Seconds }
 
 // `absorption_gap` says how far the room is from passing. It adds up the absorption that's lacking
 // or in excess in each miss.
@@ -88,7 +87,7 @@ fn estimate_case(enclosure: Enclosure, case: Case, added: Absorption) -> CaseEst
   CaseEstimate {
     attendance: case.attendance.name,
     people: case.attendance.people,
-    seconds: arrays.filled_by(band => enclosure.time(band, case.absorption[band] + added[band])),
+    seconds: by_band(band => enclosure.time(band, case.absorption[band] + added[band])),
   }
 }
 

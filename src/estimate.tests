@@ -11,9 +11,7 @@ const friday: [Seconds; band_count] = [4.871, 3.259, 2.221, 1.784, 1.601, 1.337]
 // times, after `change`.
 fn against_friday(people: Int, change: fn(edit Target)) -> Estimate {
   var hall = examples.hall(), catalog = examples.catalog()
-  var target = Target {
-    bands: arrays.filled_by(band => Range { min: friday[band], max: friday[band] }),
-  }
+  var target = Target { bands: by_band(band => Range { min: friday[band], max: friday[band] }) }
 
   change(edit target)
   catalog.put("sermon", :target(target))

@@ -1,8 +1,7 @@
 // Where panels may go, and the check that a layout of them has to pass before it's proposed.
-import arrays
 import json { Json }
 import ./room { absorbed, Absorption, Finish, PermittedPanel, Room }
-import ./units { band_count, Money, SquareMeters }
+import ./units { band_count, by_band, Money, SquareMeters }
 
 pub type Budget = Money where 0 <= it <= 1_000_000_000_000
 
@@ -105,7 +104,7 @@ pub fn slots_in(room: Room, budget: Budget) -> List<Slot> {
       if permit.max_count is some(count) { most = min(most, count) }
       if panel.price > 0 { most = min(most, budget.units / panel.price.units) }
 
-      gain: Absorption = arrays.filled_by(band => {
+      gain: Absorption = by_band(band => {
         absorbed(panel.area, panel.absorption[band]) - absorbed(panel.area, finish.absorption[band])
       })
 

@@ -6,10 +6,9 @@
 import ./branching { Program }
 import ./estimate { no_panels, total_gap }
 import ./layout { Budget, Slot }
-import ./reverberation { Band }
 import ./room { Room }
 import ./simplex { Bounds, Constraint, Term }
-import ./units { band_count, Money, Sabins }
+import ./units { Band, band_count, Money, Sabins }
 
 // A quantity that can be minimized. It's `base`, plus `scale` times the sum of `terms`, and it's
 // always a multiple of `step`. Those are in its Decimal's smallest units.

@@ -1,8 +1,6 @@
 // Turns a hall's absorption into its reverberation time, and a range of times back into absorption.
 import ./catalog { Formula, Range }
-import ./units { band_count, CubicMeters, Sabins, Seconds, SquareMeters }
-
-pub type Band = Int where 0 <= it < band_count
+import ./units { Band, CubicMeters, Sabins, Seconds, SquareMeters }
 
 // All that the formulas need, apart from the absorption. Panels change none of it.
 pub data Enclosure { formula: Formula, volume: CubicMeters, area: SquareMeters }

@@ -1,12 +1,11 @@
 // A hall that has been measured and looked up in the catalog, which is all that's needed to
 // estimate it. It's made for each request, so it always has the catalog's current values.
-import arrays
 import error
 import ./catalog { Catalog, Coefficient, Kind, Panel, Target }
 import ./hall { Attendance, check_distinct, Count, flaw, Hall, Surface }
 import ./reverberation { Enclosure, Window }
 import ./survey { survey }
-import ./units { band_count, Sabins, SquareMeters }
+import ./units { band_count, by_band, Sabins, SquareMeters }
 
 pub type Absorption = [Sabins; band_count]
 
@@ -87,7 +86,7 @@ pub fn room_for(hall: Hall, catalog: Catalog) -> Room {
     finishes.push(finish_for(surface, measured.areas[at], catalog, "surfaces[{at}]"))
   }
 
-  by_surfaces: Absorption = arrays.filled_by(band => {
+  by_surfaces: Absorption = by_band(band => {
     finishes.sum(finish => absorbed(finish.area, finish.absorption[band]))
   })
 
@@ -129,14 +128,13 @@ fn case_for(
   some(:target(target)) =
     catalog.get(attendance.target) else fail not_in_catalog("{field}.target", :target)
 
-  absorption: Absorption = arrays.filled_by(band => {
+  absorption: Absorption = by_band(band => {
     by_people = Sabins.from_decimal(occupant.absorption[band] * attendance.people, :down)
       else panic("a crowd's size is limited")
     by_surfaces[band] + by_people
   })
 
-  windows: [Window; band_count] =
-    arrays.filled_by(band => enclosure.window(band, target.bands[band]))
+  windows: [Window; band_count] = by_band(band => enclosure.window(band, target.bands[band]))
   Case { attendance, target, absorption, windows }
 }
 

@@ -1,4 +1,3 @@
-import arrays
 import server/store
 import ./catalog { Catalog, Formula, Material, Method, Occupant, Panel, Range, Target }
 import ./estimate { estimate }
@@ -6,7 +5,7 @@ import ./examples
 import ./hall { Attendance, Hall, Part, Permit, Surface }
 import ./room { room_for }
 import ./shapes { Cuboid, Face }
-import ./units { Fraction, Seconds, SquareMeters }
+import ./units { by_band, Fraction, Seconds, SquareMeters }
 
 const ample_work = 100_000_000
 
@@ -103,7 +102,7 @@ fn World.catalog(self) -> Catalog {
   var catalog: Catalog = store.Table()
   catalog.put("formula", :formula(Formula { method: @method, constant: 0.161, air: [0; 6] }))
   catalog.put("person", :occupant(Occupant { absorption: [0.2; 6] }))
-  catalog.put("target", :target(Target { bands: arrays.filled_by(band => @range(band)) }))
+  catalog.put("target", :target(Target { bands: by_band(band => @range(band)) }))
   catalog.put("hard", :material(Material { absorption: [0.05; 6], protected: false }))
   for at in 0..2 {
     (wall, panel) = (@walls[at], @panels[at])
@@ -113,7 +112,7 @@ fn World.catalog(self) -> Catalog {
     }))
 
     catalog.put("panel-{at}", :panel(Panel {
-      absorption: arrays.filled_by(band => Fraction.units(100 * panel.tenths[band])),
+      absorption: by_band(band => Fraction.units(100 * panel.tenths[band])),
       area: SquareMeters.units(10_000 + 2500 * panel.area),
       price: Money(panel.price),
     }))

@@ -4,6 +4,12 @@
 pub const band_count = 6
 pub const band_hz: [Int; band_count] = [125, 250, 500, 1000, 2000, 4000]
 
+pub type Band = Int where 0 <= it < band_count
+
+pub fn by_band<T: Owned>(value_in: fn(Band) -> T) -> [T; band_count] {
+  [value_in(0), value_in(1), value_in(2), value_in(3), value_in(4), value_in(5)]
+}
+
 pub type Fraction = Decimal(3)
 pub type Seconds = Decimal(3)
 pub type Meters = Decimal(2)
