@@ -77,8 +77,9 @@ of six values is for the bands at 125, 250, 500, 1000, 2000 and 4000 Hz.
 
 **A proposal** is the cheapest layout that passes. If none within the budget does, it's the cheapest
 with the least `absorption_gap`, which is the square meters of absorption that are lacking or in
-excess, added up over the misses. The search stops after about a second of work. If it hasn't ruled
-out every better layout by then, it returns the best that it found, with `is_best` false.
+excess, added up over the misses. The search does a fixed amount of work, which takes well under a
+second. If it hasn't ruled out every better layout by then, it returns the best that it found, with
+`is_best` false.
 
 Both formulas suppose that sound is spread evenly, so they don't show a dome's focusing, a distinct
 echo, or the effect of where on a surface the panels go.

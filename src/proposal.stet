@@ -15,7 +15,7 @@ pub data Proposal is Json {
   after: Estimate,
 }
 
-// A search that uses all of this takes about a second.
+// A search that uses all of this takes a few tenths of a second.
 const usual_work = 500_000_000
 
 pub fn propose(room: Room, budget: Budget, max_work: Int = usual_work) -> Proposal {
