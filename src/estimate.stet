@@ -29,15 +29,15 @@ pub data Miss is Json {
 
 pub const no_panels: Absorption = [0; band_count]
 
-spec fn is_met(case: Case, estimated: CaseEstimate, band: Band) -> Bool {
-  case.target.bands[band].min <= estimated.seconds[band] <= case.target.bands[band].max
+spec fn is_met(case: Case, times: [Seconds; band_count], band: Band) -> Bool {
+  case.target.bands[band].min <= times[band] <= case.target.bands[band].max
 }
 
-spec fn is_listed(case: Case, estimated: CaseEstimate, band: Band, misses: [Miss]) -> Bool {
+spec fn is_listed(case: Case, times: [Seconds; band_count], band: Band, misses: [Miss]) -> Bool {
   any miss in misses {
     miss.attendance == case.attendance.name
       and miss.hz == band_hz[band]
-      and miss.seconds == estimated.seconds[band]
+      and miss.seconds == times[band]
   }
 }
 
@@ -47,11 +47,11 @@ pub spec fn Estimate.judges(self, room: Room) -> Bool {
   @cases.size == room.cases.size
     and (every at, case in room.cases { @cases[at].attendance == case.attendance.name })
     and @passes == (every at, case in room.cases {
-      every band in 0..band_count { is_met(case, @cases[at], band) }
+      every band in 0..band_count { is_met(case, @cases[at].seconds, band) }
     })
     and every at, case in room.cases {
       every band in 0..band_count {
-        is_met(case, @cases[at], band) or is_listed(case, @cases[at], band, @misses)
+        is_met(case, @cases[at].seconds, band) or is_listed(case, @cases[at].seconds, band, @misses)
       }
     }
 }
@@ -59,6 +59,7 @@ pub spec fn Estimate.judges(self, room: Room) -> Bool {
 // `added` is the absorption that panels add, beyond that of the finishes that they hide.
 pub fn estimate(room: Room, added: Absorption) -> Estimate {
   claim result.judges(room)
+  claim result.absorption_gap == total_gap(room, added)
 
   var cases = List<CaseEstimate>(), misses = List<Miss>()
   for case in room.cases {
@@ -92,6 +93,11 @@ fn estimate_case(enclosure: Enclosure, case: Case, added: Absorption) -> CaseEst
 }
 
 fn misses_in(case: Case, times: [Seconds; band_count], added: Absorption) -> List<Miss> {
+  claim result.is_empty() == every band in 0..band_count { is_met(case, times, band) }
+  claim every band in 0..band_count {
+    is_met(case, times, band) or is_listed(case, times, band, result)
+  }
+
   var misses = List<Miss>()
   for band in 0..band_count {
     (seconds, target) = (times[band], case.target.bands[band])
