@@ -1,9 +1,10 @@
-// The files in example/, which README.md walks through, for other tests to use.
+// The files in example/, which README.md walks through, and a plainer hall, for other tests to use.
 
 import json
 import server/store
 import ./catalog { Catalog, Entry }
-import ./hall { Hall }
+import ./hall { Attendance, Hall, Part, Surface }
+import ./shapes { Face, Shape }
 
 const entry_files = embed "../example/catalog/"
 pub const hall_json: Str = embed "../example/hall.json"
@@ -19,4 +20,19 @@ pub fn catalog() -> Catalog {
   var stocked: Catalog = store.Table()
   for (name, entry) in entries() { stocked.put(name, json.decode<Entry>(entry)) }
   stocked
+}
+
+// A hall of one part, with plaster on every face. It only names entries of the example catalog.
+pub fn plastered(name: Str, shape: Shape) -> Hall {
+  surfaces = Face.all.filter(face => shape.area(face) is not none).map(face => {
+    Surface { name: face.name, part: "only", face, material: "plaster", area: none }
+  })
+
+  Hall {
+    name,
+    formula: "sabine",
+    parts: [Part { name: "only", shape }],
+    surfaces,
+    attendances: [Attendance { name: "one", people: 1, occupant: "seated", target: "sermon" }],
+  }
 }

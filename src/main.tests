@@ -1,10 +1,12 @@
 // These tests run the real server on a simulated network, disk and clock.
+import json
 import tasks
 import server/access_test { Customer }
 import server/request_search
 import server/scenarios { Reply, TestClient, anonymous, as_user, day, kill, start, wait }
 import server/two_worlds
 import ./examples
+import ./shapes { Cuboid, Cylinder, Dome, Shape }
 
 fn with_server(scenario: fn()) {
   scenarios.run(main, settings: ["ADMIN_NAME=ayse", "ADMIN_PASSWORD=ayse password"], scenario)
@@ -271,6 +273,42 @@ fn niche(name: Str) -> Text {
     + `{"name":"NAME","part":"a","face":"cut","material":"plaster"}],"attendances":[`
     + `{"name":"NAME","people":1,"occupant":"seated","target":"sermon"}]}`
   body.replace("NAME", name)
+}
+
+// The access test below notes that it couldn't try some `shape`. When it changes a hall's shape it
+// keeps just one surface, which can't cover any hall. So this test tries each shape in its place.
+test "a hall of any shape is only its architect's" with scenarios {
+  shapes: List<Shape> = [
+    :box(Cuboid { length: 4, width: 3, height: 2 }),
+    :cylinder(Cylinder { radius: 2, height: 3 }),
+    :cylinder(Cylinder { radius: 2, height: 3, half: true }),
+    :dome(Dome { radius: 2, rise: 1 }),
+    :dome(Dome { radius: 2, rise: 1, half: true }),
+  ]
+
+  with_server(() => {
+    (ayse, ann, bo) = (stock_catalog(), sign_up("ann"), sign_up("bo"))
+    for shape in shapes {
+      body = json.encode(examples.plastered("first", shape))
+      revised = json.encode(examples.plastered("second", shape))
+      hall = "/halls/{ann.post("/halls", body).text_at("id")}"
+      expect anonymous().post("/halls", body).status() == 401
+      for (outsider, status) in [(bo, 404), (ayse, 404), (anonymous(), 401)] {
+        expect outsider.put(hall, revised).status() == status
+        expect outsider.delete(hall).status() == status
+        for path in [hall, "{hall}/estimate", "{hall}/proposal?budget=0"] {
+          expect outsider.get(path).status() == status
+        }
+      }
+
+      expect ann.get(hall).body == body
+      expect ann.put(hall, revised).status() == 200 and ann.get(hall).body == revised
+    }
+
+    expect ann.get("/halls").int_at("items.size") == shapes.size
+    expect bo.get("/halls").int_at("items.size") == 0
+    expect ayse.get("/halls").int_at("items.size") == 0
+  })
 }
 
 test "nobody else can tell that Ann has a hall" with scenarios {
