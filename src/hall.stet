@@ -49,11 +49,22 @@ pub fn flaw(field: Str, take reason: error.Sentence) -> error.Error {
   error.with_field(error.bad_request(reason, code: "invalid_hall"), field)
 }
 
+pub spec fn are_distinct(names: [Text]) -> Bool {
+  every at, name in names {
+    every earlier in 0..at { names[earlier] != name }
+  }
+}
+
 // Fails if a name comes twice. `field` is the path to the list that they're from.
 pub fn check_distinct(field: Str, names: [Text]) {
+  claim succeeds == are_distinct(names)
+
   var seen = Set<Text>()
   for at, name in names {
+    invariant every other: Text { seen.has(other) == names[..at].has(other) }
+
     if seen.has(name) {
+      prove any earlier in 0..at { names[earlier] == names[at] }
       fail flaw("{field}[{at}]", "has the same name as an earlier one")
     }
 

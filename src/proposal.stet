@@ -2,7 +2,7 @@
 import json { Json }
 import ./estimate { Estimate, estimate, no_panels }
 import ./layout { Budget, fits_surfaces, keeps_to_permits, Placement, spares_protected }
-import ./room { Room }
+import ./room { Absorption, Room }
 import ./search { search }
 import ./units { Money }
 
@@ -24,7 +24,8 @@ pub fn propose(room: Room, budget: Budget, max_work: Int = usual_work) -> Propos
   claim keeps_to_permits(room, result.panels)
   claim result.cost.units == result.panels.sum(placement => placement.cost.units)
   claim result.cost <= budget
-  claim result.before.judges(room) and result.after.judges(room)
+  claim result.before.judges(room, no_panels)
+  claim any added: Absorption { result.after.judges(room, added) }
   claim result.after.absorption_gap <= result.before.absorption_gap
 
   found = search(room, budget, max_work)

@@ -11,6 +11,13 @@ pub fn Enclosure.time(self, band: Band, absorption: Sabins) -> Seconds {
     else panic("every surface absorbs something")
 }
 
+// The same for claims, whose sums are in the smallest units of Sabins, and have no limit.
+pub spec fn Enclosure.has_time(self, band: Band, absorption: Int, seconds: Seconds) -> Bool {
+  Int.min_value() <= absorption <= Int.max_value()
+    and @time(band, Sabins.units(absorption)) returns _
+    and @time(band, Sabins.units(absorption)) == seconds
+}
+
 fn Enclosure.unrounded_time(self, band: Band, absorption: Sabins) -> F64 {
   (volume, area) = (F64(@volume), F64(@area))
   by_surfaces = match @formula.method {

@@ -2,18 +2,22 @@
 // estimate it. It's made for each request, so it always has the catalog's current values.
 import error
 import ./catalog { Catalog, Coefficient, Kind, Panel, Target }
-import ./hall { Attendance, check_distinct, Count, flaw, Hall, Surface }
+import ./hall { are_distinct, Attendance, check_distinct, Count, flaw, Hall, Surface }
 import ./reverberation { Enclosure, Window }
 import ./survey { survey }
 import ./units { band_count, by_band, Sabins, SquareMeters }
 
 pub type Absorption = [Sabins; band_count]
 
-pub data Room {
-  enclosure: Enclosure,
-  finishes: List<Finish>,  // One for each of the hall's surfaces.
-  cases: List<Case>,       // One for each of its attendances.
+pub type Room {
+  pub readonly enclosure: Enclosure,
+  pub readonly finishes: List<Finish>,  // One for each of the hall's surfaces.
+  pub readonly cases: List<Case>,       // One for each of its attendances.
 }
+  // A reply refers to these by name.
+  claim are_distinct(@cases.map(case => case.attendance.name))
+  claim are_distinct(@finishes.map(finish => finish.name))
+  claim every finish in @finishes { are_distinct(finish.permits.map(permit => permit.name)) }
 
 pub type FinishArea = SquareMeters where it >= 0
 
@@ -100,6 +104,7 @@ pub fn room_for(hall: Hall, catalog: Catalog) -> Room {
 
 fn finish_for(surface: Surface, area: SquareMeters, catalog: Catalog, field: Str) -> Finish {
   claim if succeeds { is_finish_of(result, surface, catalog) }
+  claim if succeeds { are_distinct(result.permits.map(permit => permit.name)) }
 
   some(:material(material)) =
     catalog.get(surface.material) else fail not_in_catalog("{field}.material", :material)

@@ -1,5 +1,5 @@
 // Measures a hall. Parts have no positions, so its joins are what says where they meet.
-import ./hall { check_distinct, flaw, Hall, Part }
+import ./hall { are_distinct, check_distinct, flaw, Hall, Part }
 import ./shapes { Face }
 import ./units { CubicMeters, SquareMeters }
 
@@ -11,6 +11,8 @@ type FaceId = (Int, Face)
 
 // Fails unless the parts make one room, whose surfaces cover all that encloses it exactly once.
 pub fn survey(hall: Hall) -> Survey {
+  claim if succeeds { are_distinct(hall.surfaces.map(surface => surface.name)) }
+
   check_distinct("parts", hall.parts.map(part => part.name))
   check_distinct("surfaces", hall.surfaces.map(surface => surface.name))
 
