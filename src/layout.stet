@@ -1,7 +1,7 @@
 // Where panels may go, and the check that a layout of them has to pass before it's proposed.
 import json { Json }
 import ./room { absorbed, Absorption, Finish, PermittedPanel, Room }
-import ./units { band_count, by_band, Money, SquareMeters }
+import ./units { Band, band_count, by_band, Money, SquareMeters }
 
 pub type Budget = Money where 0 <= it <= 1_000_000_000_000
 
@@ -46,6 +46,21 @@ pub spec fn keeps_to_permits(room: Room, placements: [Placement]) -> Bool {
             and placement.cost.units == placement.count * permit.panel.price.units
         }
       }
+  }
+}
+
+// A placement's panels absorb in place of the finish that they hide. This is in the smallest units
+// of Sabins.
+spec fn absorption_from(room: Room, placement: Placement, band: Band) -> Int {
+  finish = room.finishes.first_where(each => each.name == placement.surface) else return 0
+  permit = finish.permits.first_where(each => each.name == placement.panel) else return 0
+  placement.area.units * (permit.panel.absorption[band].units - finish.absorption[band].units)
+}
+
+// `added` is just what these placements add to the room.
+pub spec fn adds_exactly(room: Room, placements: [Placement], added: Absorption) -> Bool {
+  every band in 0..band_count {
+    added[band].units == placements.sum(placement => absorption_from(room, placement, band))
   }
 }
 
@@ -94,7 +109,20 @@ pub data Slot {
   gain: Absorption,  // What one panel adds. It's negative where it hides something more absorbent.
 }
 
+// It's one of the room's permits, and has that panel's true gain.
+pub spec fn Slot.is_in(self, room: Room) -> Bool {
+  @finish < room.finishes.size
+    and room.finishes[@finish].permits.has(@permit)
+    and every band in 0..band_count {
+      hidden = room.finishes[@finish].absorption[band]
+      @gain[band].units
+        == @permit.panel.area.units * (@permit.panel.absorption[band].units - hidden.units)
+    }
+}
+
 pub fn slots_in(room: Room, budget: Budget) -> List<Slot> {
+  claim every slot in result { slot.is_in(room) }
+
   var slots = List<Slot>()
   for at, finish in room.finishes {
     if finish.is_protected { continue }
@@ -115,10 +143,26 @@ pub fn slots_in(room: Room, budget: Budget) -> List<Slot> {
   slots
 }
 
-// `counts` has a count for each slot, here and below.
+// `counts` has a count for each slot, here and below. This adds up the first `size` of them.
+spec fn total_gain(slots: [Slot], counts: [Int], size: Int, band: Band) -> Int {
+  if size <= 0 or size > slots.size or size > counts.size { return 0 }
+  total_gain(slots, counts, size - 1, band) + slots[size - 1].gain[band].units * counts[size - 1]
+}
+
 pub fn placements_for(room: Room, slots: [Slot], counts: [Int]) -> List<Placement> {
+  proved require every slot in slots { slot.is_in(room) }
+  claim every band in 0..band_count {
+    result.sum(placement => absorption_from(room, placement, band))
+      == total_gain(slots, counts, slots.size, band)
+  }
+
   var placements = List<Placement>()
   for at, slot in slots {
+    invariant every band in 0..band_count {
+      placements.sum(placement => absorption_from(room, placement, band))
+        == total_gain(slots, counts, at, band)
+    }
+
     count = counts[at]
     if count == 0 { continue }
     placements.push(Placement {
@@ -134,8 +178,16 @@ pub fn placements_for(room: Room, slots: [Slot], counts: [Int]) -> List<Placemen
 }
 
 pub fn added_by(slots: [Slot], counts: [Int]) -> Absorption {
+  claim every band in 0..band_count {
+    result[band].units == total_gain(slots, counts, slots.size, band)
+  }
+
   var added: Absorption = [0; band_count]
   for at, slot in slots {
+    invariant every band in 0..band_count {
+      added[band].units == total_gain(slots, counts, at, band)
+    }
+
     for band in 0..band_count { added[band] += slot.gain[band] * counts[at] }
   }
 

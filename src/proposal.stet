@@ -1,7 +1,9 @@
 // What an architect is told to buy, and how the hall sounds before and after.
 import json { Json }
 import ./estimate { Estimate, estimate, no_panels }
-import ./layout { Budget, fits_surfaces, keeps_to_permits, Placement, spares_protected }
+import ./layout {
+  adds_exactly, Budget, fits_surfaces, keeps_to_permits, Placement, spares_protected,
+}
 import ./room { Absorption, Room }
 import ./search { search }
 import ./units { Money }
@@ -25,8 +27,19 @@ pub fn propose(room: Room, budget: Budget, max_work: Int = usual_work) -> Propos
   claim result.cost.units == result.panels.sum(placement => placement.cost.units)
   claim result.cost <= budget
   claim result.before.judges(room, no_panels)
-  claim any added: Absorption { result.after.judges(room, added) }
+  claim any added: Absorption {
+    adds_exactly(room, result.panels, added) and result.after.judges(room, added)
+  }
+
   claim result.after.absorption_gap <= result.before.absorption_gap
+
+  // Nobody is told to buy panels that don't help.
+  claim result.panels.is_empty() or result.after.absorption_gap < result.before.absorption_gap
+  claim every name: Text {
+    result.skipped_as_protected.has(name) == any finish in room.finishes {
+      finish.name == name and finish.is_protected and not finish.permits.is_empty()
+    }
+  }
 
   found = search(room, budget, max_work)
   skipped = room.finishes.filter(finish => finish.is_protected and not finish.permits.is_empty())

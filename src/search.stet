@@ -4,10 +4,10 @@
 // The linear program only suggests layouts. Each is judged in exact arithmetic, and is kept only if
 // `is_allowed` passes it, so a slip in the floats can cost a better answer but can't break a rule.
 import ./branching { Tree }
-import ./estimate { no_panels, total_gap }
+import ./estimate { no_panels, room_gap, total_gap }
 import ./layout {
-  added_by, Budget, fits_surfaces, is_allowed, keeps_to_permits, Placement, placements_for, Slot,
-  slots_in, spares_protected,
+  added_by, adds_exactly, Budget, fits_surfaces, is_allowed, keeps_to_permits, Placement,
+  placements_for, Slot, slots_in, spares_protected,
 }
 import ./relaxation { relax }
 import ./room { Absorption, Room }
@@ -15,15 +15,17 @@ import ./units { Money, Sabins }
 
 pub data Plan { placements: List<Placement>, added: Absorption, gap: Sabins, cost: Money }
 
-// The plan keeps every rule, its totals are true, and it's no worse than doing nothing.
+// The plan keeps every rule, its totals are true, and any panels do better than none.
 pub spec fn Plan.is_sound(self, room: Room, budget: Budget) -> Bool {
   spares_protected(room, @placements)
     and fits_surfaces(room, @placements)
     and keeps_to_permits(room, @placements)
     and @cost.units == @placements.sum(placement => placement.cost.units)
     and @cost <= budget
-    and @gap == total_gap(room, @added)
-    and @gap <= total_gap(room, no_panels)
+    and adds_exactly(room, @placements, @added)
+    and @gap.units == room_gap(room, @added)
+    and @gap.units <= room_gap(room, no_panels)
+    and (@placements.is_empty() or @gap.units < room_gap(room, no_panels))
 }
 
 // `is_best` is false if the work ran out before every better plan had been ruled out.
@@ -75,6 +77,7 @@ fn Plan.measure(self, goal: Goal) -> Int {
 }
 
 fn consider(room: Room, budget: Budget, slots: [Slot], counts: [Int], edit best: Plan) {
+  proved require every slot in slots { slot.is_in(room) }
   proved require best.is_sound(room, budget)
   claim best.is_sound(room, budget)
 
