@@ -36,7 +36,27 @@ fn Enclosure.unrounded_time(self, band: Band, absorption: Sabins) -> F64 {
 // The amounts of absorption that meet a target. Both ends are included.
 pub data Window { least: Sabins, most: Sabins }
 
+// At `least` the time comes down to the range's `max`, and just past `most` it's under its `min`.
+// That makes it the whole window as long as more absorption never lengthens a time, which is
+// tested.
+pub spec fn Window.is_for(self, enclosure: Enclosure, band: Band, range: Range) -> Bool {
+  enclosure.is_threshold(band, @least.units, range.max.units)
+    and enclosure.is_threshold(band, @most.units + 1, range.min.units - 1)
+}
+
+// The time is at most `limit` milliseconds with this much absorption, and isn't with any less by
+// one unit. No hall has less than one unit, or needs `ample_absorption`.
+spec fn Enclosure.is_threshold(self, band: Band, absorption: Int, limit: Int) -> Bool {
+  1 <= absorption <= ample_absorption.units
+    and (absorption == ample_absorption.units
+      or if @time(band, Sabins.units(absorption)) returns time { time.units <= limit })
+    and (absorption == 1
+      or if @time(band, Sabins.units(absorption - 1)) returns time { time.units > limit })
+}
+
 pub fn Enclosure.window(self, band: Band, range: Range) -> Window {
+  claim result.is_for(self, band, range)
+
   Window {
     least: @least_absorption(band, range.max),
     most: @least_absorption(band, range.min - 0.001) - Sabins.units(1),
@@ -54,8 +74,16 @@ const ample_absorption: Sabins = 4_000_000_000
 // Returns the least absorption whose time is at most `limit`. It bisects, and doesn't invert the
 // formula, so that it agrees with `time` on which way a borderline case rounds.
 fn Enclosure.least_absorption(self, band: Band, limit: Seconds) -> Sabins {
+  claim @is_threshold(band, result.units, limit.units)
+
   var too_little = 0, enough = ample_absorption.units
   while enough - too_little > 1 {
+    invariant 0 <= too_little < enough <= ample_absorption.units
+    invariant enough == ample_absorption.units
+      or if @time(band, Sabins.units(enough)) returns time { time <= limit }
+    invariant too_little == 0
+      or if @time(band, Sabins.units(too_little)) returns time { time > limit }
+
     middle = too_little + (enough - too_little) / 2
     time = Seconds.from_float(@unrounded_time(band, Sabins.units(middle)), :half_up)
 

@@ -23,23 +23,42 @@ test "the air adds 4mV in its own band" {
 
 type Side = Int where 1 <= it <= 1000
 
+fn cube_of(formula: Formula, side: Side) -> Enclosure {
+  Enclosure { formula, volume: CubicMeters(side.pow(3)), area: SquareMeters(6 * side * side) }
+}
+
+// Absorption, in thousandths of a hall's area. A crowd can take it past the whole.
+type Share = Int where 1 <= it <= 2000
+
+// The proof of a window only covers its two ends, so this is what vouches for the rest of it.
+test "more absorption never lengthens a time" (
+  formula: Formula,
+  side: Side,
+  band: Band,
+  share: Share,
+) {
+  cube = cube_of(formula, side)
+  absorption = Sabins.units(cube.area.units * share)
+  for power in 0..16 {
+    more = absorption + Sabins.units(10.pow(power))
+    expect cube.time(band, more) <= cube.time(band, absorption)
+  }
+}
+
 test "a window ends just where the time leaves the range" (
   formula: Formula,
   side: Side,
   band: Band,
   a: TargetTime,
   b: TargetTime,
+  share: Share,
 ) {
-  cube = Enclosure {
-    formula,
-    volume: CubicMeters(side.pow(3)),
-    area: SquareMeters(6 * side * side),
-  }
-
+  cube = cube_of(formula, side)
   range = Range { min: min(a, b), max: max(a, b) }
   window = cube.window(band, range)
   step = Sabins.units(1)
-  for absorption in [window.least - step, window.least, window.most, window.most + step] {
+  anywhere = Sabins.units(cube.area.units * share)
+  for absorption in [window.least - step, window.least, window.most, window.most + step, anywhere] {
     // A hall's surfaces absorb at least a thousandth of the sound.
     if absorption.units < cube.area.units { continue }
     is_met = range.min <= cube.time(band, absorption) <= range.max

@@ -39,11 +39,12 @@ pub data Case {
   windows: [Window; band_count],
 }
 
-// A finish has its surface's name and permits, at the catalog's sizes and prices, and is protected
-// if either the architect or the catalog says so.
+// A finish has its surface's name and permits, and the catalog's values for its material and those
+// panels. It's protected if either the architect or the catalog says so.
 spec fn is_finish_of(finish: Finish, surface: Surface, catalog: Catalog) -> Bool {
   finish.name == surface.name
     and catalog.get(surface.material) is some(:material(material))
+    and finish.absorption == material.absorption
     and finish.is_protected == (surface.protected or material.protected)
     and finish.permits.size == surface.panels.size
     and every at, permit in surface.panels {
@@ -54,10 +55,46 @@ spec fn is_finish_of(finish: Finish, surface: Surface, catalog: Catalog) -> Bool
     }
 }
 
-spec fn is_case_of(case: Case, attendance: Attendance, catalog: Catalog) -> Bool {
+spec fn is_absorbed_by(absorption: Absorption, finishes: [Finish]) -> Bool {
+  every band in 0..band_count {
+    absorption[band].units
+      == finishes.sum(finish => finish.area.units * finish.absorption[band].units)
+  }
+}
+
+// A case has its attendance's target, the windows for that, and the absorption of its people and
+// the surfaces.
+spec fn is_case_of(
+  case: Case,
+  attendance: Attendance,
+  enclosure: Enclosure,
+  by_surfaces: Absorption,
+  catalog: Catalog,
+) -> Bool {
   case.attendance == attendance
     and catalog.get(attendance.target) is some(:target(target))
     and case.target == target
+    and catalog.get(attendance.occupant) is some(:occupant(occupant))
+    and every band in 0..band_count {
+      by_people = attendance.people * occupant.absorption[band].units * 10_000  // 3 places to 7
+      case.absorption[band].units == by_surfaces[band].units + by_people
+        and case.windows[band].is_for(enclosure, band, target.bands[band])
+    }
+}
+
+// Everything in the room comes from this hall and this catalog.
+pub spec fn Room.is_of(self, hall: Hall, catalog: Catalog) -> Bool {
+  catalog.get(hall.formula) is some(:formula(formula))
+    and @enclosure.formula == formula
+    and @enclosure.area.units == @finishes.sum(finish => finish.area.units)
+    and @finishes.size == hall.surfaces.size
+    and (every at, surface in hall.surfaces { is_finish_of(@finishes[at], surface, catalog) })
+    and @cases.size == hall.attendances.size
+    and any by_surfaces: Absorption {
+      is_absorbed_by(by_surfaces, @finishes) and every at, attendance in hall.attendances {
+        is_case_of(@cases[at], attendance, @enclosure, by_surfaces, catalog)
+      }
+    }
 }
 
 // Each permit is a dimension of the search for a proposal.
@@ -65,16 +102,7 @@ const max_permits = 100
 
 // Fails with 400 if the hall contradicts itself, and with 409 if the catalog lacks what it names.
 pub fn room_for(hall: Hall, catalog: Catalog) -> Room {
-  claim if succeeds {
-    result.finishes.size == hall.surfaces.size
-      and every at, surface in hall.surfaces { is_finish_of(result.finishes[at], surface, catalog) }
-  }
-
-  claim if succeeds {
-    result.cases.size == hall.attendances.size and every at, attendance in hall.attendances {
-      is_case_of(result.cases[at], attendance, catalog)
-    }
-  }
+  claim if succeeds { result.is_of(hall, catalog) }
 
   measured = survey(hall)
   check_distinct("attendances", hall.attendances.map(attendance => attendance.name))
@@ -87,6 +115,16 @@ pub fn room_for(hall: Hall, catalog: Catalog) -> Room {
 
   var finishes = List<Finish>()
   for at, surface in hall.surfaces {
+    invariant finishes.size == at
+    invariant every done in 0..at {
+      is_finish_of(finishes[done], hall.surfaces[done], catalog)
+        and finishes[done].area == measured.areas[done]
+        and are_distinct(finishes[done].permits.map(permit => permit.name))
+    }
+
+    invariant finishes.sum(finish => finish.area.units)
+      == measured.areas[..at].sum(area => area.units)
+
     finishes.push(finish_for(surface, measured.areas[at], catalog, "surfaces[{at}]"))
   }
 
@@ -94,8 +132,14 @@ pub fn room_for(hall: Hall, catalog: Catalog) -> Room {
     finishes.sum(finish => absorbed(finish.area, finish.absorption[band]))
   })
 
+  prove is_absorbed_by(by_surfaces, finishes)
   var cases = List<Case>()
   for at, attendance in hall.attendances {
+    invariant cases.size == at
+    invariant every done in 0..at {
+      is_case_of(cases[done], hall.attendances[done], enclosure, by_surfaces, catalog)
+    }
+
     cases.push(case_for(attendance, enclosure, by_surfaces, catalog, "attendances[{at}]"))
   }
 
@@ -103,7 +147,10 @@ pub fn room_for(hall: Hall, catalog: Catalog) -> Room {
 }
 
 fn finish_for(surface: Surface, area: SquareMeters, catalog: Catalog, field: Str) -> Finish {
-  claim if succeeds { is_finish_of(result, surface, catalog) }
+  claim if succeeds {
+    is_finish_of(result, surface, catalog) and result.area == area
+  }
+
   claim if succeeds { are_distinct(result.permits.map(permit => permit.name)) }
 
   some(:material(material)) =
@@ -128,6 +175,10 @@ fn case_for(
   catalog: Catalog,
   field: Str,
 ) -> Case {
+  claim if succeeds {
+    is_case_of(result, attendance, enclosure, by_surfaces, catalog)
+  }
+
   some(:occupant(occupant)) =
     catalog.get(attendance.occupant) else fail not_in_catalog("{field}.occupant", :occupant)
   some(:target(target)) =

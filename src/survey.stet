@@ -12,6 +12,7 @@ type FaceId = (Int, Face)
 // Fails unless the parts make one room, whose surfaces cover all that encloses it exactly once.
 pub fn survey(hall: Hall) -> Survey {
   claim if succeeds { are_distinct(hall.surfaces.map(surface => surface.name)) }
+  claim if succeeds { result.areas.size == hall.surfaces.size }
 
   check_distinct("parts", hall.parts.map(part => part.name))
   check_distinct("surfaces", hall.surfaces.map(surface => surface.name))
