@@ -4,7 +4,7 @@ import error
 import ./catalog { Catalog, Coefficient, Kind, Panel, Target }
 import ./hall { are_distinct, Attendance, check_distinct, Count, flaw, Hall, Surface }
 import ./reverberation { Enclosure, Window }
-import ./survey { survey }
+import ./survey { are_areas_of, cover_every_face, survey }
 import ./units { band_count, by_band, Sabins, SquareMeters }
 
 pub type Absorption = [Sabins; band_count]
@@ -82,11 +82,18 @@ spec fn is_case_of(
     }
 }
 
-// Everything in the room comes from this hall and this catalog.
+spec fn Room.areas(self) -> [SquareMeters] {
+  @finishes.map(finish => SquareMeters.units(finish.area.units))
+}
+
+// Everything in the room but its volume comes from this hall and this catalog. Only a function's
+// own claim can add up the parts' volumes, since a spec can't suppose that those calls return.
 pub spec fn Room.is_of(self, hall: Hall, catalog: Catalog) -> Bool {
   catalog.get(hall.formula) is some(:formula(formula))
     and @enclosure.formula == formula
     and @enclosure.area.units == @finishes.sum(finish => finish.area.units)
+    and are_areas_of(@areas(), hall)
+    and cover_every_face(@areas(), hall)
     and @finishes.size == hall.surfaces.size
     and (every at, surface in hall.surfaces { is_finish_of(@finishes[at], surface, catalog) })
     and @cases.size == hall.attendances.size
@@ -103,6 +110,9 @@ const max_permits = 100
 // Fails with 400 if the hall contradicts itself, and with 409 if the catalog lacks what it names.
 pub fn room_for(hall: Hall, catalog: Catalog) -> Room {
   claim if succeeds { result.is_of(hall, catalog) }
+  claim if succeeds {
+    result.enclosure.volume == hall.parts.sum(part => part.shape.volume())
+  }
 
   measured = survey(hall)
   check_distinct("attendances", hall.attendances.map(attendance => attendance.name))
@@ -143,6 +153,7 @@ pub fn room_for(hall: Hall, catalog: Catalog) -> Room {
     cases.push(case_for(attendance, enclosure, by_surfaces, catalog, "attendances[{at}]"))
   }
 
+  prove finishes.map(finish => SquareMeters.units(finish.area.units)) == measured.areas
   Room { enclosure, finishes, cases }
 }
 

@@ -35,6 +35,8 @@ pub fn Shape.volume(self) -> CubicMeters {
 
 // Returns none if the shape has no such face.
 pub fn Shape.area(self, face: Face) -> SquareMeters? {
+  claim if result is some(area) { area >= 0 }
+
   match self {
     :box(box) => box.area(face)
     :cylinder(cylinder) => cylinder.area(face)
@@ -85,7 +87,9 @@ fn circle(radius: Length) -> F64 { pi * F64(radius) * F64(radius) }
 
 fn rectangle(a: Length, b: Length) -> SquareMeters { SquareMeters.units(a.units * b.units) }
 
+type CurvedArea = SquareMeters where it >= 0
+
 // Rounding up could make room for a panel that doesn't fit.
-fn rounded_down(area: F64) -> SquareMeters {
+fn rounded_down(area: F64) -> CurvedArea {
   SquareMeters.from_float(area, :down) else panic("lengths are limited")
 }
