@@ -22,7 +22,7 @@ pub spec fn spares_protected(room: Room, placements: [Placement]) -> Bool {
   }
 }
 
-spec fn area_on(surface: Str, placements: [Placement]) -> Int {
+pub spec fn area_on(surface: Str, placements: [Placement]) -> Int {
   placements.sum(placement => if placement.surface == surface { placement.area.units } else { 0 })
 }
 

@@ -82,7 +82,7 @@ spec fn is_case_of(
     }
 }
 
-spec fn Room.areas(self) -> [SquareMeters] {
+pub spec fn Room.areas(self) -> [SquareMeters] {
   @finishes.map(finish => SquareMeters.units(finish.area.units))
 }
 
