@@ -37,6 +37,13 @@ pub fn read_hall(viewer: Viewer, stored: Private<Hall>) -> Hall? {
 
 // Someone else's hall gets 404, as if it didn't exist.
 pub fn hall(state: State, viewer: Viewer, id: Str) -> Hall {
+  claim succeeds
+    == (state.halls.row((viewer.reader.owner, id)) is some(row)
+      and row.owner == viewer.reader.owner)
+  claim if succeeds {
+    state.halls.row((viewer.reader.owner, id)) is some(row) and row.read(viewer.reader) == result
+  }
+
   stored = error.found(state.halls.get(viewer.key(id)))
   error.found(read_hall(viewer, stored))
 }

@@ -83,6 +83,10 @@ data SurfaceView is Json { name: Text, area: SquareMeters, protected: Bool }
 data EstimateView is Json { volume: CubicMeters, surfaces: List<SurfaceView>, estimate: Estimate }
 
 fn show_estimate(caller: SignedIn<Text>, request: Request, id: Str) -> EstimateView {
+  claim if succeeds {
+    last current_room(caller, _, id) returned room and result.estimate.judges(room, no_panels)
+  }
+
   room = current_room(caller, request, id)
   surfaces = room.finishes.map(finish => {
     SurfaceView { name: finish.name, area: finish.area, protected: finish.is_protected }
@@ -100,12 +104,35 @@ fn show_proposal(
   id: Str,
   spending: Spending,
 ) -> Proposal {
+  claim before propose(room, budget, _) {
+    budget == spending.budget
+      and last current_room(caller, _, id) returned current
+      and identical(room, current)
+  }
+
+  claim if succeeds {
+    any propose(_, _, _) returned proposal { identical(result, proposal) }
+  }
+
   room = current_room(caller, request, id)
   request.compute(() => propose(room, spending.budget))
 }
 
 // The hall and the catalog are read at one moment.
 fn current_room(caller: SignedIn<Text>, request: Request, id: Str) -> Room {
+  claim before room_for(hall, catalog) {
+    any access.hall(state, viewer, asked) returned stored {
+      viewer.architect() == caller.id
+        and asked == id
+        and identical(hall, stored)
+        and identical(catalog, state.catalog)
+    }
+  }
+
+  claim if succeeds {
+    any room_for(_, _) returned room { identical(result, room) }
+  }
+
   database.read(request, state => {
     room_for(access.hall(state, access.viewer_for(caller), id), state.catalog)
   })
