@@ -116,6 +116,43 @@ test "only an admin appoints and dismisses acousticians" with scenarios {
   })
 }
 
+test "a change to the catalog that races with its author's dismissal is saved or refused"
+    with scenarios {
+  with_server(() => {
+    (ayse, ann) = (admin(), sign_up("ann"))
+    _ = ayse.put("/acousticians/ann", "")
+    _ = ann.put("/catalog/old", tile)
+    statuses = simulate(only: [], () => tasks.map_index(3, i => match i {
+      0 => ayse.delete("/acousticians/ann").status()
+      1 => ann.put("/catalog/new", tile).status()
+      else => ann.delete("/catalog/old").status()
+    }))
+
+    expect statuses[0] == 204
+    expect (statuses[1], ann.get("/catalog/new").status()) is (201, 200) | (403, 404)
+    expect (statuses[2], ann.get("/catalog/old").status()) is (204, 404) | (403, 200)
+  })
+}
+
+test "a dismissed acoustician can't finish a change that they began before" with scenarios {
+  with_server(() => {
+    (ayse, ann) = (admin(), sign_up("ann"))
+    _ = ayse.put("/acousticians/ann", "")
+    statuses = tasks.map_index(2, i => {
+      if i == 0 {
+        return ann.with_slow_body(10s).put("/catalog/tile", tile).status()
+      }
+
+      wait(2s)
+      ayse.delete("/acousticians/ann").status()
+    })
+
+    // The dismissal cancels her open request, so it's only her retry that gets 403.
+    expect statuses == [503, 204] and ann.put("/catalog/tile", tile).status() == 403
+    expect ann.get("/catalog/tile").status() == 404
+  })
+}
+
 // Submits the example hall, and returns its path.
 fn submit(architect: TestClient) -> Text {
   "/halls/{architect.post("/halls", examples.hall_json).text_at("id")}"

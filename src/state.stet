@@ -31,13 +31,17 @@ pub State is saved_state.Stored {
 
     may_change =
       tx.role >= roles.acoustician or catalog.all_changes(before.catalog, (_, _, _) => false)
-    tx.guard_rule("only acousticians change the catalog", may_change)
+    kept_may_change = tx.keeps_rule("only acousticians change the catalog", may_change)
+    proved require kept_may_change
 
     only_own_halls = halls.all_changes(before.halls, ((owner, _), _, _) => owner == tx.user_id)
-    tx.guard_rule("an architect can change only their own halls", only_own_halls)
+    kept_only_own_halls =
+      tx.keeps_rule("an architect can change only their own halls", only_own_halls)
+    proved require kept_only_own_halls
 
     true_owner = halls.all_new_values(before.halls, row => row.owner, id => id == tx.user_id)
-    tx.guard_rule("a hall belongs to the architect who submitted it", true_owner)
+    kept_true_owner = tx.keeps_rule("a hall belongs to the architect who submitted it", true_owner)
+    proved require kept_true_owner
 
     within_limit = halls.count_under(tx.user_id) <= 500
     tx.guard_rule(

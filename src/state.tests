@@ -24,6 +24,19 @@ test "only acousticians change the catalog" {
   })
 }
 
+test "an acoustician or the admin may change the catalog, but nobody else's hall" {
+  var tx = saved_state.fake_tx("bo", Moment.epoch(), each(roles.acoustician, roles.admin))
+  before = with_halls(1)
+  var after = copy before
+  after.catalog.put("tile", :material(Material { absorption: [0.01; 6], protected: true }))
+  saved_state.run_rules(before, after, edit tx)
+  expect tx.broken_rule is none
+
+  after.halls.remove(("ann", "0"))
+  saved_state.run_rules(before, after, edit tx)
+  expect tx.broken_rule is not none
+}
+
 // Returns a State in which Ann has this many halls, numbered from 0.
 fn with_halls(count: Int) -> State {
   var state = State {}
