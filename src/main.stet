@@ -14,6 +14,7 @@ import ./accounts
 import ./catalog_routes
 import ./access
 import ./hall_routes
+import ./privacy
 import ./promises
 import ./roles
 import ./state { database }
