@@ -3,7 +3,9 @@ import json
 import tasks
 import server/access_test { Customer }
 import server/request_search
-import server/scenarios { Reply, TestClient, anonymous, as_user, day, kill, start, wait }
+import server/scenarios {
+  Reply, TestClient, anonymous, as_user, day, kill, power_loss, start, stored_rows, wait,
+}
 import server/two_worlds
 import ./examples
 import ./shapes { Cuboid, Cylinder, Dome, Shape }
@@ -301,6 +303,27 @@ test "whatever fails, an acknowledged hall is kept and a retry doesn't save it t
   })
 }
 
+test "whatever fails, an acknowledged revision, deletion or protection is kept" with scenarios {
+  with_server(() => {
+    (ayse, ann) = (stock_catalog(), sign_up("ann"))
+    paths = ["old", "gone"].map(name => "/halls/{ann.post("/halls", niche(name)).text_at("id")}")
+    protected = ayse.get("/catalog/plaster").body.replace("false", "true")
+    replies = simulate(() => tasks.map_index(3, i => match i {
+      0 => ann.put(paths[0], niche("new"))
+      1 => ann.delete(paths[1])
+      else => ayse.put("/catalog/plaster", protected)
+    }))
+
+    power_loss()
+    start([])
+    name = ann.get(paths[0]).text_at("name")
+    expect name == "new" or (name == "old" and replies[0].end is not :status(200))
+    status = ann.get(paths[1]).status()
+    expect status == 404 or (status == 200 and replies[1].end is not :status(204))
+    if replies[2].end is :status(200) { expect ann.get("/catalog/plaster").body == protected }
+  })
+}
+
 // A small hall, for the tests that send thousands of requests.
 fn niche(name: Str) -> Text {
   body = `{"name":"NAME","formula":"sabine","parts":[`
@@ -392,11 +415,125 @@ test "no sequence of requests breaks a rule" (seed: request_search.Seed) with sc
   request_search.run(with_server, seed, set_up_customer)
 }
 
+test "a hall that races with its architect's leaving isn't left behind" with scenarios {
+  with_server(() => {
+    (_, ann) = (stock_catalog(), sign_up("ann"))
+    _ = ann.post("/halls", niche("first"))
+    expect stored_rows("halls").size == 1
+    statuses = simulate(only: [], () => tasks.map_index(2, i => {
+      if i == 0 { ann.delete("/me").status() } else { ann.post("/halls", niche("last")).status() }
+    }))
+
+    wait(1m)
+    expect statuses[0] == 204 and stored_rows("halls").is_empty()
+  })
+}
+
 test "an old session needs the password to delete the account" with scenarios {
   with_server(() => {
     ann = sign_up("ann")
     wait(day)
     expect ann.delete("/me").status() == 403
     expect ann.call("DELETE", "/me", `{"password":"ann password"}`).status() == 204
+  })
+}
+
+type Member = ann | bo
+type Pick = Int where 0 <= it <= 3
+
+// A Pick chooses among all the halls that were ever submitted, including others' and deleted ones.
+type Action =
+  | submit(Member)
+  | revise(Member, Pick)
+  | delete(Member, Pick)
+  | leave_and_rejoin(Member)
+  | set_acoustician(Member, Bool)
+  | set_protected(Member, Bool)
+  | lose_power
+
+type Actions = List<Action> where it.size <= 12
+
+// A deleted hall has no owner.
+data ModelHall { path: Text, owner: Member?, name: Text }
+
+type Model {
+  clients: List<TestClient>,
+  halls: List<ModelHall> = [],
+  is_acoustician: [Bool; 2] = [false, false],
+  is_plaster_protected: Bool = false,
+}
+
+// Takes the action on both the server and the model. `name` is new each time.
+fn Model.act(edit self, ayse: TestClient, action: Action, name: Str) {
+  match action {
+    :submit(member) => {
+      id = @clients[Int(member)].post("/halls", niche(name)).text_at("id")
+      @halls.push(ModelHall { path: "/halls/{id}", owner: member, name })
+    }
+    :revise(member, pick) => {
+      at = pick % @halls.size
+      status = @clients[Int(member)].put(@halls[at].path, niche(name)).status()
+      expect status == if @halls[at].owner == member { 200 } else { 404 }
+      if status == 200 { @halls[at].name = name }
+    }
+    :delete(member, pick) => {
+      at = pick % @halls.size
+      status = @clients[Int(member)].delete(@halls[at].path).status()
+      expect status == if @halls[at].owner == member { 204 } else { 404 }
+      if status == 204 { @halls[at].owner = none }
+    }
+    :leave_and_rejoin(member) => {
+      expect @clients[Int(member)].delete("/me").status() == 204
+      @clients[Int(member)] = sign_up(member.name)
+      @is_acoustician[Int(member)] = false
+      for edit hall in @halls {
+        if hall.owner == member { hall.owner = none }
+      }
+    }
+    :set_acoustician(member, is_appointed) => {
+      method = if is_appointed { "PUT" } else { "DELETE" }
+      expect ayse.call(method, "/acousticians/{member.name}", "").status() == 204
+      @is_acoustician[Int(member)] = is_appointed
+    }
+    :set_protected(member, is_protected) => {
+      entry = tile.replace("true", "{is_protected}")
+      status = @clients[Int(member)].put("/catalog/plaster", entry).status()
+      expect status == if @is_acoustician[Int(member)] { 200 } else { 403 }
+      if status == 200 { @is_plaster_protected = is_protected }
+    }
+    :lose_power => {
+      power_loss()
+      start([])
+    }
+  }
+}
+
+fn Model.expect_to_match(self, member: Member) {
+  client = @clients[Int(member)]
+  own = @halls.filter(hall => hall.owner == member)
+  listed = client.get("/halls")
+  expect listed.int_at("items.size") == own.size
+  for at, hall in own { expect listed.text_at("items.{at}.name") == hall.name }
+
+  for hall in @halls {
+    estimate = client.get("{hall.path}/estimate")
+    if hall.owner == member {
+      expect estimate.text_at("surfaces.2.name") == hall.name
+      expect estimate.json_at("surfaces.2.protected") == "{@is_plaster_protected}"
+    } else {
+      expect estimate.status() == 404
+    }
+  }
+}
+
+test "the server agrees with a plain list of halls and roles" (actions: Actions) with scenarios {
+  set_time_limit(5m)
+  with_server(() => {
+    ayse = stock_catalog()
+    var model = Model { clients: Member.all.map(member => sign_up(member.name)) }
+    for step, action in [Action.submit(:ann)] + actions + [:lose_power] {
+      model.act(ayse, action, "hall {step}")
+      for member in Member.all { model.expect_to_match(member) }
+    }
   })
 }
