@@ -1,5 +1,5 @@
 import server/store
-import ./catalog { Catalog, Formula, Material, Occupant, Panel, Target }
+import ./catalog { Catalog, Formula, Material, Occupant, Panel, Range, Target, TargetTime }
 import ./hall { Attendance, Count, Hall, Part, People, Permit, Surface }
 import ./room { room_for }
 import ./shapes { Face, Shape }
@@ -53,11 +53,31 @@ test "any hall gets a proposal, whose gap is 0 just when it passes" (
   budget: Budget,
 ) {
   proposal = propose(extremes.room(), budget, max_work: 1_000_000)
-  expect proposal.after.passes == (proposal.after.absorption_gap == 0)
-  expect proposal.after.absorption_gap == proposal.after.misses.sum(miss => miss.absorption_gap)
+  for judged in [proposal.before, proposal.after] {
+    expect judged.passes == (judged.absorption_gap == 0)
+    expect judged.absorption_gap == judged.misses.sum(miss => miss.absorption_gap)
+    expect judged.misses.all(miss => miss.absorption_gap > 0)
+  }
 
   // Nobody is told to buy panels that don't help.
   if proposal.after.absorption_gap == proposal.before.absorption_gap {
     expect proposal.panels.is_empty()
   }
+}
+
+// Its target is just the times that it has, so any change at all could only do harm.
+test "a hall that passes as it is gets no panels, even free ones" (
+  extremes: Extremes,
+  budget: Budget,
+) {
+  times = estimate(extremes.room(), no_panels).cases[0].seconds
+  var exact = copy extremes
+  for band, seconds in times {
+    time = TargetTime.of(seconds) else return
+    exact.target.bands[band] = Range { min: time, max: time }
+  }
+
+  exact.panels[0].price = 0
+  proposal = propose(exact.room(), budget, max_work: 1_000_000)
+  expect proposal.panels.is_empty() and proposal.after.passes and proposal.is_best
 }

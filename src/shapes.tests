@@ -39,3 +39,44 @@ test "every shape has a volume, and none of its faces is empty" (shape: Shape, f
   expect shape.volume() > 0
   if shape.area(face) is some(area) { expect area > 0 }
 }
+
+// Panels are proved to fit the area that's worked out here, so it must never be too large. This
+// checks it in whole numbers, with π to 18 places on either side.
+fn is_rounded_down(area: SquareMeters?, times_pi: Int, is_half: Bool) -> Bool {
+  units = i128((area else return false).units)
+  (pi_under, one) = (i128(3_141_592_653_589_793_238), i128(1_000_000_000_000_000_000))
+  scale = if is_half { 2 * one } else { one }
+  units * scale <= times_pi * (pi_under + 1) and times_pi * pi_under < (units + 1) * scale
+}
+
+test "a curved face's area is its true one, rounded down" (a: Length, b: Length, half: Bool) {
+  cylinder: Shape = :cylinder(Cylinder { radius: a, height: b, half })
+  expect is_rounded_down(cylinder.area(:floor), a.units * a.units, half)
+  expect is_rounded_down(cylinder.area(:ceiling), a.units * a.units, half)
+  expect is_rounded_down(cylinder.area(:wall), 2 * a.units * b.units, half)
+
+  dome: Shape = :dome(Dome { radius: a, rise: b, half })
+  expect is_rounded_down(dome.area(:floor), a.units * a.units, half)
+  expect is_rounded_down(dome.area(:shell), a.units * a.units + b.units * b.units, half)
+}
+
+test "a semi-dome's volume and cut are the sums of thin slices of it" (
+  radius: Length,
+  rise: Length,
+) {
+  // A slice at a depth d under the top has a radius of √(d (diameter - d)). They're thinner at the
+  // top, where that changes fastest.
+  diameter = (F64(radius).powi(2) + F64(rise).powi(2)) / F64(rise)
+  var volume = 0.0, cut = 0.0
+  for slice in 0..2000 {
+    share = (F64(slice) + 0.5) / 2000.0
+    (depth, thickness) = (F64(rise) * share * share, F64(rise) * share / 1000.0)
+    squared = depth * (diameter - depth)
+    volume += pi * squared / 2.0 * thickness
+    cut += 2.0 * squared.sqrt() * thickness
+  }
+
+  dome: Shape = :dome(Dome { radius, rise, half: true })
+  expect (F64(dome.volume()) - volume).abs() <= 0.0005 + volume * 1e-5
+  expect dome.area(:cut) is some(area) and (F64(area) - cut).abs() <= 0.0001 + cut * 1e-4
+}

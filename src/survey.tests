@@ -1,6 +1,6 @@
 import ./examples
 import ./hall { Join, Surface }
-import ./shapes { Cuboid }
+import ./shapes { Cuboid, Shape }
 
 // Returns the refusal of the example hall after an edit, or "" if there's none.
 fn flaw_after(change: fn(edit Hall)) -> Text {
@@ -72,4 +72,24 @@ test "joins can't take away all of a hall's walls" {
   })
 
   expect message == "parts: the joins leave too little surface to enclose the hall"
+}
+
+fn flat_face(shape: Shape, pick: u8) -> Face {
+  flat = Face.all.filter(face => shape.area(face) is not none and face is not :wall | :shell)
+  flat[Int(pick) % flat.size]
+}
+
+// The claims only cover the halls that are accepted.
+test "any two shapes that meet at flat faces are accepted" (shapes: [Shape; 2], picks: [u8; 2]) {
+  (far, near) = (flat_face(shapes[0], picks[0]), flat_face(shapes[1], picks[1]))
+  var hall = examples.plastered("pair", shapes[0])
+  join = Join { face: near, to: hall.parts[0].name, to_face: far, area: none }
+  hall.parts.push(Part { name: "annex", shape: shapes[1], joins: [join] })
+  for surface in examples.plastered("annex", shapes[1]).surfaces {
+    hall.surfaces.push(Surface { ..surface, name: "annex {surface.name}", part: "annex" })
+  }
+
+  opening = min(shapes[0].area(far) else 0, shapes[1].area(near) else 0)
+  apart = shapes.sum(shape => Face.all.filter_map(face => shape.area(face)).sum())
+  expect survey(hall).areas.sum() == apart - opening * 2
 }
