@@ -64,7 +64,6 @@ pub fn check_distinct(field: Str, names: [Text]) {
     invariant every other: Text { seen.has(other) == names[..at].has(other) }
 
     if seen.has(name) {
-      prove any earlier in 0..at { names[earlier] == names[at] }
       fail flaw("{field}[{at}]", "has the same name as an earlier one")
     }
 

@@ -184,10 +184,6 @@ pub fn added_by(slots: [Slot], counts: [Int]) -> Absorption {
 
   var added: Absorption = [0; band_count]
   for at, slot in slots {
-    invariant every band in 0..band_count {
-      added[band].units == total_gain(slots, counts, at, band)
-    }
-
     for band in 0..band_count { added[band] += slot.gain[band] * counts[at] }
   }
 

@@ -81,6 +81,8 @@ fn Enclosure.least_absorption(self, band: Band, limit: Seconds) -> Sabins {
     invariant 0 <= too_little < enough <= ample_absorption.units
     invariant enough == ample_absorption.units
       or if @time(band, Sabins.units(enough)) returns time { time <= limit }
+
+    // The other half of the bracket. Neither end is tried until it moves.
     invariant too_little == 0
       or if @time(band, Sabins.units(too_little)) returns time { time > limit }
 

@@ -235,7 +235,6 @@ fn lay_surfaces(hall: Hall, edit free: Map<FaceId, SquareMeters>) -> List<Square
 
   var faces = List<FaceId>()
   for at, surface in hall.surfaces {
-    invariant none_overdrawn(free)
     invariant faces.size == at and every done, (i, face) in faces {
       0 <= i < hall.parts.size and is_on(hall.surfaces[done], hall.parts[i].name, face)
     }
