@@ -33,6 +33,7 @@
 - A catalog entry may be deleted while halls use it. Their estimates and proposals then get 409
   `not_in_catalog`, until it's put back or they're revised.
 - Catalog entries of all kinds share one set of names, and one can't replace another kind's.
+- A change to the catalog that's under way when its author is dismissed is refused, with 403 or 503.
 - When two people save the same hall or entry, the later save wins.
 - All money is in one unnamed currency, with two decimal places. A price may be 0.
 - A number with more decimal places than its field has is refused. Lengths have two, and areas four.

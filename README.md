@@ -86,22 +86,58 @@ echo, or the effect of where on a surface the panels go.
 
 ## What's proved, and what isn't
 
-Proved for every hall, catalog and budget, of the proposal or estimate that's made from them:
+The numbers are those of the rules in NOTES.md.
 
-- A proposal puts no panel on a surface that its architect or its material protects.
-- Its counts are whole and within their permits, and the panels on a surface never add up to more
-  than the surface's area. Working out that area is only tested.
-- Its cost is the sum of the catalog's prices for those panels, and is within the budget.
-- Its `absorption_gap` is never more than the bare hall's. Working out the gap is only tested.
-- An estimate has times for every attendance, passes just when every one of those times is in its
-  target range, and lists each that isn't. Working out the times, with or without the panels, is
-  only tested.
-- A saved hall can only be read for its architect, given that sign-in is right.
+**Proved** for every hall, catalog and budget, of any estimate or proposal that's returned:
 
-Checked on every write: only acousticians and the admin change the catalog, and only its architect
-changes a hall.
+- (1) A proposal puts no panel on a surface that its architect or its material protects.
+- (2) Its counts are whole and within their permits, and the panels on a surface never add up to
+  more than the surface's area. That area is the one that was submitted, or else what the openings
+  and the other surfaces leave of its face. A face's surfaces and openings add up to the face.
+- (3) Its cost is the sum of the catalog's prices for those panels, and is within the budget.
+- (4) An estimate has times for every attendance, and passes just when every one of them is in the
+  range of that attendance's target. It lists each miss once, with its own time, range, problem and
+  gap, and lists nothing else.
+- (4) Each time is the one that the hall's formula gives for its volume, its area, and the
+  absorption of its surfaces and people at the catalog's values. A proposal's `after` adds just what
+  the listed panels absorb, less the finishes that they hide.
+- (5) A proposal's `absorption_gap` is never more than the bare hall's, and is less if it has any
+  panels. A gap is measured to the amounts of absorption at which the time crosses the ends of its
+  target's range.
+- The estimate and proposal routes work from the caller's hall of that id, the catalog as it was at
+  the same moment and the budget that was asked for, and return what was worked out from them.
 
-Only tested: the geometry and the formulas, against values worked out separately; that the search
-finds the best layout and that `is_best` is true to it, against trying every layout in small rooms;
-that the routes pass on what was asked for and found; and that saved data survives crashes, disk
-faults and requests that race.
+**Proved** for every route, and also checked on every write:
+
+- (6) Only acousticians and the admin change the catalog, and only its architect changes a hall.
+
+**Proved** of reading:
+
+- (6) A saved hall can only be read for its architect. Whether a hall is found by its id, and how
+  the caller is refused, doesn't depend on anyone else's halls.
+
+**Where the proofs stop.** They take sign-in, the store and JSON on trust, and don't rule out a
+panic, which would fail that one request. They'd also hold of a service that refused every hall or
+never proposed a panel. So these are only tested:
+
+- A shape's volume and the area of each of its faces, against values worked out separately, exact
+  bounds on π and sums of thin slices.
+- Sabine's and Eyring's equations, against values worked out separately.
+- That more absorption never lengthens a time, and that the largest hall can reach the shortest
+  target. It takes these for the gap to be 0 just when a design passes, and so for a hall that
+  passes to be left alone.
+- That valid halls are accepted, and that an invalid one is refused with the right field.
+- That the search finds the best layout and that `is_best` is true to it, against trying every
+  layout in small rooms.
+- The `volume` and `surfaces` that are shown beside an estimate.
+- That the routes save what was sent, that only the admin appoints acousticians, and that an
+  account's halls are deleted with it.
+- (6) That the list of halls, and replies as a whole, give away nothing of other people's halls.
+  Nothing checks how long a reply takes.
+- (7) That saved data survives crashes, power failures, disk faults and requests that race.
+
+**Only checked at run time,** on every write: an architect has at most 500 halls.
+
+`stet test` notes that the access test didn't try one of the cases of `shape`. When that test
+changes a hall's shape it keeps just one surface, so the hall is never valid. The test "a hall of
+any shape is only its architect's" tries every shape on those routes instead.

@@ -19,8 +19,7 @@ import ./promises
 import ./roles
 import ./state { database }
 
-// A saved hall can only be read for its architect. That takes this claim and the three in
-// access.stet.
+// A saved hall can only be read for its architect. That takes this claim and those in access.stet.
 claim never uses private_rows.read_as except [access.viewer_for, access.writer_for]
 
 fn add_routes(edit router: http.Router<Text>) {

@@ -11,6 +11,7 @@ type FaceId = (Int, Face)
 
 // These specs are in the smallest units of SquareMeters. A face that a shape lacks counts as 0.
 spec fn whole(part: Part, face: Face) -> Int {
+  // The prover can't rule out a panic in the floats, and a spec in a sum needs a value even then.
   if not (part.shape.area(face) returns _) { return 0 }
   part.shape.area(face)?.units else 0
 }
@@ -49,8 +50,8 @@ spec fn covered(surfaces: [Surface], areas: [SquareMeters], part: Str, face: Fac
     + (if is_on(surfaces[last], part, face) { areas[last].units } else { 0 })
 }
 
-// Each surface is on a face of the hall. It has the area that was given for it, or else what the
-// openings and the given areas leave of that face.
+// Each surface is on one of the hall's parts. It has the area that was given for it, or else what
+// the openings and the given areas leave of its face.
 pub spec fn are_areas_of(areas: [SquareMeters], hall: Hall) -> Bool {
   areas.size == hall.surfaces.size and every at, surface in hall.surfaces {
     areas[at] >= 0 and any part in hall.parts {
