@@ -1,4 +1,5 @@
-// Runs the built server: the README's example across a kill, and the largest hall that's allowed.
+// Runs the built server: the README's example across a kill, the largest hall that's allowed, and a
+// search that uses all of its work.
 //
 // It starts in an empty folder, with the program's path in PROGRAM and its address in URL.
 import exec
@@ -135,6 +136,65 @@ fn try_largest(api: web.Client) {
   }
 }
 
+// A hall that needs far more panels than it can afford, with this many mats on its floor. Its
+// surfaces' names are long, and differ only at the end.
+fn matted_hall(mats: Int, permits: List<Permit>) -> Text {
+  prefix = "🕌".repeat(90)
+  var surfaces = List<Text>()
+  for i in 0..mats {
+    surfaces.push(surface(0, "{prefix}mat {i.zero_pad(3)}", "floor").put("area", 1).finish())
+  }
+
+  for face in ["floor", "front", "back", "left", "right"] {
+    surfaces.push(surface(0, face, face).finish())
+  }
+
+  surfaces.push(surface(0, "{prefix}ceiling", "ceiling").put("panels", permits).finish())
+  `{"name":"matted","formula":"sabine",`
+    + `"parts":[{"name":"0","shape":{"type":"box","length":60,"width":60,"height":30}}],`
+    + `"attendances":[{"name":"empty","people":0,"occupant":"seated","target":"sermon"}],`
+    + `"surfaces":[`
+    + surfaces.join(",")
+    + "]}"
+}
+
+fn time_to_propose(api: web.Client, id: Str) -> Duration {
+  began = Clock.monotonic()
+  _ = api.get_json<Proposal>("/halls/{id}/proposal?budget=336048.5")
+  Clock.monotonic() - began
+}
+
+// Surfaces that take no panels don't slow a search. These panels are nearly equal value for money,
+// so that it has many layouts to try.
+fn try_many_surfaces(api: web.Client) {
+  var permits = List<Permit>()
+  for i in 0..8 {
+    area = 3000 + i * i * 7919 % 17_000
+    panel = json.object()
+      .put("kind", "panel")
+      .put("absorption", List.filled(6, 0.9))
+      .put("area", SquareMeters.units(area))
+      .put("price", Money.units(100 * area + i % 2))
+    save_entry(api, "alike-{i}", panel.finish())
+    permits.push(Permit { panel: "alike-{i}" })
+  }
+
+  few = api.post_json<Saved>("/halls", matted_hall(0, permits)).id
+  many = api.post_json<Saved>("/halls", matted_hall(494, permits)).id
+
+  // The quickest of a few turns isn't thrown off by a busy machine.
+  var with_few = 1h, with_many = 1h
+  for _ in 0..3 {
+    with_few = min(with_few, time_to_propose(api, few))
+    with_many = min(with_many, time_to_propose(api, many))
+  }
+
+  if with_many > with_few * 3 {
+    Log.line("{with_few} with 6 surfaces, and {with_many} with 500")
+    panic("surfaces that take no panels slowed the search")
+  }
+}
+
 fn main() {
   url = settings.url("URL") else panic("URL isn't set")
   var api = web.Client { site: web.site(url) }, server = start()
@@ -152,5 +212,6 @@ fn main() {
   }
 
   try_largest(api)
+  try_many_surfaces(api)
   if exec.stop(server, :term, 10s) is not :exited(0) { panic("the server didn't stop cleanly") }
 }
