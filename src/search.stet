@@ -37,6 +37,11 @@ type Goal = least_gap | least_cost
 pub fn search(room: Room, budget: Budget, max_work: Int) -> Found {
   claim result.plan.is_sound(room, budget)
 
+  // These go through the surfaces and their names, which `max_work` doesn't count. So they run once
+  // for each goal at most, however many layouts are tried.
+  claim placements_for.calls.size <= 2
+  claim is_allowed.calls.size <= 2
+
   var plan = Plan { placements: [], added: no_panels, gap: total_gap(room, no_panels), cost: 0 }
   is_closest = improve(room, budget, :least_gap, max_work, edit plan)
   is_cheapest = improve(room, budget, :least_cost, max_work, edit plan)
