@@ -189,3 +189,19 @@ pub fn added_by(slots: [Slot], counts: [Int]) -> Absorption {
 
   added
 }
+
+pub fn cost_of(slots: [Slot], counts: [Int]) -> Money {
+  var cost: Money = 0
+  for at, slot in slots { cost += slot.permit.panel.price * counts[at] }
+  cost
+}
+
+// Returns whether the slots that share a surface fit on it together.
+pub fn has_space_for(room: Room, slots: [Slot], counts: [Int]) -> Bool {
+  var covered = Map<Size, SquareMeters>()
+  for at, slot in slots {
+    covered.get_or_insert(slot.finish, 0) += slot.permit.panel.area * counts[at]
+  }
+
+  covered.all((finish, area) => area <= room.finishes[finish].area)
+}

@@ -73,3 +73,14 @@ test "a panel adds its own absorption, less that of what it hides" {
   expect added_by(on_windows, [10]) == [-0.72, 2.88, 5.544, 6.336, 6.336, 6.192]
   expect placements_for(room, on_windows, [10]) == [wool("left windows", 10)]
 }
+
+type Percent = Int where 0 <= it <= 100
+
+test "judging counts by their slots agrees with the full check" (shares: [Percent; 7]) {
+  room = room_for(examples.hall(), examples.catalog())
+  slots = slots_in(room, 10_000_000)
+  counts = List.filled_by(slots.size, at => slots[at].most * shares[at] / 100)
+  placements = placements_for(room, slots, counts)
+  expect cost_of(slots, counts) == placements.sum(placement => placement.cost)
+  expect has_space_for(room, slots, counts) == is_allowed(room, 10_000_000, placements)
+}

@@ -1,13 +1,13 @@
 // Finds the layout that comes closest to a room's targets within a budget, and of those the
 // cheapest.
 //
-// The linear program only suggests layouts. Each is judged in exact arithmetic, and is kept only if
-// `is_allowed` passes it, so a slip in the floats can cost a better answer but can't break a rule.
+// The linear program only suggests layouts. Each is judged in exact arithmetic, and the best has to
+// pass `is_allowed`, so a slip in the floats can cost a better answer but can't break a rule.
 import ./branching { Tree }
 import ./estimate { no_panels, room_gap, total_gap }
 import ./layout {
-  added_by, adds_exactly, Budget, fits_surfaces, is_allowed, keeps_to_permits, Placement,
-  placements_for, Slot, slots_in, spares_protected,
+  added_by, adds_exactly, Budget, cost_of, fits_surfaces, has_space_for, is_allowed,
+  keeps_to_permits, Placement, placements_for, Slot, slots_in, spares_protected,
 }
 import ./relaxation { relax }
 import ./room { Absorption, Room }
@@ -54,45 +54,73 @@ fn improve(room: Room, budget: Budget, goal: Goal, max_work: Int, edit best: Pla
   claim best.is_sound(room, budget)
 
   slots = slots_in(room, budget)
-  relaxed = relax(room, slots, budget, max_gap: best.gap)
-  objective = if goal is :least_gap { relaxed.gap } else { relaxed.cost }
-  var tree = Tree(relaxed.program, objective.terms, max_work)
-  while best.measure(goal) > 0 {
-    cutoff = objective.level_under(best.measure(goal))
-    point = tree.next_point(cutoff) else return tree.is_finished(cutoff)
-
-    // The nearest counts may not fit, but rounding down always does.
-    for bias in [0.5, 1e-6] {
-      counts = point[relaxed.first_count..].map(count => {
-        (count + bias).floor().to_int() else panic("a count is within its slot's bounds")
-      })
-
-      consider(room, budget, slots, counts, edit best)
+  explored = explore(room, slots, budget, goal, max_work, best.score())
+  if explored.counts is some(counts) {
+    (placements, added) = (placements_for(room, slots, counts), added_by(slots, counts))
+    cost = placements.sum(placement => placement.cost)
+    plan = Plan { placements, added, gap: total_gap(room, added), cost }
+    if not (plan.score().beats(best.score()) and is_allowed(room, budget, placements)) {
+      panic("`explore` only returns a layout that's better and allowed")
     }
+
+    best = plan
   }
 
-  true
+  explored.is_finished
 }
 
-fn Plan.measure(self, goal: Goal) -> Int {
+data Score { gap: Sabins, cost: Money }
+
+fn Plan.score(self) -> Score { Score { gap: @gap, cost: @cost } }
+
+fn Score.beats(self, other: Score) -> Bool {
+  @gap < other.gap or (@gap == other.gap and @cost < other.cost)
+}
+
+fn Score.measure(self, goal: Goal) -> Int {
   match goal {
     :least_gap => @gap.units
     :least_cost => @cost.units
   }
 }
 
-fn consider(room: Room, budget: Budget, slots: [Slot], counts: [Int], edit best: Plan) {
-  proved require every slot in slots { slot.is_in(room) }
-  proved require best.is_sound(room, budget)
-  claim best.is_sound(room, budget)
+// `counts` is the best layout that was found, or none if nothing beat the score to begin with.
+data Explored { counts: List<Int>?, is_finished: Bool }
 
-  added = added_by(slots, counts)
-  gap = total_gap(room, added)
-  if gap > best.gap { return }
+// It may try a few hundred thousand layouts, so it judges each by its slots alone.
+fn explore(
+  room: Room,
+  slots: [Slot],
+  budget: Budget,
+  goal: Goal,
+  max_work: Int,
+  to_beat: Score,
+) -> Explored {
+  relaxed = relax(room, slots, budget, max_gap: to_beat.gap)
+  objective = if goal is :least_gap { relaxed.gap } else { relaxed.cost }
+  var tree = Tree(relaxed.program, objective.terms, max_work)
+  var best = to_beat, best_counts: List<Int>? = none
+  while best.measure(goal) > 0 {
+    cutoff = objective.level_under(best.measure(goal))
+    point = tree.next_point(cutoff)
+      else return Explored { counts: best_counts, is_finished: tree.is_finished(cutoff) }
 
-  placements = placements_for(room, slots, counts)
-  cost = placements.sum(placement => placement.cost)
-  if (gap < best.gap or cost < best.cost) and is_allowed(room, budget, placements) {
-    best = Plan { placements, added, gap, cost }
+    // The nearest counts may not fit, so they're rounded down too.
+    for bias in [0.5, 1e-6] {
+      counts = point[relaxed.first_count..].map(count => {
+        (count + bias).floor().to_int() else panic("a count is within its slot's bounds")
+      })
+
+      cost = cost_of(slots, counts)
+      if cost > budget { continue }
+
+      score = Score { gap: total_gap(room, added_by(slots, counts)), cost }
+      if score.beats(best) and has_space_for(room, slots, counts) {
+        best = score
+        best_counts = counts
+      }
+    }
   }
+
+  Explored { counts: best_counts, is_finished: true }
 }
