@@ -1,8 +1,14 @@
+import random
 import server/store
-import ./catalog { Catalog, Formula, Material, Occupant, Panel, Range, Target, TargetTime }
+import ./catalog {
+  Catalog, Coefficient, Formula, Material, Occupant, Panel, Range, Target, TargetTime,
+}
+import ./examples
 import ./hall { Attendance, Count, Hall, Part, People, Permit, Surface }
+import ./layout { added_by, slots_in }
 import ./room { room_for }
-import ./shapes { Face, Shape }
+import ./shapes { Cuboid, Face, Shape }
+import ./units { by_band, Fraction, Seconds, SquareMeters }
 
 // Any values that the service accepts, however unlike a real hall's they are.
 type Extremes {
@@ -80,4 +86,56 @@ test "a hall that passes as it is gets no panels, even free ones" (
   exact.panels[0].price = 0
   proposal = propose(exact.room(), budget, max_work: 1_000_000)
   expect proposal.panels.is_empty() and proposal.after.passes and proposal.is_best
+}
+
+const ample_budget: Budget = 1_000_000_000
+
+// A hall whose ceiling has many patches, each of which permits `choices` of 20 kinds of panel. Its
+// target is within 5% of the times that it has with those patches full, so it can pass.
+fn patchwork(seed: u64, patches: Size, choices: Size) -> Room {
+  var rng = random.new(seed), catalog = examples.catalog()
+  names = List.filled_by(20, at => "panel-{at}")
+  for name in names {
+    var absorption: [Coefficient; 6] = [1; 6]
+    for band in 0..6 { absorption[band] = Fraction.units(10 * rng.between(10, 100)) }
+    area = SquareMeters.units(3600 * rng.between(1, 8))
+    catalog.put(name, :panel(Panel { absorption, area, price: Money(50 * rng.between(10, 80)) }))
+  }
+
+  var hall = examples.plastered("patchwork", :box(Cuboid { length: 25, width: 25, height: 8 }))
+  for at in 0..patches {
+    hall.surfaces.push(Surface {
+      ..hall.surfaces[Int(Face.ceiling)],
+      name: "patch {at}",
+      area: SquareMeters.units(rng.between(3_000_000, 6_000_000) / patches),
+      panels: rng.sample(names, choices).map(panel => Permit { panel, max_count: none }),
+    })
+  }
+
+  bare = room_for(hall, catalog)
+  slots = slots_in(bare, ample_budget)
+  var free = bare.finishes.map(finish => finish.area.units), counts = List<Int>()
+  for at, slot in slots {
+    most = free[slot.finish] / slot.permit.panel.area.units
+    count = if (at + 1) % choices == 0 { most } else { rng.between(0, most) }
+    free[slot.finish] -= count * slot.permit.panel.area.units
+    counts.push(count)
+  }
+
+  times = estimate(bare, added_by(slots, counts)).cases[0].seconds
+  catalog.put("sermon", :target(Target {
+    bands: by_band(band => Range {
+      min: Seconds.units(times[band].units * 95 / 100),
+      max: Seconds.units(times[band].units * 105 / 100),
+    }),
+  }))
+
+  room_for(hall, catalog)
+}
+
+test "a larger budget isn't spent just because it's there" {
+  room = patchwork(2, patches: 10, choices: 10)
+  (modest, ample) = (propose(room, 400_000), propose(room, ample_budget))
+  expect modest.after.passes and ample.after.passes
+  expect ample.cost <= 400_000
 }
