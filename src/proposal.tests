@@ -6,8 +6,10 @@ import ./catalog {
 import ./examples
 import ./hall { Attendance, Count, Hall, Part, People, Permit, Surface }
 import ./layout { added_by, slots_in }
+import ./relaxation { relax }
 import ./room { room_for }
 import ./shapes { Cuboid, Face, Shape }
+import ./simplex { Solver }
 import ./units { by_band, Fraction, Seconds, SquareMeters }
 
 // Any values that the service accepts, however unlike a real hall's they are.
@@ -138,4 +140,23 @@ test "a larger budget isn't spent just because it's there" {
   (modest, ample) = (propose(room, 400_000), propose(room, ample_budget))
   expect modest.after.passes and ample.after.passes
   expect ample.cost <= 400_000
+}
+
+// What it would cost to pass if panels could be cut, which no real layout can beat.
+fn cost_with_cut_panels(room: Room) -> F64 {
+  relaxed = relax(room, slots_in(room, ample_budget), ample_budget, max_gap: 0)
+  program = relaxed.program
+  var solver = Solver(program.variables.size, relaxed.cost.terms, program.constraints)
+  relaxed.cost.scale * solver.solve(program.variables).floor / 100.0
+}
+
+// Many of these are too large for the search to finish. The seeds are fixed, because no such bound
+// holds for every hall.
+test "a hall with many permits passes for little more than cut panels would cost" {
+  set_time_limit(5m)
+  (patches, choices) = each((10, 10), (20, 2), (50, 2))
+  room = patchwork(u64(each(0..10)), patches, choices)
+  proposal = propose(room, ample_budget)
+  expect proposal.after.passes
+  expect 1.0 <= F64(proposal.cost) / cost_with_cut_panels(room) < 1.15
 }
