@@ -18,7 +18,7 @@ pub type Tree {
   solver: Solver,
   fractional: List<Bounds>,  // The bounds of the other variables.
   max_work: Int,
-  split_work: Int = 0,
+  other_work: Int = 0,  // All that the solver doesn't count.
   open: Heap<Node>,
   diving: Node? = none,  // An open node that goes next, out of turn, to reach a whole point soon.
   dive_left: Int = 0,
@@ -41,10 +41,15 @@ pub fn Tree.new(program: Program, objective: [Term], max_work: Int) -> Tree {
   }
 }
 
+pub fn Tree.work(self) -> Int { @solver.work + @other_work }
+
+// Counts work toward the limit, such as what the caller does with a point.
+pub fn Tree.count_work(edit self, work: Int) { @other_work += work }
+
 // Returns values for the whole variables, near which the objective may be at most `cutoff`. Returns
 // none when there are no more, or the work has run out. A cutoff can't be higher than the last one.
 pub fn Tree.next_point(edit self, cutoff: F64) -> List<F64>? {
-  while @solver.work + @split_work < @max_work {
+  while @work() < @max_work {
     var node = try @next_node(cutoff)
     solution = @solver.solve(node.bounds + copy @fractional)
     node.floor = max(node.floor, solution.floor)
@@ -91,7 +96,7 @@ fn Tree.split(edit self, node: Node, point: [F64]) {
   lower.bounds[at].high = cut
   upper.bounds[at].low = cut + 1.0
 
-  @split_work += work_per_bound * node.bounds.size
+  @count_work(work_per_bound * node.bounds.size)
   (near, far) = if point[at] - cut < 0.5 { (lower, upper) } else { (upper, lower) }
   @open.push(far, goes_before)
   @dive_left -= 1

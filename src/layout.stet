@@ -196,12 +196,18 @@ pub fn cost_of(slots: [Slot], counts: [Int]) -> Money {
   cost
 }
 
-// Returns whether the slots that share a surface fit on it together.
-pub fn has_space_for(room: Room, slots: [Slot], counts: [Int]) -> Bool {
-  var covered = Map<Size, SquareMeters>()
+// Returns the area that's still bare on each surface that has a slot, by the surface's position.
+pub fn space_left(room: Room, slots: [Slot], counts: [Int]) -> Map<Size, SquareMeters> {
+  var space = Map<Size, SquareMeters>()
   for at, slot in slots {
-    covered.get_or_insert(slot.finish, 0) += slot.permit.panel.area * counts[at]
+    edit left = space.get_or_insert(slot.finish, room.finishes[slot.finish].area)
+    left -= slot.permit.panel.area * counts[at]
   }
 
-  covered.all((finish, area) => area <= room.finishes[finish].area)
+  space
+}
+
+// Returns whether the slots that share a surface fit on it together.
+pub fn has_space_for(room: Room, slots: [Slot], counts: [Int]) -> Bool {
+  space_left(room, slots, counts).all((_, left) => left >= 0)
 }

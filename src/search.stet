@@ -7,11 +7,11 @@ import ./branching { Tree }
 import ./estimate { no_panels, room_gap, total_gap }
 import ./layout {
   added_by, adds_exactly, Budget, cost_of, fits_surfaces, has_space_for, is_allowed,
-  keeps_to_permits, Placement, placements_for, Slot, slots_in, spares_protected,
+  keeps_to_permits, Placement, placements_for, Slot, slots_in, space_left, spares_protected,
 }
 import ./relaxation { relax }
 import ./room { Absorption, Room }
-import ./units { Money, Sabins }
+import ./units { by_band, Money, Sabins }
 
 pub data Plan { placements: List<Placement>, added: Absorption, gap: Sabins, cost: Money }
 
@@ -99,18 +99,23 @@ fn explore(
   relaxed = relax(room, slots, budget, max_gap: to_beat.gap)
   objective = if goal is :least_gap { relaxed.gap } else { relaxed.cost }
   var tree = Tree(relaxed.program, objective.terms, max_work)
-  var best = to_beat, best_counts: List<Int>? = none
+  var best = to_beat, best_counts: List<Int>? = none, top_up_work = 0
   while best.measure(goal) > 0 {
     cutoff = objective.level_under(best.measure(goal))
     point = tree.next_point(cutoff)
       else return Explored { counts: best_counts, is_finished: tree.is_finished(cutoff) }
 
-    // The nearest counts may not fit, so they're rounded down too.
-    for bias in [0.5, 1e-6] {
-      counts = point[relaxed.first_count..].map(count => {
-        (count + bias).floor().to_int() else panic("a count is within its slot's bounds")
-      })
+    // The nearest counts may not fit, and those that are rounded down may fall short. Topping them
+    // up is slow, so it's kept to about a third of the work.
+    suggested = point[relaxed.first_count..]
+    var fewer = rounded(suggested, bias: 1e-6)
+    if 3 * top_up_work < tree.work() {
+      work = top_up(room, slots, budget, edit fewer)
+      top_up_work += work
+      tree.count_work(work)
+    }
 
+    for counts in [rounded(suggested, bias: 0.5), fewer] {
       cost = cost_of(slots, counts)
       if cost > budget { continue }
 
@@ -123,4 +128,48 @@ fn explore(
   }
 
   Explored { counts: best_counts, is_finished: true }
+}
+
+fn rounded(counts: [F64], bias: F64) -> List<Int> {
+  counts.map(
+    count => (count + bias).floor().to_int() else panic("a count is within its slot's bounds")
+  )
+}
+
+// Roughly what it takes to try one more panel in a slot, in the solver's units.
+const work_per_slot = 100
+const work_per_case = 30
+
+// Makes up for rounding down, by adding one panel at a time for as long as one fits and helps. Each
+// is the one that costs least for what it takes off the gap. Returns the work that it took.
+fn top_up(room: Room, slots: [Slot], budget: Budget, edit counts: [Int]) -> Int {
+  var work = 0
+
+  // Rounding lost less than a panel in each slot, but it may take a few small ones to replace it.
+  for _ in 0..2 * slots.size {
+    work += slots.size * (work_per_slot + work_per_case * room.cases.size)
+    (added, unspent) = (added_by(slots, counts), budget - cost_of(slots, counts))
+    (gap, space) = (total_gap(room, added), space_left(room, slots, counts))
+
+    var chosen: Size? = none, least_rate = F64.infinity()
+    for at, slot in slots {
+      panel = slot.permit.panel
+      if counts[at] == slot.most or panel.price > unspent or panel.area > space[slot.finish] {
+        continue
+      }
+
+      closed = gap - total_gap(room, by_band(band => added[band] + slot.gain[band]))
+      if closed <= 0 { continue }
+
+      rate = F64(panel.price) / F64(closed)
+      if rate < least_rate {
+        chosen = at
+        least_rate = rate
+      }
+    }
+
+    counts[chosen else break] += 1
+  }
+
+  work
 }

@@ -208,3 +208,22 @@ test "a search that runs out of work keeps what it has found, and says so" {
   found = search(example_room(), 300_000, 1)
   expect not found.is_best and found.plan.gap < total_gap(example_room(), no_panels)
 }
+
+test "topping up keeps the rules, and stops when no one panel would help" (world: World) {
+  (room, budget) = (room_for(world.hall(), world.catalog()), Money(world.budget))
+  slots = slots_in(room, budget)
+  var counts = List.filled(slots.size, 0)
+  _ = top_up(room, slots, budget, edit counts)
+  gap = total_gap(room, added_by(slots, counts))
+  expect is_allowed(room, budget, placements_for(room, slots, counts))
+  expect counts.sum() == 0 or gap < total_gap(room, no_panels)
+  if counts.sum() == 2 * slots.size { return }  // It has added all that it may.
+
+  for at in 0..slots.size {
+    var more = copy counts
+    more[at] += 1
+    if is_allowed(room, budget, placements_for(room, slots, more)) {
+      expect total_gap(room, added_by(slots, more)) >= gap
+    }
+  }
+}
