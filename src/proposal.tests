@@ -150,13 +150,22 @@ fn cost_with_cut_panels(room: Room) -> F64 {
   relaxed.cost.scale * solver.solve(program.variables).floor / 100.0
 }
 
+fn expect_fair_cost(room: Room) {
+  proposal = propose(room, ample_budget)
+  expect proposal.after.passes
+  expect 1.0 <= F64(proposal.cost) / cost_with_cut_panels(room) < 1.15
+}
+
 // Many of these are too large for the search to finish. The seeds are fixed, because no such bound
 // holds for every hall.
 test "a hall with many permits passes for little more than cut panels would cost" {
   set_time_limit(5m)
   (patches, choices) = each((10, 10), (20, 2), (50, 2))
-  room = patchwork(u64(each(0..10)), patches, choices)
-  proposal = propose(room, ample_budget)
-  expect proposal.after.passes
-  expect 1.0 <= F64(proposal.cost) / cost_with_cut_panels(room) < 1.15
+  expect_fair_cost(patchwork(u64(each(0..10)), patches, choices))
+}
+
+test "a hall passes at a fair cost though its search meets many dead ends" {
+  set_time_limit(2m)
+  (seed, patches, choices) = each((19, 5, 20), (29, 10, 10), (53, 20, 5))
+  expect_fair_cost(patchwork(u64(seed), patches, choices))
 }
