@@ -20,8 +20,9 @@ pub type Tree {
   max_work: Int,
   other_work: Int = 0,  // All that the solver doesn't count.
   open: Heap<Node>,
-  diving: Node? = none,  // An open node that goes next, out of turn, to reach a whole point soon.
-  dive_left: Int = 0,
+  // Open nodes that go out of turn, last first, to reach a whole point soon.
+  dive: List<Node> = [],
+  dive_left: Int = 0,  // How many more splits it gets before they go back to wait their turn.
 }
 
 // `max_work` is in the solver's units. It isn't a time, so the same search always ends the same
@@ -69,16 +70,21 @@ pub fn Tree.next_point(edit self, cutoff: F64) -> List<F64>? {
 
 // Returns whether every whole point whose objective is at most `cutoff` has been suggested.
 pub fn Tree.is_finished(self, cutoff: F64) -> Bool {
-  if @diving is some(node) and node.floor <= cutoff { return false }
-  @open.unordered().all(node => node.floor > cutoff)
+  @dive.all(node => node.floor > cutoff) and @open.unordered().all(node => node.floor > cutoff)
 }
 
 fn goes_before(a: Node, b: Node) -> Bool {
   if a.floor != b.floor { a.floor < b.floor } else { a.depth < b.depth }
 }
 
+// A dive backs up from a dead end. Where whole points are scarce, nearly every dive meets one.
 fn Tree.next_node(edit self, cutoff: F64) -> Node? {
-  if @diving.take() is some(node) and node.floor <= cutoff { return node }
+  while @dive.pop() is some(node) {
+    if node.floor > cutoff { continue }
+    if @dive_left > 0 { return node }
+    @open.push(node, goes_before)
+  }
+
   node = try @open.pop(goes_before)
   @dive_left = 20 + 4 * node.bounds.size
   if node.floor <= cutoff { node } else { none }
@@ -98,7 +104,7 @@ fn Tree.split(edit self, node: Node, point: [F64]) {
 
   @count_work(work_per_bound * node.bounds.size)
   (near, far) = if point[at] - cut < 0.5 { (lower, upper) } else { (upper, lower) }
-  @open.push(far, goes_before)
+  @dive.push(far)
+  @dive.push(near)
   @dive_left -= 1
-  if @dive_left > 0 { @diving = near } else { @open.push(near, goes_before) }
 }

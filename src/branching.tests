@@ -51,6 +51,6 @@ test "the limit on work also limits the open nodes" {
   odd = Constraint { terms: doubled, bounds: Bounds { low: 101.0, high: 101.0 } }
   variables = List.filled(100, Bounds { low: 0.0, high: 9.0 })
   var tree = Tree(Program { variables, whole_count: 100, constraints: [odd] }, [], 2_000_000)
-  while tree.next_point(0.0) is not none { expect tree.open.size <= 101 }
+  while tree.next_point(0.0) is not none { expect tree.open.size + tree.dive.size <= 101 }
   expect not tree.is_finished(0.0)
 }
