@@ -63,3 +63,9 @@ test "adding a miss's gap just meets its target" {
   added[0] -= Sabins.units(1)
   expect estimate(room, added).cases[0].seconds[0] > miss.target.max
 }
+
+// The claims share `band_hz` with the code, so they'd hold of any pitches.
+test "each miss names its band's pitch" {
+  expect against_friday(400, _ => {}).misses.map(miss => miss.hz)
+    == [125, 250, 500, 1000, 2000, 4000]
+}
