@@ -1,6 +1,14 @@
 # Notes
 
 ## Open questions
+- **Who may join?** Here anyone who can reach the service may, and the admin can't remove a member.
+  A member's halls can take 250 MB of memory, so three accounts fill a server of 1 GiB, and then
+  everyone's new halls get 507. A smaller quota wouldn't stop someone who joins many times. The
+  alternative is that the admin admits and removes architects.
+- **May a revision lift a surface's protection by leaving it out?** Here it does, since a revision
+  replaces the whole hall and `protected` is false unless it's given. The surface's permits are then
+  used. The alternative is to require the field, as a material does, or at least where there are
+  permits.
 - **How free is a formula?** Here it's Sabine's or Eyring's equation, with a constant and the air's
   absorption that an acoustician chooses. Acousticians can't type in an equation of their own.
 - **What's the best proposal when none that's affordable passes?** Here it's the one that leaves the
@@ -8,6 +16,11 @@
   a target that the bare hall met, to come closer to several others. The reply shows that miss too.
 - **Who says what's protected?** Here either may: an acoustician protects a material in every hall,
   and an architect protects one surface. Neither can lift the other's protection.
+- **Should free panels be kept to the fewest?** Here only the gap and the cost count, so a proposal
+  may list more panels whose price is 0 than it needs. The alternative is to break ties by area.
+- **May rounding leave a face uncovered?** Here it may not. Two half domes on one cylinder often
+  leave 0.0001 m² of its ceiling, and the hall is refused until a surface takes that. The
+  alternative is to overlook a square centimeter.
 
 ## Rules that must always hold
 1. A proposal never covers protected tilework or calligraphy.
@@ -32,8 +45,11 @@
   same hall, catalog and budget give the same proposal.
 - A catalog entry may be deleted while halls use it. Their estimates and proposals then get 409
   `not_in_catalog`, until it's put back or they're revised.
+- An entry's name is 1 to 64 of a-z, 0-9 and hyphens. Saving one under any other name gets 404.
 - Catalog entries of all kinds share one set of names, and one can't replace another kind's.
 - A change to the catalog that's under way when its author is dismissed is refused, with 403 or 503.
+- The admin may delete their own account. To add another, restart with an `ADMIN_NAME` that no
+  member has had.
 - When two people save the same hall or entry, the later save wins.
 - All money is in one unnamed currency, with two decimal places. A price may be 0.
 - A number with more decimal places than its field has is refused. Lengths have two, and areas four.

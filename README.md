@@ -79,7 +79,8 @@ of six values is for the bands at 125, 250, 500, 1000, 2000 and 4000 Hz.
 with the least `absorption_gap`, which is the square meters of absorption that are lacking or in
 excess, added up over the misses. The search does a fixed amount of work, which takes well under a
 second. If it hasn't ruled out every better layout by then, it returns the best that it found, with
-`is_best` false.
+`is_best` false. That happens most with dozens of permits. Such a proposal may cost more than it has
+to, or miss a target that another layout within the budget would meet.
 
 Both formulas suppose that sound is spread evenly, so they don't show a dome's focusing, a distinct
 echo, or the effect of where on a surface the panels go.
@@ -88,7 +89,9 @@ echo, or the effect of where on a surface the panels go.
 
 The numbers are those of the rules in NOTES.md.
 
-**Proved** for every hall, catalog and budget, of any estimate or proposal that's returned:
+**Proved** for every hall, catalog and budget, of any estimate or proposal that's returned. The
+search itself isn't proved to keep rules 1, 2, 3 and 5. They're checked on every call, by a check
+that's proved, and a layout that failed it would fail the request.
 
 - (1) A proposal puts no panel on a surface that its architect or its material protects.
 - (2) Its counts are whole and within their permits, and the panels on a surface never add up to
@@ -129,11 +132,16 @@ never proposed a panel. So these are only tested:
 - That valid halls are accepted, and that an invalid one is refused with the right field.
 - That the search finds the best layout and that `is_best` is true to it, against trying every
   layout in small rooms.
+- That a search which can't finish still comes close. In 33 halls with 40 to 100 permits, it passes
+  for less than 15% over what panels that could be cut would cost. Other halls may do worse.
+- How long a search takes. It's proved to write out and check at most two layouts by their surfaces'
+  names, and a script tests that 500 surfaces don't make it much slower than 6.
+- The pitch of each band.
 - The `volume` and `surfaces` that are shown beside an estimate.
 - That the routes save what was sent, that only the admin appoints acousticians, and that an
   account's halls are deleted with it.
 - (6) That the list of halls, and replies as a whole, give away nothing of other people's halls.
-  Nothing checks how long a reply takes.
+  Nothing checks what the time that a reply takes gives away.
 - (7) That saved data survives crashes, power failures, disk faults and requests that race.
 
 **Only checked at run time,** on every write: an architect has at most 500 halls.

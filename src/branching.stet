@@ -48,7 +48,7 @@ pub fn Tree.work(self) -> Int { @solver.work + @other_work }
 pub fn Tree.count_work(edit self, work: Int) { @other_work += work }
 
 // Returns values for the whole variables, near which the objective may be at most `cutoff`. Returns
-// none when there are no more, or the work has run out. A cutoff can't be higher than the last one.
+// none when there are no more, or the work has run out.
 pub fn Tree.next_point(edit self, cutoff: F64) -> List<F64>? {
   while @work() < @max_work {
     var node = try @next_node(cutoff)
@@ -68,7 +68,8 @@ pub fn Tree.next_point(edit self, cutoff: F64) -> List<F64>? {
   none
 }
 
-// Returns whether every whole point whose objective is at most `cutoff` has been suggested.
+// Returns whether every whole point whose objective is at most `cutoff` has been suggested. That
+// only holds if no earlier cutoff was lower, since the nodes over it have been dropped.
 pub fn Tree.is_finished(self, cutoff: F64) -> Bool {
   @dive.all(node => node.floor > cutoff) and @open.unordered().all(node => node.floor > cutoff)
 }

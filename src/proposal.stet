@@ -33,7 +33,7 @@ pub fn propose(room: Room, budget: Budget, max_work: Int = usual_work) -> Propos
 
   claim result.after.absorption_gap <= result.before.absorption_gap
 
-  // Nobody is told to buy panels that don't help.
+  // The panels help as a whole, though not every one of them has to.
   claim result.panels.is_empty() or result.after.absorption_gap < result.before.absorption_gap
   claim every name: Text {
     result.skipped_as_protected.has(name) == any finish in room.finishes {

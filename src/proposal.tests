@@ -67,7 +67,7 @@ test "any hall gets a proposal, whose gap is 0 just when it passes" (
     expect judged.misses.all(miss => miss.absorption_gap > 0)
   }
 
-  // Nobody is told to buy panels that don't help.
+  // Nobody is told to buy a layout that doesn't help.
   if proposal.after.absorption_gap == proposal.before.absorption_gap {
     expect proposal.panels.is_empty()
   }
