@@ -34,6 +34,7 @@
 
 ## Other rules
 - A time is rounded to the millisecond before it's judged, and both ends of a target's range pass.
+  One that's exactly halfway may go either way, as it's worked out in floats.
 - Eyring's time is 0 once the absorption, with the people's, is as much as the hall's whole area.
 - A panel takes the place of the absorption of the finish that it hides. People hide nothing.
 - Panels and joins are fitted by area alone, as parts have no positions and surfaces no outlines.

@@ -80,6 +80,20 @@ fn World.gap(self, counts: [Int], ranges: [Range]) -> F64 {
   total
 }
 
+// Returns whether a time is just half a millisecond outside its range. That adds nothing to `gap`,
+// though it may be rounded to a miss.
+fn World.is_borderline(self, counts: [Int], ranges: [Range]) -> Bool {
+  for people in [0, @people] {
+    for band, range in ranges {
+      time = @time(@absorption(counts, people, band))
+      outside = max(time - F64(range.max), F64(range.min) - time)
+      if (outside - 0.0005).abs() < 1e-12 { return true }
+    }
+  }
+
+  false
+}
+
 // Returns none if the counts break a rule.
 fn World.cost(self, counts: [Int]) -> Int? {
   var cost = 0
@@ -177,7 +191,9 @@ test "in a small room, no layout is closer than the plan, or as close and cheape
     other_cost = world.cost(counts) else continue
     other_gap = world.gap(counts, ranges)
     expect other_gap > gap - 2e-6
-    if other_cost < cost { expect other_gap > gap + 1e-9 }
+    if other_cost < cost {
+      expect other_gap > gap + 1e-9 or world.is_borderline(counts, ranges)
+    }
   }
 
   treated = estimate(room, plan.added)
@@ -186,6 +202,27 @@ test "in a small room, no layout is closer than the plan, or as close and cheape
     expect (F64(seconds) - world.time(world.absorption(chosen, world.people, band))).abs()
       < 0.000501
   }
+}
+
+// Two of each panel would cost 2, but leave exactly 402.5 ms where the target ends at 402.
+test "a layout that's rounded to a miss loses to a dearer one that passes" {
+  world = World {
+    method: :sabine,
+    panels: [
+      SmallPanel { tenths: [2, 2, 2, 2, 3, 7], area: 5, price: 1 },
+      SmallPanel { tenths: [1, 1, 1, 1, 2, 7], area: 7, price: 0 },
+    ],
+    walls: [SmallWall { tenths: 10, is_protected: false, limits: [none, none] }; 2],
+    aim: [4, 0, 4, 0],
+    slack: 1,
+    people: 0,
+    budget: 3,
+  }
+
+  room = room_for(world.hall(), world.catalog())
+  found = search(room, 3, ample_work)
+  expect found.is_best and found.plan.gap == 0 and found.plan.cost == 3
+  expect estimate(room, search(room, 2, ample_work).plan.added).cases[0].seconds[5] == 0.403
 }
 
 fn example_room() -> Room { room_for(examples.hall(), examples.catalog()) }
