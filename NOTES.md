@@ -9,13 +9,6 @@
   replaces the whole hall and `protected` is false unless it's given. The surface's permits are then
   used. The alternative is to require the field, as a material does, or at least where there are
   permits.
-- **How free is a formula?** Here it's Sabine's or Eyring's equation, with a constant and the air's
-  absorption that an acoustician chooses. Acousticians can't type in an equation of their own.
-- **What's the best proposal when none that's affordable passes?** Here it's the one that leaves the
-  least absorption lacking or in excess, added up over every attendance and band. So it may give up
-  a target that the bare hall met, to come closer to several others. The reply shows that miss too.
-- **Who says what's protected?** Here either may: an acoustician protects a material in every hall,
-  and an architect protects one surface. Neither can lift the other's protection.
 - **Should free panels be kept to the fewest?** Here only the gap and the cost count, so a proposal
   may list more panels whose price is 0 than it needs. The alternative is to break ties by area.
 - **May rounding leave a face uncovered?** Here it may not. Two half domes on one cylinder often
@@ -33,6 +26,10 @@
 7. What the service said it saved is still there after a crash.
 
 ## Other rules
+- A formula is Sabine's or Eyring's equation. Acousticians can't type in one of their own.
+- An acoustician may protect a material in every hall, and an architect may protect one surface.
+  Neither can lift the other's protection.
+- A proposal that can't pass may give up a target that the bare hall met, and shows that miss.
 - A time is rounded to the millisecond before it's judged, and both ends of a target's range pass.
   One that's exactly halfway may go either way, as it's worked out in floats.
 - Eyring's time is 0 once the absorption, with the people's, is as much as the hall's whole area.
