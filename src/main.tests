@@ -160,6 +160,21 @@ fn submit(architect: TestClient) -> Text {
   "/halls/{architect.post("/halls", examples.hall_json).text_at("id")}"
 }
 
+test "whoever joins may read the catalog and leave, but can't submit a hall" with scenarios {
+  with_server(() => {
+    (_, sinan) = (stock_catalog(), sign_up("sinan"))
+    expect sinan.get("/catalog/plaster").status() == 200
+    for body in [examples.hall_json, `{}`] {
+      refusal = sinan.post("/halls", body)
+      expect refusal.status() == 403 and refusal.text_at("error") == "not_admitted"
+    }
+
+    expect stored_rows("halls").is_empty()
+    expect sinan.post("/logout", "").status() == 204
+    expect log_in("sinan").delete("/me").status() == 204
+  })
+}
+
 test "an architect submits, revises and deletes a hall that nobody else sees" with scenarios {
   with_server(() => {
     (ayse, ann) = (stock_catalog(), sign_up("ann"))
