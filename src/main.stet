@@ -4,6 +4,7 @@
 import cores
 import settings
 import system
+import server/account
 import server/auth
 import server/config
 import server/http
@@ -21,6 +22,9 @@ import ./state { database }
 
 // A saved hall can only be read for its architect. That takes this claim and those in access.stet.
 claim never uses private_rows.read_as except [access.viewer_for, access.writer_for]
+
+// Whoever signs up does so by `join`, which has them wait to be admitted.
+claim never uses account.sign_up_with_rules except [accounts.join]
 
 fn add_routes(edit router: http.Router<Text>) {
   accounts.add_routes(edit router)

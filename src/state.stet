@@ -7,27 +7,34 @@ import ./hall { Hall }
 import ./roles
 
 // A hall's key is its architect and its id.
+//
+// `waiting` has the id of each member who hasn't been admitted, and when they joined. It lists them
+// and not the admitted, so that members who are older than the table count as admitted.
 pub type State {
   pub catalog: Catalog = store.Table(),
   pub halls: store.Table<(Text, Text), Private<Hall>> = store.Table(),
+  pub waiting: store.Table<Text, Moment> = store.Table(),
 }
 
 pub State is store.Tables
 
 pub const database = saved_state.Database<State>.new()
 
-// Deletes a removed member's halls. The catalog is everyone's, so it keeps what a removed member
+// Deletes a removed member's rows. The catalog is everyone's, so it keeps what a removed member
 // wrote there.
 pub fn State.remove_member(edit self, edit tx: Tx, _member_id: Str) {
-  State { catalog: _, halls: _ } = self  // A new table won't compile until it's listed here.
+  // A new table won't compile until it's listed here.
+  State { catalog: _, halls: _, waiting: _ } = self
+  if tx.members.get(tx.user_id) is not none { panic("only a removed member's rows are deleted") }
   _ = @halls.remove_range(:under(tx.user_id))
+  @waiting.remove(tx.user_id)
 }
 
 pub State is saved_state.Stored {
   keeps_members = true
 
   fn rules(before: State, after: State, edit tx: Tx) {
-    State { catalog, halls } = after  // A new table won't compile until it's listed here.
+    State { catalog, halls, waiting } = after  // A new table won't compile until it's listed here.
 
     may_change =
       tx.role >= roles.acoustician or catalog.all_changes(before.catalog, (_, _, _) => false)
@@ -42,6 +49,17 @@ pub State is saved_state.Stored {
     true_owner = halls.all_new_values(before.halls, row => row.owner, id => id == tx.user_id)
     kept_true_owner = tx.keeps_rule("a hall belongs to the architect who submitted it", true_owner)
     proved require kept_true_owner
+
+    only_admitted = halls.all_new_values(before.halls, row => row.owner, id => not waiting.has(id))
+    kept_only_admitted = tx.keeps_rule("nobody saves a hall until they're admitted", only_admitted)
+    proved require kept_only_admitted
+
+    admin_admits = tx.role >= roles.admin or waiting.all_changes(before.waiting, (id, _, row) => {
+      row is not none or tx.members.get(id) is none
+    })
+
+    kept_admin_admits = tx.keeps_rule("only an admin admits a member", admin_admits)
+    proved require kept_admin_admits
 
     within_limit = halls.count_under(tx.user_id) <= 500
     tx.guard_rule(

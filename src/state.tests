@@ -1,5 +1,6 @@
 // These tests break each rule in `State.rules` on purpose. The routes never do, so nothing else
 // would notice if a rule were weakened or removed.
+import server/members
 import ./catalog { Material }
 import ./examples
 
@@ -66,4 +67,26 @@ test "a removed member's halls are deleted, and nobody else's are" {
   state.halls.put(("bo", "0"), Private("bo", examples.hall()))
   state.remove_member(edit tx, "ann")
   expect state.halls.all().keys() == [("bo", "0")]
+}
+
+test "nobody saves a hall until they're admitted" {
+  var before = State {}
+  before.waiting.put("ann", Moment.epoch())
+  for (id, is_admitted) in [("ann", false), ("bo", true)] {
+    hall = Private(id, examples.hall())
+    expect is_allowed(id, before, state => state.halls.insert((id, "1"), hall)) == is_admitted
+  }
+}
+
+test "only an admin admits a member" {
+  role = each(roles.architect, roles.acoustician, roles.admin)
+  var tx = saved_state.fake_tx("bo", Moment.epoch(), role), before = State {}
+  ann = members.add_account(edit tx, "ann", members.no_password(), database)
+  if each(false, true) { saved_state.act_as(edit tx, ann.id) }
+  before.waiting.put(ann.id, Moment.epoch())
+
+  var after = copy before
+  after.waiting.remove(ann.id)
+  saved_state.run_rules(before, after, edit tx)
+  expect (tx.broken_rule is none) == (role == roles.admin)
 }
