@@ -1,10 +1,6 @@
 # Notes
 
 ## Open questions
-- **Who may join?** Here anyone who can reach the service may, and the admin can't remove a member.
-  A member's halls can take 250 MB of memory, so three accounts fill a server of 1 GiB, and then
-  everyone's new halls get 507. A smaller quota wouldn't stop someone who joins many times. The
-  alternative is that the admin admits and removes architects.
 - **May a revision lift a surface's protection by leaving it out?** Here it does, since a revision
   replaces the whole hall and `protected` is false unless it's given. The surface's permits are then
   used. The alternative is to require the field, as a material does, or at least where there are
@@ -24,6 +20,7 @@
 5. A proposal never leaves my hall further from its targets than it was.
 6. Only acousticians change the catalog, and nobody else sees or changes my halls.
 7. What the service said it saved is still there after a crash.
+8. Nobody saves a hall until they've been admitted, and only an admin admits or removes someone else.
 
 ## Other rules
 - A formula is Sabine's or Eyring's equation. Acousticians can't type in one of their own.

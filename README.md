@@ -12,7 +12,7 @@ on `HOST` and `PORT` (127.0.0.1:8080), and keeps its data in the folder `DATA` (
     ADMIN_NAME=ayse ADMIN_PASSWORD='a long password' tmp/main
 
 The catalog starts empty. This loads the one in example/, whose values are only illustrations, and
-then treats the example hall as an architect:
+then admits an architect, who treats the example hall:
 
     url=127.0.0.1:8080
     field() { sed -E "s/.*\"$1\":\"([^\"]*)\".*/\1/"; }
@@ -23,6 +23,7 @@ then treats the example hall as an architect:
     done
 
     sinan=$(curl -s $url/join --json '{"name":"sinan","password":"another password"}' | field token)
+    curl -s -X PUT $url/architects/sinan --oauth2-bearer $admin
     hall=$(curl -s $url/halls --json @example/hall.json --oauth2-bearer $sinan | field id)
     curl -s $url/halls/$hall/estimate --oauth2-bearer $sinan
     curl -s "$url/halls/$hall/proposal?budget=600000" --oauth2-bearer $sinan
@@ -33,16 +34,19 @@ That proposal passes for 552,650. With a budget of 300,000, it shows six targets
 
 | Route | Who | What it does |
 |-|-|-|
-| `POST /join`, `POST /login` | Anyone | Gives a bearer token. Whoever joins is an architect |
+| `POST /join`, `POST /login` | Anyone | Gives a bearer token. Whoever joins is waiting to be admitted |
 | `POST /logout`, `DELETE /me` | Members | Ends the session, or deletes the account and its halls |
-| `PUT`, `DELETE /acousticians/:name` | The admin | Appoints or dismisses an acoustician |
+| `PUT /architects/:name` | The admin | Admits a member |
+| `PUT`, `DELETE /acousticians/:name` | The admin | Appoints an acoustician, which admits them too, or dismisses one |
 | `GET /catalog?kind=`, `GET /catalog/:name` | Members | Reads the catalog |
 | `PUT`, `DELETE /catalog/:name` | Acousticians, the admin | Changes it |
-| `POST`, `GET /halls` | Members | Submits a hall, or lists your own |
+| `POST`, `GET /halls` | Members | Submits a hall, or lists your own. Submitting gets 403 `not_admitted` while you're waiting |
 | `GET`, `PUT`, `DELETE /halls/:id` | Its architect | Reads, replaces or deletes it |
 | `GET /halls/:id/estimate` | Its architect | Its volume, areas, times and missed targets |
 | `GET /halls/:id/proposal?budget=` | Its architect | Panels, their cost, and the estimates before and after |
 | `GET /healthz` | Anyone | Says whether it's ready |
+
+Admins are admitted, as are members who were saved by a version without admission.
 
 A list takes `limit`, and `from`, which is the last page's `next`. An error has `error`, `message`
 and, where one value is at fault, its `field`. Units are meters, square meters and seconds. A list

@@ -1,11 +1,22 @@
-// Who may see a hall, which is only its architect. Handlers look inside rows only through these
-// functions.
+// Who may manage members or submit a hall, and who may see one, which is only its architect.
+// Handlers look inside rows only through these functions.
 import error
 import server/http
 import server/private_rows { Private, Reader }
 import server/saved_state { Tx }
 import ./hall { Hall }
+import ./roles
 import ./state { State }
+
+pub fn check_admin(role: Int) {
+  if role < roles.admin { fail error.forbidden("only an admin manages members") }
+}
+
+pub fn check_admitted(state: State, member_id: Str) {
+  if state.waiting.has(member_id) {
+    fail error.forbidden("an admin has to admit you first", code: "not_admitted")
+  }
+}
 
 // Who is asking. The field is private, so that handlers can't read a row themselves.
 pub check Viewer { reader: Reader }

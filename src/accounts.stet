@@ -1,14 +1,18 @@
-// Signing up, logging in and leaving, and choosing who is an acoustician.
+// Signing up, logging in and leaving, and the admin's say over who is an architect or an
+// acoustician.
 import error
 import server/account
 import server/http { Anyone, NoLimit, Request, Response, SignedIn, Staff }
-import server/members
+import server/members { Member }
+import server/saved_state { Draft, Tx }
 import server/verbs { Verbs }
+import ./access
 import ./roles
 import ./state { database, State }
 
 pub fn add_routes(edit router: http.Router<Text>) {
   router.write("POST /logout", log_out)
+  router.write("PUT /architects/:name", admit)
   router.write("PUT /acousticians/:name", appoint)
   router.write("DELETE /acousticians/:name", dismiss)
 
@@ -24,7 +28,11 @@ pub fn add_routes(edit router: http.Router<Text>) {
 
 // server/members limits these two itself.
 fn join(_: Anyone<NoLimit>, request: Request) -> Response {
-  members.sign_up_by_name(request, database)
+  login = members.login_in(request, "name")
+  members.sign_up_and_log_in(request, login, database, (Draft { state, tx }, member) => {
+    state.waiting.put(tx.user_id, tx.now)
+    member.to_member().to_response()
+  })
 }
 
 fn log_in(_: Anyone<NoLimit>, request: Request) -> Response {
@@ -41,19 +49,33 @@ fn leave(caller: SignedIn<Text>, request: Request) -> Response {
   members.delete_account(request, caller, password, database, password_grace: 600s)
 }
 
+fn admit(caller: Staff<Text>, request: Request, name: Str) -> Response {
+  database.write(request, caller, (state, tx) => {
+    state.waiting.remove(member_to_manage(tx, name).id)
+    http.empty(204)
+  })
+}
+
 fn appoint(caller: Staff<Text>, request: Request, name: Str) -> Response {
-  set_role(caller, request, name, roles.acoustician)
+  database.write(request, caller, (state, tx) => {
+    member = member_to_manage(tx, name)
+    members.set_role(edit tx, member.id, roles.acoustician, members.as_staff(caller), database)
+    state.waiting.remove(member.id)
+    http.empty(204)
+  })
 }
 
 fn dismiss(caller: Staff<Text>, request: Request, name: Str) -> Response {
-  set_role(caller, request, name, roles.architect)
-}
-
-fn set_role(caller: Staff<Text>, request: Request, name: Str, role: Int) -> Response {
   database.write(request, caller, (_, tx) => {
-    if tx.role < roles.admin { fail error.forbidden("only an admin chooses acousticians") }
-    member = error.found(tx.members.by_name(name))
-    members.set_role(edit tx, member.id, role, members.as_staff(caller), database)
+    member = member_to_manage(tx, name)
+    members.set_role(edit tx, member.id, roles.architect, members.as_staff(caller), database)
     http.empty(204)
   })
+}
+
+// Fails unless the change is an admin's. A name may look like an email address, which this service
+// never confirms, so `by_name` wouldn't find everyone.
+fn member_to_manage(tx: Tx, name: Str) -> Member {
+  access.check_admin(tx.role)
+  error.found(tx.members.any_by_name(name))
 }

@@ -24,10 +24,9 @@ pub fn add_routes(edit router: http.Router<Text>) {
   })
 
   router.with(http.Options { max_body: 512 << 10 }, group => {
-    // allow(mass-assignment): An architect sets all of a hall, and its owner is kept outside it.
     group.write("POST /halls", create)
 
-    // allow(mass-assignment): The same.
+    // allow(mass-assignment): An architect sets all of a hall, and its owner is kept outside it.
     group.write("PUT /halls/:id", update)
   })
 }
@@ -51,8 +50,14 @@ fn show(caller: SignedIn<Text>, request: Request, id: Str) -> Hall {
   database.read(request, state => access.hall(state, access.viewer_for(caller), id))
 }
 
-fn create(caller: SignedIn<Text>, request: Request, hall: Hall) -> Response {
+fn create(caller: SignedIn<Text>, request: Request, body: http.Later<Hall>) -> Response {
+  // Whoever is waiting is told so, whatever they sent.
+  access.check_admitted(database.state(), caller.id)
+
+  // allow(mass-assignment): An architect sets all of a hall, and its owner is kept outside it.
+  hall = body.read()
   database.write(request, caller, (state, tx) => {
+    access.check_admitted(state, tx.user_id)
     _ = room_for(hall, state.catalog)  // This fails unless the hall can be estimated.
     id = tx.new_id()
     state.halls.insert(access.writer_for(tx).key(id), Private(tx.user_id, hall))

@@ -14,7 +14,7 @@ fn with_server(scenario: fn()) {
   scenarios.run(main, settings: ["ADMIN_NAME=ayse", "ADMIN_PASSWORD=ayse password"], scenario)
 }
 
-fn sign_up(name: Str) -> TestClient {
+fn join(name: Str) -> TestClient {
   as_user(name).with_login(anonymous().post("/join", "name={name}&password={name}+password", :form))
 }
 
@@ -24,6 +24,13 @@ fn log_in(name: Str) -> TestClient {
 }
 
 fn admin() -> TestClient { log_in("ayse") }
+
+// Returns a new member, whom the admin has admitted.
+fn sign_up(name: Str) -> TestClient {
+  member = join(name)
+  expect admin().put("/architects/{name}", "").status() == 204
+  member
+}
 
 const tile = `{"kind":"material","absorption":[0.01,0.01,0.01,0.01,0.02,0.02],"protected":true}`
 
@@ -162,7 +169,7 @@ fn submit(architect: TestClient) -> Text {
 
 test "whoever joins may read the catalog and leave, but can't submit a hall" with scenarios {
   with_server(() => {
-    (_, sinan) = (stock_catalog(), sign_up("sinan"))
+    (_, sinan) = (stock_catalog(), join("sinan"))
     expect sinan.get("/catalog/plaster").status() == 200
     for body in [examples.hall_json, `{}`] {
       refusal = sinan.post("/halls", body)
@@ -172,6 +179,51 @@ test "whoever joins may read the catalog and leave, but can't submit a hall" wit
     expect stored_rows("halls").is_empty()
     expect sinan.post("/logout", "").status() == 204
     expect log_in("sinan").delete("/me").status() == 204
+    wait(1m)
+    expect stored_rows("waiting").is_empty()
+  })
+}
+
+test "only an admin admits a member, and a restart changes nobody's admission" with scenarios {
+  with_server(() => {
+    (ayse, sinan, bo) = (stock_catalog(), join("sinan"), join("bo"))
+    expect sinan.put("/architects/sinan", "").status() == 403
+    expect ayse.delete("/acousticians/sinan").status() == 204
+    expect sinan.post("/halls", examples.hall_json).status() == 403
+
+    for (name, status) in [("sinan", 204), ("sinan", 204), ("ayse", 204), ("nobody", 404)] {
+      expect ayse.put("/architects/{name}", "").status() == status
+    }
+
+    hall = submit(sinan)
+    power_loss()
+    start([])
+    expect sinan.get("{hall}/proposal?budget=600000").json_at("cost") == "552650.00"
+    for (member, status) in [(sinan, 201), (ayse, 201), (bo, 403)] {
+      expect member.post("/halls", examples.hall_json).status() == status
+    }
+  })
+}
+
+test "an acoustician is admitted for good, but admits nobody" with scenarios {
+  with_server(() => {
+    (ayse, mihri, _) = (stock_catalog(), join("mihri"), join("bo"))
+    expect ayse.put("/acousticians/mihri", "").status() == 204
+    expect mihri.post("/halls", examples.hall_json).status() == 201
+    for name in ["bo", "nobody"] { expect mihri.put("/architects/{name}", "").status() == 403 }
+
+    expect ayse.put("/architects/mihri", "").status() == 204
+    expect mihri.put("/catalog/tile", tile).status() == 201
+    expect ayse.delete("/acousticians/mihri").status() == 204
+    expect mihri.post("/halls", examples.hall_json).status() == 201
+  })
+}
+
+test "the admin manages a member whose name looks like an email address" with scenarios {
+  with_server(() => {
+    (ayse, ann) = (stock_catalog(), sign_up("ann@example.com"))
+    expect ann.post("/halls", examples.hall_json).status() == 201
+    expect ayse.put("/acousticians/ann@example.com", "").status() == 204
   })
 }
 
@@ -415,7 +467,7 @@ fn set_up_customer(name: Str) -> Customer {
   Customer {
     people: [owner],
     staff: [ayse],
-    staff_only: ["/acousticians/*"],
+    staff_only: ["/acousticians/*", "/architects/*"],
     refused: [(owner, "PUT DELETE /catalog/*")],
     leavers: [(spare, spare.new_request("POST", "/logout", ""))],
   }
@@ -462,6 +514,7 @@ type Action =
   | revise(Member, Pick)
   | delete(Member, Pick)
   | leave_and_rejoin(Member)
+  | admit(Member)
   | set_acoustician(Member, Bool)
   | set_protected(Member, Bool)
   | lose_power
@@ -474,6 +527,7 @@ data ModelHall { path: Text, owner: Member?, name: Text }
 type Model {
   clients: List<TestClient>,
   halls: List<ModelHall> = [],
+  is_admitted: [Bool; 2] = [false, false],
   is_acoustician: [Bool; 2] = [false, false],
   is_plaster_protected: Bool = false,
 }
@@ -482,8 +536,11 @@ type Model {
 fn Model.act(edit self, ayse: TestClient, action: Action, name: Str) {
   match action {
     :submit(member) => {
-      id = @clients[Int(member)].post("/halls", niche(name)).text_at("id")
-      @halls.push(ModelHall { path: "/halls/{id}", owner: member, name })
+      reply = @clients[Int(member)].post("/halls", niche(name))
+      expect reply.status() == if @is_admitted[Int(member)] { 201 } else { 403 }
+      if reply.status() == 201 {
+        @halls.push(ModelHall { path: "/halls/{reply.text_at("id")}", owner: member, name })
+      }
     }
     :revise(member, pick) => {
       at = pick % @halls.size
@@ -499,16 +556,22 @@ fn Model.act(edit self, ayse: TestClient, action: Action, name: Str) {
     }
     :leave_and_rejoin(member) => {
       expect @clients[Int(member)].delete("/me").status() == 204
-      @clients[Int(member)] = sign_up(member.name)
+      @clients[Int(member)] = join(member.name)
+      @is_admitted[Int(member)] = false
       @is_acoustician[Int(member)] = false
       for edit hall in @halls {
         if hall.owner == member { hall.owner = none }
       }
     }
+    :admit(member) => {
+      expect ayse.put("/architects/{member.name}", "").status() == 204
+      @is_admitted[Int(member)] = true
+    }
     :set_acoustician(member, is_appointed) => {
       method = if is_appointed { "PUT" } else { "DELETE" }
       expect ayse.call(method, "/acousticians/{member.name}", "").status() == 204
       @is_acoustician[Int(member)] = is_appointed
+      if is_appointed { @is_admitted[Int(member)] = true }
     }
     :set_protected(member, is_protected) => {
       entry = tile.replace("true", "{is_protected}")
@@ -545,8 +608,8 @@ test "the server agrees with a plain list of halls and roles" (actions: Actions)
   set_time_limit(5m)
   with_server(() => {
     ayse = stock_catalog()
-    var model = Model { clients: Member.all.map(member => sign_up(member.name)) }
-    for step, action in [Action.submit(:ann)] + actions + [:lose_power] {
+    var model = Model { clients: Member.all.map(member => join(member.name)) }
+    for step, action in [Action.admit(:ann), :admit(:bo), :submit(:ann)] + actions + [:lose_power] {
       model.act(ayse, action, "hall {step}")
       for member in Member.all { model.expect_to_match(member) }
     }
