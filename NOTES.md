@@ -18,7 +18,8 @@
 4. A design passes only if it meets every band's target at every attendance that I submitted, and
    I'm shown every target that it misses.
 5. A proposal never leaves my hall further from its targets than it was.
-6. Only acousticians change the catalog, and nobody else sees or changes my halls.
+6. Only acousticians change the catalog, and nobody else sees or changes my halls. The one exception
+   is that an admin who removes me deletes them, unread.
 7. What the service said it saved is still there after a crash.
 8. Nobody saves a hall until they've been admitted, and only an admin admits or removes someone else.
 

@@ -1,4 +1,4 @@
-// Signing up, logging in and leaving, and the admin's say over who is an architect or an
+// Signing up, logging in and leaving, and the admin's say over who is a member, an architect or an
 // acoustician.
 import error
 import server/account
@@ -15,6 +15,7 @@ pub fn add_routes(edit router: http.Router<Text>) {
   router.write("PUT /architects/:name", admit)
   router.write("PUT /acousticians/:name", appoint)
   router.write("DELETE /acousticians/:name", dismiss)
+  router.write("DELETE /members/:name", remove)
 
   // These hash a password, so they get a longer time limit.
   router.with(members.slow, group => {
@@ -73,9 +74,24 @@ fn dismiss(caller: Staff<Text>, request: Request, name: Str) -> Response {
   })
 }
 
+// `State.remove_member` then deletes their halls.
+fn remove(caller: Staff<Text>, request: Request, name: Str) -> Response {
+  database.write(request, caller, (_, tx) => {
+    claim before members.remove_account(_, id, _, _) {
+      last member_to_manage returned managed and managed.id == id
+    }
+
+    member = member_to_manage(tx, name)
+    members.remove_account(edit tx, member.id, members.as_staff(caller), database)
+    http.empty(204)
+  })
+}
+
 // Fails unless the change is an admin's. A name may look like an email address, which this service
 // never confirms, so `by_name` wouldn't find everyone.
 fn member_to_manage(tx: Tx, name: Str) -> Member {
+  claim if succeeds { tx.role >= roles.admin }
+
   access.check_admin(tx.role)
   error.found(tx.members.any_by_name(name))
 }

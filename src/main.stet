@@ -26,6 +26,9 @@ claim never uses private_rows.read_as except [access.viewer_for, access.writer_f
 // Whoever signs up does so by `join`, which has them wait to be admitted.
 claim never uses account.sign_up_with_rules except [accounts.join]
 
+// Only an admin removes someone else. That takes this claim and those in accounts.stet.
+claim never uses members.remove_account except [accounts.remove, accounts.leave]
+
 fn add_routes(edit router: http.Router<Text>) {
   accounts.add_routes(edit router)
   catalog_routes.add_routes(edit router)

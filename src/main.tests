@@ -224,6 +224,59 @@ test "the admin manages a member whose name looks like an email address" with sc
     (ayse, ann) = (stock_catalog(), sign_up("ann@example.com"))
     expect ann.post("/halls", examples.hall_json).status() == 201
     expect ayse.put("/acousticians/ann@example.com", "").status() == 204
+    expect ayse.delete("/members/ann@example.com").status() == 204
+  })
+}
+
+test "only an admin removes a member, whose halls go and whose entries stay" with scenarios {
+  with_server(() => {
+    (ayse, sinan, mihri) = (stock_catalog(), sign_up("sinan"), sign_up("mihri"))
+    _ = ayse.put("/acousticians/mihri", "")
+    _ = mihri.put("/catalog/tile", tile)
+    (his, hers) = (submit(sinan), [submit(mihri), submit(mihri)])
+    saved = sinan.get(his).body
+    expect mihri.delete("/members/sinan").status() == 403
+    expect sinan.delete("/members/sinan").status() == 403
+    for (name, status) in [("ayse", 403), ("nobody", 404), ("mihri", 204), ("mihri", 404)] {
+      expect ayse.delete("/members/{name}").status() == status
+    }
+
+    expect mihri.get("/halls").status() == 401
+    namesake = join("mihri")
+    expect namesake.post("/halls", examples.hall_json).status() == 403
+    expect namesake.get("/halls").int_at("items.size") == 0
+    for hall in hers { expect namesake.get(hall).status() == 404 }
+
+    wait(1m)
+    expect stored_rows("halls").size == 1 and sinan.get(his).body == saved
+    expect sinan.get("/catalog/tile").status() == 200
+  })
+}
+
+test "one admin can't remove another" with scenarios {
+  with_server(() => {
+    start(["ADMIN_NAME=zeynep"])
+    expect admin().delete("/members/zeynep").status() == 403
+  })
+}
+
+test "whatever fails, an acknowledged admission or removal is kept" with scenarios {
+  with_server(() => {
+    (ayse, ann, bo) = (stock_catalog(), sign_up("ann"), join("bo"))
+    _ = ann.post("/halls", niche("first"))
+    replies = simulate(() => tasks.map_index(3, i => match i {
+      0 => ayse.delete("/members/ann")
+      1 => ann.post("/halls", niche("last"))
+      else => ayse.put("/architects/bo", "")
+    }))
+
+    power_loss()
+    start([])
+    wait(1m)
+    is_removed = ann.get("/halls").status() == 401
+    expect is_removed == stored_rows("halls").is_empty()
+    if replies[0].end is :status(204) { expect is_removed }
+    if replies[2].end is :status(204) { expect bo.post("/halls", niche("bo")).status() == 201 }
   })
 }
 
@@ -467,7 +520,7 @@ fn set_up_customer(name: Str) -> Customer {
   Customer {
     people: [owner],
     staff: [ayse],
-    staff_only: ["/acousticians/*", "/architects/*"],
+    staff_only: ["/acousticians/*", "/architects/*", "/members/*"],
     refused: [(owner, "PUT DELETE /catalog/*")],
     leavers: [(spare, spare.new_request("POST", "/logout", ""))],
   }
@@ -514,6 +567,7 @@ type Action =
   | revise(Member, Pick)
   | delete(Member, Pick)
   | leave_and_rejoin(Member)
+  | remove_and_rejoin(Member)
   | admit(Member)
   | set_acoustician(Member, Bool)
   | set_protected(Member, Bool)
@@ -554,8 +608,13 @@ fn Model.act(edit self, ayse: TestClient, action: Action, name: Str) {
       expect status == if @halls[at].owner == member { 204 } else { 404 }
       if status == 204 { @halls[at].owner = none }
     }
-    :leave_and_rejoin(member) => {
-      expect @clients[Int(member)].delete("/me").status() == 204
+    :leave_and_rejoin(member) | :remove_and_rejoin(member) => {
+      if action is :leave_and_rejoin(_) {
+        expect @clients[Int(member)].delete("/me").status() == 204
+      } else {
+        expect ayse.delete("/members/{member.name}").status() == 204
+      }
+
       @clients[Int(member)] = join(member.name)
       @is_admitted[Int(member)] = false
       @is_acoustician[Int(member)] = false
