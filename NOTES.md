@@ -44,6 +44,7 @@
 - An entry's name is 1 to 64 of a-z, 0-9 and hyphens. Saving one under any other name gets 404.
 - Catalog entries of all kinds share one set of names, and one can't replace another kind's.
 - A change to the catalog that's under way when its author is dismissed is refused, with 403 or 503.
+- Members are listed in the order that they joined.
 - The admin may delete their own account. To add another, restart with an `ADMIN_NAME` that no
   member has had.
 - When two people save the same hall or entry, the later save wins.

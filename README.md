@@ -38,6 +38,7 @@ That proposal passes for 552,650. With a budget of 300,000, it shows six targets
 | `POST /logout`, `DELETE /me` | Members | Ends the session, or deletes the account and its halls |
 | `PUT /architects/:name` | The admin | Admits a member |
 | `PUT`, `DELETE /acousticians/:name` | The admin | Appoints an acoustician, which admits them too, or dismisses one |
+| `GET /members` | The admin | Lists each member's `name` and `status`: `waiting`, `architect`, `acoustician` or `admin` |
 | `DELETE /members/:name` | The admin | Removes a member who isn't an admin, with their sessions and halls. Their catalog entries stay |
 | `GET /catalog?kind=`, `GET /catalog/:name` | Members | Reads the catalog |
 | `PUT`, `DELETE /catalog/:name` | Acousticians, the admin | Changes it |

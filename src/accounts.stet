@@ -1,13 +1,15 @@
 // Signing up, logging in and leaving, and the admin's say over who is a member, an architect or an
 // acoustician.
 import error
+import json { Json }
 import server/account
 import server/http { Anyone, NoLimit, Request, Response, SignedIn, Staff }
 import server/members { Member }
 import server/saved_state { Draft, Tx }
 import server/verbs { Verbs }
 import ./access
-import ./roles
+import ./paging { Page, PageWanted }
+import ./roles { Status }
 import ./state { database, State }
 
 pub fn add_routes(edit router: http.Router<Text>) {
@@ -15,6 +17,7 @@ pub fn add_routes(edit router: http.Router<Text>) {
   router.write("PUT /architects/:name", admit)
   router.write("PUT /acousticians/:name", appoint)
   router.write("DELETE /acousticians/:name", dismiss)
+  router.read("GET /members", list)
   router.write("DELETE /members/:name", remove)
 
   // These hash a password, so they get a longer time limit.
@@ -48,6 +51,21 @@ fn log_out(caller: SignedIn<Text>, request: Request) -> Response {
 fn leave(caller: SignedIn<Text>, request: Request) -> Response {
   password = account.password_if_sent(request)
   members.delete_account(request, caller, password, database, password_grace: 600s)
+}
+
+data Listed is Json { name: Text, status: Status }
+
+fn list(caller: Staff<Text>, wanted: PageWanted) -> Page<Listed> {
+  access.check_admin(caller.role)
+
+  // In the other order, someone who joined between these lines would seem to be admitted.
+  page = database.members().list(wanted.from, wanted.limit)
+  state = database.state()
+  items = page.items.map(member => {
+    Listed { name: member.name, status: roles.status(member.role, state.waiting.has(member.id)) }
+  })
+
+  Page { items, next: page.next }
 }
 
 fn admit(caller: Staff<Text>, request: Request, name: Str) -> Response {

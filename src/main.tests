@@ -253,6 +253,24 @@ test "only an admin removes a member, whose halls go and whose entries stay" wit
   })
 }
 
+test "only an admin lists the members, each with just a name and a status" with scenarios {
+  with_server(() => {
+    (ayse, bo, sinan, mihri) = (admin(), join("bo"), sign_up("sinan"), join("mihri"))
+    _ = ayse.put("/acousticians/mihri", "")
+    for member in [bo, sinan, mihri] { expect member.get("/members").status() == 403 }
+
+    first = ayse.get("/members?limit=2")
+    expect first.json_at("items")
+      == `[{"name":"ayse","status":"admin"},{"name":"bo","status":"waiting"}]`
+
+    _ = ayse.delete("/members/bo")  // The cursor outlasts the member that it stops at.
+    second = ayse.get("/members?limit=2&from={first.text_at("next")}")
+    expect second.json_at("items")
+      == `[{"name":"sinan","status":"architect"},{"name":"mihri","status":"acoustician"}]`
+    expect second.json_at("next") == "null"
+  })
+}
+
 test "one admin can't remove another" with scenarios {
   with_server(() => {
     start(["ADMIN_NAME=zeynep"])
@@ -645,7 +663,16 @@ fn Model.act(edit self, ayse: TestClient, action: Action, name: Str) {
   }
 }
 
-fn Model.expect_to_match(self, member: Member) {
+fn Model.expect_to_match(self, ayse: TestClient, member: Member) {
+  status = match (@is_acoustician[Int(member)], @is_admitted[Int(member)]) {
+    (true, _) => "acoustician"
+    (false, true) => "architect"
+    (false, false) => "waiting"
+  }
+
+  item = json.object().put("name", member.name).put("status", status).finish()
+  expect ayse.get("/members").body.contains(item)
+
   client = @clients[Int(member)]
   own = @halls.filter(hall => hall.owner == member)
   listed = client.get("/halls")
@@ -670,7 +697,7 @@ test "the server agrees with a plain list of halls and roles" (actions: Actions)
     var model = Model { clients: Member.all.map(member => join(member.name)) }
     for step, action in [Action.admit(:ann), :admit(:bo), :submit(:ann)] + actions + [:lose_power] {
       model.act(ayse, action, "hall {step}")
-      for member in Member.all { model.expect_to_match(member) }
+      for member in Member.all { model.expect_to_match(ayse, member) }
     }
   })
 }
