@@ -8,6 +8,7 @@ import server/scenarios {
 }
 import server/two_worlds
 import ./examples
+import ./hall { Permit }
 import ./shapes { Cuboid, Cylinder, Dome, Shape }
 
 fn with_server(scenario: fn()) {
@@ -389,6 +390,34 @@ test "protecting a material takes its panels out of the next proposal" with scen
     expect ann.get(path).json_at("panels") == "[]"
     expect ann.get(path).json_at("skipped_as_protected")
       == `["back wall","left wall","right wall","ceiling"]`
+  })
+}
+
+test "a revision lifts a surface's protection only by saying false" with scenarios {
+  var example = examples.hall()
+  example.surfaces[2].panels = []
+  example.surfaces[10].panels = [Permit { panel: "wool-panel", max_count: none }]
+  body = json.encode(example)
+
+  with_server(() => {
+    (_, sinan) = (stock_catalog(), sign_up("sinan"))
+    hall = "/halls/{sinan.post("/halls", body).text_at("id")}"
+    path = "{hall}/proposal?budget=600000"
+    before = sinan.get(path)
+    expect before.json_at("cost") == "575800.00" and before.json_at("after.passes") == "true"
+    expect before.json_at("skipped_as_protected") == `["painted dome"]`
+
+    for (unsaid, code) in [("", "invalid_hall"), (`"protected":null,`, "bad_request")] {
+      refusal = sinan.put(hall, body.replace(`"protected":true,`, unsaid))
+      expect refusal.status() == 400 and refusal.text_at("error") == code
+      expect refusal.text_at("field") == "surfaces[10].protected"
+      expect sinan.get(path).body == before.body
+    }
+
+    expect sinan.put(hall, body.replace(`"protected":true`, `"protected":false`)).status() == 200
+    after = sinan.get(path)
+    expect after.json_at("cost") == "552650.00" and after.json_at("after.passes") == "true"
+    expect after.json_at("panels").contains("painted dome")
   })
 }
 
