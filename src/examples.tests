@@ -25,7 +25,14 @@ pub fn catalog() -> Catalog {
 // A hall of one part, with plaster on every face. It only names entries of the example catalog.
 pub fn plastered(name: Str, shape: Shape) -> Hall {
   surfaces = Face.all.filter(face => shape.area(face) is not none).map(face => {
-    Surface { name: face.name, part: "only", face, material: "plaster", area: none }
+    Surface {
+      name: face.name,
+      part: "only",
+      face,
+      material: "plaster",
+      area: none,
+      protected: false,
+    }
   })
 
   Hall {

@@ -29,15 +29,20 @@ pub data Part is Json { name: Label, shape: Shape, joins: List<Join> = [] }
 pub data Join is Json { face: Face, to: Label, to_face: Face, area: GivenArea? }
 
 // A stretch of one finish. With no area, it's the rest of its face.
-pub data Surface is Json {
+//
+// `protected` is none if it was left out. That protects nothing, but unlike false, it can't lift a
+// protection.
+pub data Surface {
   name: Label,
   part: Label,
   face: Face,
   material: Name,
   area: GivenArea?,
-  protected: Bool = false,
+  protected: Bool? = none,
   panels: List<Permit> = [],
 }
+
+pub Surface is Json { null_is_none = false }
 
 // Lets a proposal put a kind of panel on a surface. With no `max_count`, it may use all that fit.
 pub data Permit is Json { panel: Name, max_count: Count? }

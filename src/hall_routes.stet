@@ -47,7 +47,9 @@ fn list(caller: SignedIn<Text>, request: Request, wanted: PageWanted) -> Page<Su
 }
 
 fn show(caller: SignedIn<Text>, request: Request, id: Str) -> Hall {
-  database.read(request, state => access.hall(state, access.viewer_for(caller), id))
+  var hall = database.read(request, state => access.hall(state, access.viewer_for(caller), id))
+  for edit surface in hall.surfaces { surface.protected = surface.protected else false }
+  hall
 }
 
 fn create(caller: SignedIn<Text>, request: Request, body: http.Later<Hall>) -> Response {

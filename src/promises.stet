@@ -11,7 +11,7 @@ import ./survey { are_areas_of }
 import ./units { band_count }
 
 spec fn is_protected(surface: Surface, catalog: Catalog) -> Bool {
-  surface.protected
+  surface.protected == true
     or (catalog.get(surface.material) is some(:material(material)) and material.protected)
 }
 

@@ -45,7 +45,7 @@ spec fn is_finish_of(finish: Finish, surface: Surface, catalog: Catalog) -> Bool
   finish.name == surface.name
     and catalog.get(surface.material) is some(:material(material))
     and finish.absorption == material.absorption
-    and finish.is_protected == (surface.protected or material.protected)
+    and finish.is_protected == (surface.protected == true or material.protected)
     and finish.permits.size == surface.panels.size
     and every at, permit in surface.panels {
       finish.permits[at].name == permit.panel
@@ -175,7 +175,7 @@ fn finish_for(surface: Surface, area: SquareMeters, catalog: Catalog, field: Str
     permits.push(PermittedPanel { name: permit.panel, panel, max_count: permit.max_count })
   }
 
-  is_protected = surface.protected or material.protected
+  is_protected = surface.protected == true or material.protected
   Finish { name: surface.name, area, absorption: material.absorption, is_protected, permits }
 }
 

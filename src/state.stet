@@ -2,6 +2,7 @@
 import server/private_rows { Private }
 import server/saved_state { Tx }
 import server/store
+import ./access
 import ./catalog { Catalog }
 import ./hall { Hall }
 import ./roles
@@ -61,6 +62,16 @@ pub State is saved_state.Stored {
     kept_admin_admits = tx.keeps_rule("only an admin admits a member", admin_admits)
     proved require kept_admin_admits
 
+    writer = access.writer_for(tx)
+    still_protected = halls.all_changes(before.halls, (_, old_row, new_row) => {
+      revised = access.read_hall(writer, new_row else return true) else return false
+      saved = access.read_hall(writer, old_row else return true) else return false
+      keeps_protection(saved, revised)
+    })
+
+    kept_still_protected = tx.keeps_rule("only false lifts a surface's protection", still_protected)
+    proved require kept_still_protected
+
     within_limit = halls.count_under(tx.user_id) <= 500
     tx.guard_rule(
       "an architect has at most 500 halls",
@@ -68,4 +79,12 @@ pub State is saved_state.Stored {
       message: "You have too many halls.",
     )
   }
+}
+
+// Each protected surface whose name is still there is still protected, or now says false.
+fn keeps_protection(saved: Hall, revised: Hall) -> Bool {
+  saved.surfaces.all(was => {
+    was.protected != true
+      or revised.surfaces.all(now => now.protected is not none or now.name != was.name)
+  })
 }

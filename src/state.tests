@@ -90,3 +90,19 @@ test "only an admin admits a member" {
   saved_state.run_rules(before, after, edit tx)
   expect (tx.broken_rule is none) == (role == roles.admin)
 }
+
+test "only false lifts a surface's protection, wherever it moves in the list" {
+  (protected, name, is_fair) = each<(Bool?, Text, Bool)>(
+    (true, "painted dome", true),
+    (false, "painted dome", true),
+    (none, "painted dome", false),
+    (none, "new dome", true),
+  )
+
+  var revised = examples.hall()
+  revised.surfaces[10].protected = protected
+  revised.surfaces[10].name = name
+  revised.surfaces.swap(10, each(0, 10))
+  row = Private("ann", revised)
+  expect is_allowed("ann", with_halls(1), state => state.halls.put(("ann", "0"), row)) == is_fair
+}
