@@ -1,10 +1,6 @@
 # Notes
 
 ## Open questions
-- **May a revision lift a surface's protection by leaving it out?** Here it does, since a revision
-  replaces the whole hall and `protected` is false unless it's given. The surface's permits are then
-  used. The alternative is to require the field, as a material does, or at least where there are
-  permits.
 - **Should free panels be kept to the fewest?** Here only the gap and the cost count, so a proposal
   may list more panels whose price is 0 than it needs. The alternative is to break ties by area.
 - **May rounding leave a face uncovered?** Here it may not. Two half domes on one cylinder often
@@ -22,6 +18,8 @@
    is that an admin who removes me deletes them, unread.
 7. What the service said it saved is still there after a crash.
 8. Nobody saves a hall until they've been admitted, and only an admin admits or removes someone else.
+9. A surface that I protected stays protected through every revision that keeps its name, until I
+   say `false`.
 
 ## Other rules
 - A formula is Sabine's or Eyring's equation. Acousticians can't type in one of their own.

@@ -81,6 +81,11 @@ of six values is for the bands at 125, 250, 500, 1000, 2000 and 4000 Hz.
   `max_count`. No panel goes where it isn't listed.
 - `attendances`, each with a number of `people`, their kind of `occupant`, and its own `target`.
 
+**A revision** replaces the whole hall. If a saved surface has `protected` true, the surface of that
+name has to give it again, as `true` to keep it or `false` to lift it. Leaving it out gets 400
+`invalid_hall`. This goes by name alone: a renamed surface is a new one, and isn't protected unless
+it says so.
+
 **A proposal** is the cheapest layout that passes. If none within the budget does, it's the cheapest
 with the least `absorption_gap`, which is the square meters of absorption that are lacking or in
 excess, added up over the misses. The search does a fixed amount of work, which takes well under a

@@ -5,7 +5,7 @@ import server/private_rows { Private }
 import server/verbs { Verbs }
 import ./access
 import ./estimate { Estimate, estimate, no_panels }
-import ./hall { Hall }
+import ./hall { check_revision, Hall }
 import ./layout { Budget }
 import ./paging { Page, PageWanted }
 import ./proposal { Proposal, propose }
@@ -70,8 +70,9 @@ fn create(caller: SignedIn<Text>, request: Request, body: http.Later<Hall>) -> R
 fn update(caller: SignedIn<Text>, request: Request, id: Str, hall: Hall) -> Response {
   database.write(request, caller, (state, tx) => {
     viewer = access.writer_for(tx)
-    _ = access.hall(state, viewer, id)
+    saved = access.hall(state, viewer, id)
     _ = room_for(hall, state.catalog)
+    check_revision(saved, hall)
     state.halls.put(viewer.key(id), Private(tx.user_id, hall))
     http.json_of(200, Summary { id, name: hall.name })
   })

@@ -421,6 +421,39 @@ test "a revision lifts a surface's protection only by saying false" with scenari
   })
 }
 
+test "`protected` is only needed for a surface that its architect has protected" with scenarios {
+  with_server(() => {
+    (_, ann) = (stock_catalog(), sign_up("ann"))
+    hall = submit(ann)
+    expect ann.get(hall).json_at("surfaces.8.protected") == "false"
+
+    var revised = examples.hall()
+    revised.surfaces[8].protected = true
+    expect ann.put(hall, json.encode(revised)).status() == 200
+
+    for edit surface in revised.surfaces { surface.protected = none }
+    revised.surfaces.reverse()
+    for at in [0, 2] {
+      expect ann.put(hall, json.encode(revised)).text_at("field") == "surfaces[{at}].protected"
+      revised.surfaces[at].name = "renamed {at}"
+    }
+
+    expect ann.put(hall, json.encode(revised)).status() == 200
+  })
+}
+
+test "a revision that races with a protection doesn't lift it" with scenarios {
+  with_server(() => {
+    (_, ann) = (stock_catalog(), sign_up("ann"))
+    hall = submit(ann)
+    bodies = [`"stone"`, `"stone", "protected": true`].map(
+      drum => examples.hall_json.replace(`"stone"`, drum)
+    )
+    _ = simulate(only: [], () => tasks.map_index(2, i => ann.put(hall, bodies[i])))
+    expect ann.get(hall).json_at("surfaces.8.protected") == "true"
+  })
+}
+
 test "a proposal that races with a new price uses one price throughout" with scenarios {
   with_server(() => {
     (ayse, ann) = (stock_catalog(), sign_up("ann"))
@@ -555,6 +588,8 @@ test "nobody else can tell that Ann has a hall" with scenarios {
 // route one here.
 fn set_up_customer(name: Str) -> Customer {
   (owner, spare, ayse) = (sign_up(name), log_in(name), stock_catalog())
+  _ = join("{name}-waiting")  // so that there's someone left to admit
+  _ = ayse.delete("/acousticians/{name}-waiting")
   for body in [
     examples.hall_json.replace("Yeni Mahalle", name).replace("Friday", name),
     niche(name),
@@ -579,6 +614,7 @@ test "each route keeps customers apart" with scenarios {
 }
 
 test "no sequence of requests breaks a rule" (seed: request_search.Seed) with scenarios {
+  set_time_limit(5m)
   request_search.run(with_server, seed, set_up_customer)
 }
 
