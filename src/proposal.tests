@@ -7,7 +7,7 @@ import ./examples
 import ./hall { Attendance, Count, Hall, Part, People, Permit, Surface }
 import ./layout { added_by, slots_in }
 import ./relaxation { relax }
-import ./room { room_for }
+import ./room { absorbed, room_for }
 import ./shapes { Cuboid, Face, Shape }
 import ./simplex { Solver }
 import ./units { by_band, Fraction, Seconds, SquareMeters }
@@ -88,6 +88,38 @@ test "a hall that passes as it is gets no panels, even free ones" (
   exact.panels[0].price = 0
   proposal = propose(exact.room(), budget, max_work: 1_000_000)
   expect proposal.panels.is_empty() and proposal.after.passes and proposal.is_best
+}
+
+// Works out the gap from the proposal's own lines, with each in turn a panel short.
+fn expect_every_panel_needed(room: Room, proposal: Proposal) {
+  for short in 0..proposal.panels.size {
+    var added = no_panels
+    for at, line in proposal.panels {
+      finish = room.finishes.first_where(it => it.name == line.surface) else panic("no surface")
+      permit = finish.permits.first_where(it => it.name == line.panel) else panic("no permit")
+      area = if at == short { line.area - permit.panel.area } else { line.area }
+      for band in 0..6 {
+        added[band] += absorbed(area, permit.panel.absorption[band])
+        added[band] -= absorbed(area, finish.absorption[band])
+      }
+    }
+
+    expect estimate(room, added).absorption_gap > proposal.after.absorption_gap
+  }
+}
+
+test "the example gets no more donated panels than it takes to pass" {
+  var catalog = examples.catalog(), hall = examples.hall()
+  for name in ["bass-panel", "slotted-wood"] {
+    some(:panel(panel)) = catalog.get(name) else panic("it's in the example")
+    catalog.put(name, :panel(Panel { ..panel, price: 0 }))
+  }
+
+  hall.attendances = [Attendance { name: "all", people: 150, occupant: "seated", target: "sermon" }]
+  room = room_for(hall, catalog)
+  proposal = propose(room, 0)
+  expect proposal.after.passes and proposal.is_best
+  expect_every_panel_needed(room, proposal)
 }
 
 const ample_budget: Budget = 1_000_000_000
