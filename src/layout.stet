@@ -1,5 +1,6 @@
 // Where panels may go, and the check that a layout of them has to pass before it's proposed.
 import json { Json }
+import ./estimate { room_gap }
 import ./room { absorbed, Absorption, Finish, PermittedPanel, Room }
 import ./units { Band, band_count, by_band, Money, SquareMeters }
 
@@ -61,6 +62,27 @@ spec fn absorption_from(room: Room, placement: Placement, band: Band) -> Int {
 pub spec fn adds_exactly(room: Room, placements: [Placement], added: Absorption) -> Bool {
   every band in 0..band_count {
     added[band].units == placements.sum(placement => absorption_from(room, placement, band))
+  }
+}
+
+// `less` is what's left of `added` once one of this placement's panels is taken off.
+spec fn is_one_short(room: Room, placement: Placement, added: Absorption, less: Absorption) -> Bool {
+  any finish in room.finishes {
+    finish.name == placement.surface and any permit in finish.permits {
+      permit.name == placement.panel and every band in 0..band_count {
+        added[band].units - less[band].units
+          == permit.panel.area.units * (permit.panel.absorption[band].units - finish.absorption[band].units)
+      }
+    }
+  }
+}
+
+// Taking any one panel off would widen the gap. `added` is what all of them add.
+pub spec fn needs_every_panel(room: Room, placements: [Placement], added: Absorption) -> Bool {
+  every placement in placements {
+    any less: Absorption {
+      is_one_short(room, placement, added, less) and room_gap(room, less) > room_gap(room, added)
+    }
   }
 }
 

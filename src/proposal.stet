@@ -2,7 +2,8 @@
 import json { Json }
 import ./estimate { Estimate, estimate, no_panels }
 import ./layout {
-  adds_exactly, Budget, fits_surfaces, keeps_to_permits, Placement, spares_protected,
+  adds_exactly, Budget, fits_surfaces, keeps_to_permits, needs_every_panel, Placement,
+  spares_protected,
 }
 import ./room { Absorption, Room }
 import ./search { search }
@@ -28,12 +29,12 @@ pub fn propose(room: Room, budget: Budget, max_work: Int = usual_work) -> Propos
   claim result.cost <= budget
   claim result.before.judges(room, no_panels)
   claim any added: Absorption {
-    adds_exactly(room, result.panels, added) and result.after.judges(room, added)
+    adds_exactly(room, result.panels, added)
+      and result.after.judges(room, added)
+      and needs_every_panel(room, result.panels, added)
   }
 
   claim result.after.absorption_gap <= result.before.absorption_gap
-
-  // The panels help as a whole, though not every one of them has to.
   claim result.panels.is_empty() or result.after.absorption_gap < result.before.absorption_gap
   claim every name: Text {
     result.skipped_as_protected.has(name) == any finish in room.finishes {

@@ -122,6 +122,21 @@ test "the example gets no more donated panels than it takes to pass" {
   expect_every_panel_needed(room, proposal)
 }
 
+test "any hall's proposal needs every panel, whatever the prices and the work allowed" (
+  extremes: Extremes,
+  are_free: [Bool; 2],
+  is_hurried: Bool,
+  budget: Budget,
+) {
+  var priced = copy extremes
+  for at, is_free in are_free {
+    if is_free { priced.panels[at].price = 0 }
+  }
+
+  room = priced.room()
+  expect_every_panel_needed(room, propose(room, budget, if is_hurried { 1 } else { 1_000_000 }))
+}
+
 const ample_budget: Budget = 1_000_000_000
 
 // A hall whose ceiling has many patches, each of which permits `choices` of 20 kinds of panel. Its
@@ -186,6 +201,7 @@ fn expect_fair_cost(room: Room) {
   proposal = propose(room, ample_budget)
   expect proposal.after.passes
   expect 1.0 <= F64(proposal.cost) / cost_with_cut_panels(room) < 1.15
+  expect_every_panel_needed(room, proposal)
 }
 
 // Many of these are too large for the search to finish. The seeds are fixed, because no such bound
