@@ -1,8 +1,6 @@
 # Notes
 
 ## Open questions
-- **Should free panels be kept to the fewest?** Here only the gap and the cost count, so a proposal
-  may list more panels whose price is 0 than it needs. The alternative is to break ties by area.
 - **May rounding leave a face uncovered?** Here it may not. Two half domes on one cylinder often
   leave 0.0001 m² of its ceiling, and the hall is refused until a surface takes that. The
   alternative is to overlook a square centimeter.
@@ -20,6 +18,7 @@
 8. Nobody saves a hall until they've been admitted, and only an admin admits or removes someone else.
 9. A surface that I protected stays protected through every revision that keeps its name, until I
    say `false`.
+10. Every panel in a proposal is needed: without it, the hall would be further from its targets.
 
 ## Other rules
 - A formula is Sabine's or Eyring's equation. Acousticians can't type in one of their own.

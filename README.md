@@ -93,6 +93,9 @@ second. If it hasn't ruled out every better layout by then, it returns the best 
 `is_best` false. That happens most with dozens of permits. Such a proposal may cost more than it has
 to, or miss a target that another layout within the budget would meet.
 
+Taking any one panel off a proposal would widen its `absorption_gap`, even if the panel is free or
+`is_best` is false. Another layout may still do as well with fewer panels.
+
 Both formulas suppose that sound is spread evenly, so they don't show a dome's focusing, a distinct
 echo, or the effect of where on a surface the panels go.
 

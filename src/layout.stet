@@ -66,12 +66,18 @@ pub spec fn adds_exactly(room: Room, placements: [Placement], added: Absorption)
 }
 
 // `less` is what's left of `added` once one of this placement's panels is taken off.
-spec fn is_one_short(room: Room, placement: Placement, added: Absorption, less: Absorption) -> Bool {
+spec fn is_one_short(
+  room: Room,
+  placement: Placement,
+  added: Absorption,
+  less: Absorption,
+) -> Bool {
   any finish in room.finishes {
     finish.name == placement.surface and any permit in finish.permits {
       permit.name == placement.panel and every band in 0..band_count {
         added[band].units - less[band].units
-          == permit.panel.area.units * (permit.panel.absorption[band].units - finish.absorption[band].units)
+          == permit.panel.area.units
+            * (permit.panel.absorption[band].units - finish.absorption[band].units)
       }
     }
   }

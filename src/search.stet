@@ -7,10 +7,12 @@ import ./branching { Tree }
 import ./estimate { no_panels, room_gap, total_gap }
 import ./layout {
   added_by, adds_exactly, Budget, cost_of, fits_surfaces, has_space_for, is_allowed,
-  keeps_to_permits, Placement, placements_for, Slot, slots_in, space_left, spares_protected,
+  keeps_to_permits, needs_every_panel, Placement, placements_for, Slot, slots_in, space_left,
+  spares_protected,
 }
 import ./relaxation { relax }
 import ./room { Absorption, Room }
+import ./spares { remove_spares }
 import ./units { by_band, Money, Sabins }
 
 pub data Plan { placements: List<Placement>, added: Absorption, gap: Sabins, cost: Money }
@@ -23,6 +25,7 @@ pub spec fn Plan.is_sound(self, room: Room, budget: Budget) -> Bool {
     and @cost.units == @placements.sum(placement => placement.cost.units)
     and @cost <= budget
     and adds_exactly(room, @placements, @added)
+    and needs_every_panel(room, @placements, @added)
     and @gap.units == room_gap(room, @added)
     and @gap.units <= room_gap(room, no_panels)
     and (@placements.is_empty() or @gap.units < room_gap(room, no_panels))
@@ -37,41 +40,29 @@ type Goal = least_gap | least_cost
 pub fn search(room: Room, budget: Budget, max_work: Int) -> Found {
   claim result.plan.is_sound(room, budget)
 
-  // These go through the surfaces and their names, which `max_work` doesn't count. So they run once
-  // for each goal at most, however many layouts are tried.
-  claim placements_for.calls.size <= 2
-  claim is_allowed.calls.size <= 2
-
-  var plan = Plan { placements: [], added: no_panels, gap: total_gap(room, no_panels), cost: 0 }
-  is_closest = improve(room, budget, :least_gap, max_work, edit plan)
-  is_cheapest = improve(room, budget, :least_cost, max_work, edit plan)
-  Found { plan, is_best: is_closest and is_cheapest }
-}
-
-// Returns whether the plan is now known to be the best for this goal.
-fn improve(room: Room, budget: Budget, goal: Goal, max_work: Int, edit best: Plan) -> Bool {
-  proved require best.is_sound(room, budget)
-  claim best.is_sound(room, budget)
+  // These go through the surfaces and their names, which `max_work` doesn't count. So they run just
+  // once, however many layouts are tried.
+  claim placements_for.calls.size <= 1
+  claim is_allowed.calls.size <= 1
 
   slots = slots_in(room, budget)
-  explored = explore(room, slots, budget, goal, max_work, best.score())
-  if explored.counts is some(counts) {
-    (placements, added) = (placements_for(room, slots, counts), added_by(slots, counts))
-    cost = placements.sum(placement => placement.cost)
-    plan = Plan { placements, added, gap: total_gap(room, added), cost }
-    if not (plan.score().beats(best.score()) and is_allowed(room, budget, placements)) {
-      panic("`explore` only returns a layout that's better and allowed")
-    }
+  var counts = List.filled(slots.size, 0)
+  is_closest = improve(room, slots, budget, :least_gap, max_work, edit counts)
+  is_cheapest = improve(room, slots, budget, :least_cost, max_work, edit counts)
+  remove_spares(room, slots, edit counts)
 
-    best = plan
+  (placements, added) = (placements_for(room, slots, counts), added_by(slots, counts))
+  gap = total_gap(room, added)
+  helps = placements.is_empty() or gap < total_gap(room, no_panels)
+  if not (helps and is_allowed(room, budget, placements)) {
+    panic("a layout is only replaced by one that's allowed, and no worse")
   }
 
-  explored.is_finished
+  cost = placements.sum(placement => placement.cost)
+  Found { plan: Plan { placements, added, gap, cost }, is_best: is_closest and is_cheapest }
 }
 
 data Score { gap: Sabins, cost: Money }
-
-fn Plan.score(self) -> Score { Score { gap: @gap, cost: @cost } }
 
 fn Score.beats(self, other: Score) -> Bool {
   @gap < other.gap or (@gap == other.gap and @cost < other.cost)
@@ -84,26 +75,28 @@ fn Score.measure(self, goal: Goal) -> Int {
   }
 }
 
-// `counts` is the best layout that was found, or none if nothing beat the score to begin with.
-data Explored { counts: List<Int>?, is_finished: Bool }
-
-// It may try a few hundred thousand layouts, so it judges each by its slots alone.
-fn explore(
+// Replaces `best_counts` by any better layout that it finds, and returns whether it's now the best
+// for this goal. It may try a few hundred thousand, so it judges each by its slots alone.
+fn improve(
   room: Room,
   slots: [Slot],
   budget: Budget,
   goal: Goal,
   max_work: Int,
-  to_beat: Score,
-) -> Explored {
-  relaxed = relax(room, slots, budget, max_gap: to_beat.gap)
+  edit best_counts: List<Int>,
+) -> Bool {
+  var best = Score {
+    gap: total_gap(room, added_by(slots, best_counts)),
+    cost: cost_of(slots, best_counts),
+  }
+
+  relaxed = relax(room, slots, budget, max_gap: best.gap)
   objective = if goal is :least_gap { relaxed.gap } else { relaxed.cost }
   var tree = Tree(relaxed.program, objective.terms, max_work)
-  var best = to_beat, best_counts: List<Int>? = none, top_up_work = 0
+  var top_up_work = 0
   while best.measure(goal) > 0 {
     cutoff = objective.level_under(best.measure(goal))
-    point = tree.next_point(cutoff)
-      else return Explored { counts: best_counts, is_finished: tree.is_finished(cutoff) }
+    point = tree.next_point(cutoff) else return tree.is_finished(cutoff)
 
     // The nearest counts may not fit, and those that are rounded down may fall short. Topping them
     // up is slow, so it's kept to about a third of the work.
@@ -127,7 +120,7 @@ fn explore(
     }
   }
 
-  Explored { counts: best_counts, is_finished: true }
+  true
 }
 
 fn rounded(counts: [F64], bias: F64) -> List<Int> {
