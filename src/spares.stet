@@ -13,9 +13,27 @@ fn without(added: Absorption, slot: Slot, count: Int) -> Absorption {
   by_band(band => added[band] - slot.gain[band] * count)
 }
 
-pub fn remove_spares(room: Room, slots: [Slot], edit counts: [Int]) {
-  // Taking off one slot's panels can leave another's spare.
-  while has_spares(room, slots, counts) { sweep(room, slots, edit counts) }
+// It can take a few sweeps to show a pattern that can be repeated.
+const tries_per_pattern = 3
+
+// Taking off one slot's panels can leave another's spare. Where panels cancel each other within a
+// narrow target, a sweep takes off just a few of each, out of what may be millions. So after each
+// sweep this leaps, by taking off as many again as have come off since `earlier`. The leaps double
+// for as long as they don't widen the gap.
+pub fn remove_spares(room: Room, slots: [Slot], edit counts: List<Int>) {
+  var earlier = copy counts, failed_leaps = 0
+  while has_spares(room, slots, counts) {
+    sweep(room, slots, edit counts)
+
+    var leap = List.filled_by(slots.size, at => max(2 * counts[at] - earlier[at], 0))
+    sweep(room, slots, edit leap)
+    if total_gap(room, added_by(slots, leap)) <= total_gap(room, added_by(slots, counts)) {
+      counts = leap
+    } else {
+      failed_leaps += 1
+      if failed_leaps % tries_per_pattern == 0 { earlier = counts }
+    }
+  }
 }
 
 fn has_spares(room: Room, slots: [Slot], counts: [Int]) -> Bool {
