@@ -65,17 +65,12 @@ pub spec fn adds_exactly(room: Room, placements: [Placement], added: Absorption)
   }
 }
 
-// `less` is what's left of `added` once one of this placement's panels is taken off.
-spec fn is_one_short(
-  room: Room,
-  placement: Placement,
-  added: Absorption,
-  less: Absorption,
-) -> Bool {
+// `gain` is what one of this placement's panels adds.
+spec fn is_gain_of(room: Room, placement: Placement, gain: Absorption) -> Bool {
   any finish in room.finishes {
     finish.name == placement.surface and any permit in finish.permits {
       permit.name == placement.panel and every band in 0..band_count {
-        added[band].units - less[band].units
+        gain[band].units
           == permit.panel.area.units
             * (permit.panel.absorption[band].units - finish.absorption[band].units)
       }
@@ -83,11 +78,19 @@ spec fn is_one_short(
   }
 }
 
+// The gap would be wider if `added` lost a panel with this gain.
+pub spec fn would_be_missed(room: Room, gain: Absorption, added: Absorption) -> Bool {
+  any less: Absorption {
+    room_gap(room, less) > room_gap(room, added)
+      and every band in 0..band_count { less[band].units == added[band].units - gain[band].units }
+  }
+}
+
 // Taking any one panel off would widen the gap. `added` is what all of them add.
 pub spec fn needs_every_panel(room: Room, placements: [Placement], added: Absorption) -> Bool {
   every placement in placements {
-    any less: Absorption {
-      is_one_short(room, placement, added, less) and room_gap(room, less) > room_gap(room, added)
+    any gain: Absorption {
+      is_gain_of(room, placement, gain) and would_be_missed(room, gain, added)
     }
   }
 }
@@ -182,6 +185,10 @@ pub fn placements_for(room: Room, slots: [Slot], counts: [Int]) -> List<Placemen
   claim every band in 0..band_count {
     result.sum(placement => absorption_from(room, placement, band))
       == total_gain(slots, counts, slots.size, band)
+  }
+
+  claim every placement in result {
+    any at, slot in slots { counts[at] != 0 and is_gain_of(room, placement, slot.gain) }
   }
 
   var placements = List<Placement>()

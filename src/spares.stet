@@ -1,11 +1,13 @@
 // Takes the spare panels off a layout, which are those that it can lose without widening its gap.
 import ./estimate { total_gap }
-import ./layout { added_by, Slot }
+import ./layout { added_by, Slot, would_be_missed }
 import ./room { Absorption, Room }
 import ./units { by_band }
 
 // Returns whether the next panel to come off this slot would widen the gap.
-pub fn is_needed(room: Room, slot: Slot, added: Absorption) -> Bool {
+fn is_needed(room: Room, slot: Slot, added: Absorption) -> Bool {
+  claim if result { would_be_missed(room, slot.gain, added) }
+
   total_gap(room, without(added, slot, 1)) > total_gap(room, added)
 }
 
@@ -21,6 +23,10 @@ const tries_per_pattern = 3
 // sweep this leaps, by taking off as many again as have come off since `earlier`. The leaps double
 // for as long as they don't widen the gap.
 pub fn remove_spares(room: Room, slots: [Slot], edit counts: List<Int>) {
+  claim if added_by(slots, counts) returns added {
+    every at, slot in slots { counts[at] == 0 or would_be_missed(room, slot.gain, added) }
+  }
+
   var earlier = copy counts, failed_leaps = 0
   while has_spares(room, slots, counts) {
     sweep(room, slots, edit counts)
@@ -39,7 +45,7 @@ pub fn remove_spares(room: Room, slots: [Slot], edit counts: List<Int>) {
 fn has_spares(room: Room, slots: [Slot], counts: [Int]) -> Bool {
   added = added_by(slots, counts)
   for at, slot in slots {
-    if counts[at] > 0 and not is_needed(room, slot, added) { return true }
+    if counts[at] != 0 and not is_needed(room, slot, added) { return true }
   }
 
   false
