@@ -1,6 +1,6 @@
 import ./examples
 import ./hall { Join, Surface }
-import ./shapes { Cuboid, Shape }
+import ./shapes { Cuboid, Cylinder, Dome, Length, Shape }
 
 // Returns the refusal of the example hall after an edit, or "" if there's none.
 fn flaw_after(change: fn(edit Hall)) -> Text {
@@ -72,6 +72,45 @@ test "joins can't take away all of a hall's walls" {
   })
 
   expect message == "parts: the joins leave too little surface to enclose the hall"
+}
+
+// Two half domes on a drum, with no surface on the drum's ceiling.
+fn twin_domed(radius: Length, height: Length, rise: Length) -> Hall {
+  var hall = examples.plastered("twin", :cylinder(Cylinder { radius, height }))
+  hall.surfaces.retain(surface => surface.face is not :ceiling)
+  for name in ["east", "west"] {
+    on_drum = Join { face: :floor, to: hall.parts[0].name, to_face: :ceiling, area: none }
+    hall.parts.push(Part {
+      name,
+      shape: :dome(Dome { radius, rise, half: true }),
+      joins: [on_drum],
+    })
+
+    hall.surfaces.push(Surface { name, part: name, face: :shell, material: "plaster", area: none })
+  }
+
+  hall.parts[2].joins.push(Join { face: :cut, to: "east", to_face: :cut, area: none })
+  hall
+}
+
+test "the speck that two half domes leave of a ceiling needs no surface, but may have one" {
+  var hall = twin_domed(6, 6, 4)
+  expect survey(hall).volume == 938.288
+  expect survey(hall).areas == [113.0973, 226.1946, 81.6814, 81.6814]
+
+  hall.surfaces.push(Surface { ..hall.surfaces[0], name: "speck", face: :ceiling })
+  expect survey(hall).areas == [113.0973, 226.1946, 81.6814, 81.6814, 0.0001]
+}
+
+test "a speck is refused if a surface leaves it, or it's any larger" {
+  expect flaw_after(hall => {
+    hall = twin_domed(6, 6, 4)
+    hall.surfaces[0].area = 113.0972
+  }) == "parts[0]: 0.0001 m2 of its face floor has no surface"
+
+  expect flaw_after(hall => hall.parts[1].joins[0].area = 153.9379) == ""
+  expect flaw_after(hall => hall.parts[1].joins[0].area = 153.9378)
+    == "parts[1]: 0.0002 m2 of its face floor has no surface"
 }
 
 fn flat_face(shape: Shape, pick: u8) -> Face {
