@@ -113,6 +113,24 @@ test "a speck is refused if a surface leaves it, or it's any larger" {
     == "parts[1]: 0.0002 m2 of its face floor has no surface"
 }
 
+test "two halves of any size close a round face" (sizes: [Length; 3], are_domes: Bool) {
+  [radius, height, rise] = sizes
+  var hall = twin_domed(radius, height, rise)
+  if not are_domes {
+    for at in 1..3 {
+      hall.parts[at].shape = :cylinder(Cylinder { radius, height: rise, half: true })
+      hall.surfaces[at + 1].face = :wall
+      hall.surfaces.push(Surface { ..hall.surfaces[at + 1], name: "top {at}", face: :ceiling })
+    }
+  }
+
+  for at, area in survey(hall).areas {
+    surface = hall.surfaces[at]
+    expect hall.parts.first_where(part => part.name == surface.part)?.shape.area(surface.face)
+      == area
+  }
+}
+
 fn flat_face(shape: Shape, pick: u8) -> Face {
   flat = Face.all.filter(face => shape.area(face) is not none and face is not :wall | :shell)
   flat[Int(pick) % flat.size]
