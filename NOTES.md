@@ -1,9 +1,7 @@
 # Notes
 
 ## Open questions
-- **May rounding leave a face uncovered?** Here it may not. Two half domes on one cylinder often
-  leave 0.0001 m² of its ceiling, and the hall is refused until a surface takes that. The
-  alternative is to overlook a square centimeter.
+None.
 
 ## Rules that must always hold
 1. A proposal never covers protected tilework or calligraphy.
@@ -31,7 +29,8 @@
 - A panel takes the place of the absorption of the finish that it hides. People hide nothing.
 - Panels and joins are fitted by area alone, as parts have no positions and surfaces no outlines.
   A curved face's area is rounded down to the square centimeter.
-- A hall is refused if a face isn't covered exactly, or its joins leave too little to enclose it.
+- A hall is refused if a face isn't covered exactly, or its joins leave too little to enclose it. But if
+  a face has no surface, its openings may leave 0.0001 m² of it, which counts toward no area.
 - A permit on a protected surface is accepted and never used. The proposal names that surface in
   `skipped_as_protected`.
 - Estimates and proposals aren't saved. Each is worked out from the catalog as it is then, and the

@@ -110,7 +110,8 @@ that's proved, and a layout that failed it would fail the request.
 - (1) A proposal puts no panel on a surface that its architect or its material protects.
 - (2) Its counts are whole and within their permits, and the panels on a surface never add up to
   more than the surface's area. That area is the one that was submitted, or else what the openings
-  and the other surfaces leave of its face. A face's surfaces and openings add up to the face.
+  and the other surfaces leave of its face. A face's surfaces and openings add up to the face,
+  unless it has no surface and its openings leave just 0.0001 m².
 - (3) Its cost is the sum of the catalog's prices for those panels, and is within the budget.
 - (4) An estimate has times for every attendance, and passes just when every one of them is in the
   range of that attendance's target. It lists each miss once, with its own time, range, problem and
