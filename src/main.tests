@@ -71,6 +71,24 @@ test "a material needs six coefficients in range, and has to say if it's protect
   })
 }
 
+test "saving an entry under a name that isn't allowed gives the rule for names" with scenarios {
+  with_server(() => {
+    ayse = admin()
+    for name in ["Iznik", "çini", "a".repeat(65), "iznik tile", "iznik_tile"] {
+      path = "/catalog/{name.percent_encode()}"
+      refusal = ayse.put(path, tile)
+      expect refusal.status() == 400 and refusal.text_at("error") == "bad_request"
+      expect refusal.text_at("field") == "name"
+      expect refusal.text_at("message")
+        .contains("1 to 64 lower-case letters (a-z), digits or hyphens")
+      expect ayse.get(path).status() == 404 and ayse.delete(path).status() == 404
+    }
+
+    expect stored_rows("catalog").is_empty()
+    expect ayse.put("/catalog/{"a".repeat(64)}", tile).status() == 201
+  })
+}
+
 // Returns the admin, who has saved the example catalog.
 fn stock_catalog() -> TestClient {
   ayse = admin()
