@@ -37,7 +37,7 @@ None.
   same hall, catalog and budget give the same proposal.
 - A catalog entry may be deleted while halls use it. Their estimates and proposals then get 409
   `not_in_catalog`, until it's put back or they're revised.
-- An entry's name is 1 to 64 of a-z, 0-9 and hyphens. Saving one under any other name gets 404.
+- An entry's name is 1 to 64 of a-z, 0-9 and hyphens. Saving one under any other name gets 400.
 - Catalog entries of all kinds share one set of names, and one can't replace another kind's.
 - A change to the catalog that's under way when its author is dismissed is refused, with 403 or 503.
 - Members are listed in the order that they joined.

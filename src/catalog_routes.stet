@@ -40,7 +40,14 @@ fn show(_: SignedIn<Text>, request: Request, name: Str) -> Entry {
   database.read(request, state => error.found(state.catalog.get(name)))
 }
 
-fn save(caller: Staff<Text>, request: Request, name: Name, entry: Entry) -> Response {
+fn save(caller: Staff<Text>, request: Request, name: Str, entry: Entry) -> Response {
+  // If the parameter were a Name, the router would answer a bad one with 404.
+  _ = error.check_field(
+    "name",
+    Name.of(name),
+    "must be 1 to 64 lower-case letters (a-z), digits or hyphens",
+  )
+
   database.write(request, caller, (state, _) => {
     replaced = state.catalog.get(name)?.kind()
     if replaced is some(kind) and kind != entry.kind() {
