@@ -1,7 +1,9 @@
 # Notes
 
 ## Open questions
-None.
+- **Should waiting accounts expire, or be limited in number?** Here they stay until they leave or are
+  removed, and one address may make about 600 an hour. They save no halls, but each takes a little
+  memory and a line in the list of members.
 
 ## Rules that must always hold
 1. A proposal never covers protected tilework or calligraphy.
@@ -13,7 +15,8 @@ None.
 6. Only acousticians change the catalog, and nobody else sees or changes my halls. The one exception
    is that an admin who removes me deletes them, unread.
 7. What the service said it saved is still there after a crash.
-8. Nobody saves a hall until they've been admitted, and only an admin admits or removes someone else.
+8. Nobody saves a hall until they've been admitted, and only an admin admits or removes someone
+   else.
 9. A surface that I protected stays protected through every revision that keeps its name, until I
    say `false`.
 10. Every panel in a proposal is needed: without it, the hall would be further from its targets.
@@ -29,8 +32,8 @@ None.
 - A panel takes the place of the absorption of the finish that it hides. People hide nothing.
 - Panels and joins are fitted by area alone, as parts have no positions and surfaces no outlines.
   A curved face's area is rounded down to the square centimeter.
-- A hall is refused if a face isn't covered exactly, or its joins leave too little to enclose it. But if
-  a face has no surface, its openings may leave 0.0001 m² of it, which counts toward no area.
+- A hall is refused if a face isn't covered exactly, or its joins leave too little to enclose it. But
+  if a face has no surface, its openings may leave 0.0001 m² of it, which counts toward no area.
 - A permit on a protected surface is accepted and never used. The proposal names that surface in
   `skipped_as_protected`.
 - Estimates and proposals aren't saved. Each is worked out from the catalog as it is then, and the
@@ -40,6 +43,7 @@ None.
 - An entry's name is 1 to 64 of a-z, 0-9 and hyphens. Saving one under any other name gets 400.
 - Catalog entries of all kinds share one set of names, and one can't replace another kind's.
 - A change to the catalog that's under way when its author is dismissed is refused, with 403 or 503.
+- A member's name may look like an email address, but nothing checks that the address is theirs.
 - Members are listed in the order that they joined.
 - The admin may delete their own account. To add another, restart with an `ADMIN_NAME` that no
   member has had.

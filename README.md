@@ -122,12 +122,21 @@ that's proved, and a layout that failed it would fail the request.
 - (5) A proposal's `absorption_gap` is never more than the bare hall's, and is less if it has any
   panels. A gap is measured to the amounts of absorption at which the time crosses the ends of its
   target's range.
+- (10) With any one of a proposal's panels taken off, that gap would be wider.
 - The estimate and proposal routes work from the caller's hall of that id, the catalog as it was at
   the same moment and the budget that was asked for, and return what was worked out from them.
 
 **Proved** for every route, and also checked on every write:
 
 - (6) Only acousticians and the admin change the catalog, and only its architect changes a hall.
+  Deleting a removed member's halls counts as that member's own change.
+- (8) A member who's waiting adds no hall, and only an admin ends a member's wait.
+- (9) If a saved surface has `protected` true, no revision is saved in which the surface of that name
+  lacks the field.
+
+**Proved** of removal:
+
+- (8) Apart from `DELETE /me`, an account is only removed by an admin's request.
 
 **Proved** of reading:
 
@@ -149,12 +158,15 @@ never proposed a panel. So these are only tested:
   layout in small rooms.
 - That a search which can't finish still comes close. In 33 halls with 40 to 100 permits, it passes
   for less than 15% over what panels that could be cut would cost. Other halls may do worse.
-- How long a search takes. It's proved to write out and check at most two layouts by their surfaces'
+- How long a search takes. It's proved to write out and check just one layout by its surfaces'
   names, and a script tests that 500 surfaces don't make it much slower than 6.
+- That taking off the spare panels, which follows the search, never widens the gap or adds to the
+  cost. It has no limit on its work, and is tested to be quick on billions that cancel each other.
 - The pitch of each band.
 - The `volume` and `surfaces` that are shown beside an estimate.
 - That the routes save what was sent, that only the admin appoints acousticians, and that an
   account's halls are deleted with it.
+- (8) That whoever joins starts out waiting, that an admin can't be removed, and the list of members.
 - (6) That the list of halls, and replies as a whole, give away nothing of other people's halls.
   Nothing checks what the time that a reply takes gives away.
 - (7) That saved data survives crashes, power failures, disk faults and requests that race.
