@@ -79,6 +79,8 @@ fn Enclosure.least_absorption(self, band: Band, limit: Seconds) -> Sabins {
   var too_little = 0, enough = ample_absorption.units
   while enough - too_little > 1 {
     invariant 0 <= too_little < enough <= ample_absorption.units
+
+    // The upper end of the bracket always has enough.
     invariant enough == ample_absorption.units
       or if @time(band, Sabins.units(enough)) returns time { time <= limit }
 
