@@ -1,9 +1,7 @@
 # Notes
 
 ## Open questions
-- **Should waiting accounts expire, or be limited in number?** Here they stay until they leave or are
-  removed, and one address may make about 600 an hour. They save no halls, but each takes a little
-  memory and a line in the list of members.
+None.
 
 ## Rules that must always hold
 1. A proposal never covers protected tilework or calligraphy.
@@ -11,7 +9,8 @@
 3. A proposal never costs more than my budget.
 4. A design passes only if it meets every band's target at every attendance that I submitted, and
    I'm shown every target that it misses.
-5. A proposal never leaves my hall further from its targets than it was.
+5. A proposal never leaves my hall further from its targets than it was. If it keeps a design, that's
+   the hall with the design's panels.
 6. Only acousticians change the catalog, and nobody else sees or changes my halls. The one exception
    is that an admin who removes me deletes them, unread.
 7. What the service said it saved is still there after a crash.
@@ -19,13 +18,18 @@
    else.
 9. A surface that I protected stays protected through every revision that keeps its name, until I
    say `false`.
-10. Every panel in a proposal is needed: without it, the hall would be further from its targets.
+10. Every panel that a proposal adds is needed: without it, the hall would be further from its
+    targets.
+11. A design that covers a protected surface, or exceeds a permit or a surface, is never saved, said
+    to pass or built on, whatever has changed since I saved it.
+12. A design's lines stay as I saved them, and only I can see or replace them.
+13. A proposal that keeps a design has every one of that design's panels.
 
 ## Other rules
 - A formula is Sabine's or Eyring's equation. Acousticians can't type in one of their own.
 - An acoustician may protect a material in every hall, and an architect may protect one surface.
   Neither can lift the other's protection.
-- A proposal that can't pass may give up a target that the bare hall met, and shows that miss.
+- A proposal that can't pass may give up a target that was met before it, and shows that miss.
 - A time is rounded to the millisecond before it's judged, and both ends of a target's range pass.
   One that's exactly halfway may go either way, as it's worked out in floats.
 - Eyring's time is 0 once the absorption, with the people's, is as much as the hall's whole area.
@@ -37,13 +41,18 @@
 - A permit on a protected surface is accepted and never used. The proposal names that surface in
   `skipped_as_protected`.
 - Estimates and proposals aren't saved. Each is worked out from the catalog as it is then, and the
-  same hall, catalog and budget give the same proposal.
-- A catalog entry may be deleted while halls use it. Their estimates and proposals then get 409
-  `not_in_catalog`, until it's put back or they're revised.
-- An entry's name is 1 to 64 of a-z, 0-9 and hyphens. Saving one under any other name gets 400.
+  same hall, catalog, budget and kept design give the same proposal.
+- A design's lines go by name, so renaming a surface gives its lines `no_surface`.
+- An unknown design gets 404 even while its hall gets `not_in_catalog`. So does reading, deleting or
+  keeping one by a name that isn't allowed, such as an empty `keep=`.
+- A design that has a problem gets `invalid_design`, even if it would also be its hall's 21st.
+- A catalog entry may be deleted while halls use it. Their estimates, proposals and designs then get
+  409 `not_in_catalog`, until it's put back or they're revised. A design can still be deleted.
+- An entry's or a design's name is 1 to 64 of a-z, 0-9 and hyphens. Saving under any other gets 400.
 - Catalog entries of all kinds share one set of names, and one can't replace another kind's.
 - A change to the catalog that's under way when its author is dismissed is refused, with 403 or 503.
 - A member's name may look like an email address, but nothing checks that the address is theirs.
+- Waiting accounts don't expire, and there's no limit on their number.
 - Members are listed in the order that they joined.
 - The admin may delete their own account. To add another, restart with an `ADMIN_NAME` that no
   member has had.
@@ -53,3 +62,4 @@
 - Lengths are 0.1 to 200 m, coefficients 0.001 to 1.5, and target times 0.1 to 60 s.
 - A hall has at most 50 parts, 500 surfaces, 100 permits and 24 attendances, in 512 KiB of JSON. A
   member has at most 500 halls, and 8 requests open at once.
+- A hall has at most 20 designs, each of at most 100 lines in 512 KiB of JSON. Their cost has no limit.
