@@ -3,6 +3,7 @@
 import json
 import server/store
 import ./catalog { Catalog, Entry }
+import ./design { Line, LineCount }
 import ./hall { Attendance, Hall, Part, Surface }
 import ./shapes { Face, Shape }
 
@@ -20,6 +21,14 @@ pub fn catalog() -> Catalog {
   var stocked: Catalog = store.Table()
   for (name, entry) in entries() { stocked.put(name, json.decode<Entry>(entry)) }
   stocked
+}
+
+pub fn bass(count: LineCount, surface: Str) -> Line { Line { surface, panel: "bass-panel", count } }
+
+pub fn wool(count: LineCount, surface: Str) -> Line { Line { surface, panel: "wool-panel", count } }
+
+pub fn slotted(count: LineCount, surface: Str) -> Line {
+  Line { surface, panel: "slotted-wood", count }
 }
 
 // A hall of one part, with plaster on every face. It only names entries of the example catalog.

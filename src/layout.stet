@@ -15,6 +15,9 @@ pub data Placement is Json {
   cost: Money,
 }
 
+// Panels that are in place, and the absorption that they add.
+pub data Layout { placements: List<Placement>, added: Absorption }
+
 pub spec fn spares_protected(room: Room, placements: [Placement]) -> Bool {
   every finish in room.finishes {
     every placement in placements {
@@ -63,6 +66,24 @@ pub spec fn adds_exactly(room: Room, placements: [Placement], added: Absorption)
   every band in 0..band_count {
     added[band].units == placements.sum(placement => absorption_from(room, placement, band))
   }
+}
+
+pub fn absorption_of(room: Room, placements: [Placement]) -> Absorption {
+  claim adds_exactly(room, placements, result)
+
+  var added: Absorption = [0; band_count]
+  for placement in placements {
+    finish = room.finishes.first_where(each => each.name == placement.surface)
+      else panic("a placement is on one of its room's surfaces")
+    permit = finish.permits.first_where(each => each.name == placement.panel)
+      else panic("a placement has a permit")
+    for band in 0..band_count {
+      added[band] += absorbed(placement.area, permit.panel.absorption[band])
+        - absorbed(placement.area, finish.absorption[band])
+    }
+  }
+
+  added
 }
 
 // `gain` is what one of this placement's panels adds.
