@@ -1,8 +1,10 @@
 // An architect's own choice of panels. It holds just names and counts, so it's laid out afresh in
 // the room as that is now.
+import error
 import json { Json }
+import ./estimate { Estimate, estimate }
 import ./layout {
-  absorption_of, adds_exactly, fits_surfaces, keeps_to_permits, Layout, Placement, spares_protected,
+  absorption_of, adds_exactly, fits_surfaces, keeps_to_permits, Layout, Placement, spares_protected, total_cost,
 }
 import ./room { Room }
 
@@ -11,6 +13,37 @@ pub type LineCount = Int where it >= 1, "must be at least 1"
 pub data Line { surface: Text, panel: Text, count: LineCount }
 
 pub type Lines = List<Line> where first_repeat(it) is none
+
+pub type Status = passes | misses | broken
+
+// No budget limits a design, so its cost may be more than a Money holds.
+pub data Outcome is Json { cost: json.Number, status: Status }
+
+pub data Design { lines: Lines, when_saved: Outcome }
+
+// Returns the design to save. Fails with 400 at the first line that has a problem.
+pub fn design_for(room: Room, lines: Lines) -> Design {
+  claim if succeeds {
+    result.lines == lines and any layout: Layout { is_layout_of(layout, lines, room) }
+  }
+
+  match lay_out(room, lines) {
+    :sound(layout) => Design { lines, when_saved: outcome_of(layout, estimate(room, layout.added)) }
+    :broken(problems) => {
+      LineProblem { field, problem } = problems[0]
+      refusal = error.bad_request("has the problem {problem}", code: "invalid_design")
+      fail error.with_field(refusal, field)
+    }
+  }
+}
+
+// `after` is the layout's estimate.
+pub fn outcome_of(layout: Layout, after: Estimate) -> Outcome {
+  units = total_cost(layout.placements)
+  cost = json.Number.of("{units / 100}.{Int(units % 100).zero_pad(2)}")
+    else panic("a cost isn't negative")
+  Outcome { cost, status: if after.passes { :passes } else { :misses } }
+}
 
 // Returns the position of the first line that has an earlier one's surface and panel.
 pub fn first_repeat(lines: [Line]) -> Size? {

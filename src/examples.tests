@@ -3,7 +3,7 @@
 import json
 import server/store
 import ./catalog { Catalog, Entry }
-import ./design { Line, LineCount }
+import ./design { Line, LineCount, Lines }
 import ./hall { Attendance, Hall, Part, Surface }
 import ./shapes { Face, Shape }
 
@@ -29,6 +29,11 @@ pub fn wool(count: LineCount, surface: Str) -> Line { Line { surface, panel: "wo
 
 pub fn slotted(count: LineCount, surface: Str) -> Line {
   Line { surface, panel: "slotted-wood", count }
+}
+
+// With 68 on each side, this is the example's proposal, evened out.
+pub fn even(left: LineCount, right: LineCount) -> Lines {
+  [bass(left, "left wall"), bass(right, "right wall"), wool(117, "back wall"), slotted(7, "back wall")]
 }
 
 // A hall of one part, with plaster on every face. It only names entries of the example catalog.

@@ -86,6 +86,13 @@ pub fn absorption_of(room: Room, placements: [Placement]) -> Absorption {
   added
 }
 
+// This is in the smallest units of Money, as a few of the dearest placements would overflow that.
+pub fn total_cost(placements: [Placement]) -> i128 {
+  claim result == placements.sum(placement => placement.cost.units)
+
+  placements.sum(placement => i128(placement.cost.units))
+}
+
 // `gain` is what one of this placement's panels adds.
 spec fn is_gain_of(room: Room, placement: Placement, gain: Absorption) -> Bool {
   any finish in room.finishes {
