@@ -1,9 +1,10 @@
-// Who may manage members or submit a hall, and who may see one, which is only its architect.
-// Handlers look inside rows only through these functions.
+// Who may manage members or submit a hall, and who may see one or its designs, which is only its
+// architect. Handlers look inside rows only through these functions.
 import error
 import server/http
 import server/private_rows { Private, Reader }
 import server/saved_state { Tx }
+import ./design { Design }
 import ./hall { Hall }
 import ./roles
 import ./state { State }
@@ -57,4 +58,28 @@ pub fn hall(state: State, viewer: Viewer, id: Str) -> Hall {
 
   stored = error.found(state.halls.get(viewer.key(id)))
   error.found(read_hall(viewer, stored))
+}
+
+pub fn Viewer.design_key(self, hall_id: Str, name: Str) -> (Text, Text, Text) {
+  (@architect(), hall_id, name)
+}
+
+// Returns none if the viewer may not see this design.
+pub fn read_design(viewer: Viewer, stored: Private<Design>) -> Design? {
+  claim if result is not none { stored.owner == viewer.reader.owner }
+
+  stored.read(viewer.reader)
+}
+
+pub fn design(state: State, viewer: Viewer, hall_id: Str, name: Str) -> Design {
+  claim succeeds
+    == (state.designs.row((viewer.reader.owner, hall_id, name)) is some(row)
+      and row.owner == viewer.reader.owner)
+  claim if succeeds {
+    state.designs.row((viewer.reader.owner, hall_id, name)) is some(row)
+      and row.read(viewer.reader) == result
+  }
+
+  stored = error.found(state.designs.get(viewer.design_key(hall_id, name)))
+  error.found(read_design(viewer, stored))
 }

@@ -92,7 +92,7 @@ fn dismiss(caller: Staff<Text>, request: Request, name: Str) -> Response {
   })
 }
 
-// `State.remove_member` then deletes their halls.
+// `State.remove_member` then deletes their halls and designs.
 fn remove(caller: Staff<Text>, request: Request, name: Str) -> Response {
   database.write(request, caller, (_, tx) => {
     claim before members.remove_account(_, id, _, _) {

@@ -1,4 +1,5 @@
 // What acousticians maintain, and every architect's halls refer to by name.
+import error
 import json { Json }
 import server/store
 import ./units { band_count, Fraction, Money, Seconds, SquareMeters }
@@ -8,6 +9,15 @@ const name_characters = ascii_set("abcdefghijklmnopqrstuvwxyz0123456789-")
 pub type Name = Text
   where 1 <= it.size <= 64 and it.bytes.all(byte => name_characters.has(byte)),
     "must be 1 to 64 lower-case letters, digits or hyphens"
+
+// For a name in a path. If a route's parameter were a Name, a bad one would get 404 and not 400.
+pub fn check_name(name: Str) {
+  _ = error.check_field(
+    "name",
+    Name.of(name),
+    "must be 1 to 64 lower-case letters (a-z), digits or hyphens",
+  )
+}
 
 // The share of the sound that a surface absorbs. Laboratories report over 1 for thick panels, whose
 // edges absorb too. It's never 0, so sound fades in every hall.

@@ -3,7 +3,7 @@ import error
 import json { Json }
 import server/http { Request, Response, SignedIn, Staff }
 import server/verbs { Verbs }
-import ./catalog { Entry, Kind, Name }
+import ./catalog { check_name, Entry, Kind }
 import ./paging { Page, PageWanted }
 import ./state { database }
 
@@ -41,13 +41,7 @@ fn show(_: SignedIn<Text>, request: Request, name: Str) -> Entry {
 }
 
 fn save(caller: Staff<Text>, request: Request, name: Str, entry: Entry) -> Response {
-  // If the parameter were a Name, the router would answer a bad one with 404.
-  _ = error.check_field(
-    "name",
-    Name.of(name),
-    "must be 1 to 64 lower-case letters (a-z), digits or hyphens",
-  )
-
+  check_name(name)
   database.write(request, caller, (state, _) => {
     replaced = state.catalog.get(name)?.kind()
     if replaced is some(kind) and kind != entry.kind() {

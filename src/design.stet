@@ -4,7 +4,8 @@ import error
 import json { Json }
 import ./estimate { Estimate, estimate }
 import ./layout {
-  absorption_of, adds_exactly, fits_surfaces, keeps_to_permits, Layout, Placement, spares_protected, total_cost,
+  absorption_of, adds_exactly, fits_surfaces, keeps_to_permits, Layout, Placement, spares_protected,
+  total_cost,
 }
 import ./room { Room }
 

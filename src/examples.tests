@@ -33,7 +33,12 @@ pub fn slotted(count: LineCount, surface: Str) -> Line {
 
 // With 68 on each side, this is the example's proposal, evened out.
 pub fn even(left: LineCount, right: LineCount) -> Lines {
-  [bass(left, "left wall"), bass(right, "right wall"), wool(117, "back wall"), slotted(7, "back wall")]
+  [
+    bass(left, "left wall"),
+    bass(right, "right wall"),
+    wool(117, "back wall"),
+    slotted(7, "back wall"),
+  ]
 }
 
 // A hall of one part, with plaster on every face. It only names entries of the example catalog.

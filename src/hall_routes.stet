@@ -83,6 +83,7 @@ fn delete(caller: SignedIn<Text>, request: Request, id: Str) -> Response {
     viewer = access.writer_for(tx)
     _ = access.hall(state, viewer, id)
     state.halls.remove(viewer.key(id))
+    _ = state.designs.remove_range(:under(viewer.key(id)))
     http.empty(204)
   })
 }

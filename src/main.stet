@@ -14,13 +14,15 @@ import server/saved_state
 import ./accounts
 import ./catalog_routes
 import ./access
+import ./design_routes
 import ./hall_routes
 import ./privacy
 import ./promises
 import ./roles
 import ./state { database }
 
-// A saved hall can only be read for its architect. That takes this claim and those in access.stet.
+// A saved hall or design can only be read for its architect. That takes this claim and those in
+// access.stet.
 claim never uses private_rows.read_as except [access.viewer_for, access.writer_for]
 
 // Whoever signs up does so by `join`, which has them wait to be admitted.
@@ -33,6 +35,7 @@ fn add_routes(edit router: http.Router<Text>) {
   accounts.add_routes(edit router)
   catalog_routes.add_routes(edit router)
   hall_routes.add_routes(edit router)
+  design_routes.add_routes(edit router)
   router.health("/healthz", () => true)
 }
 

@@ -7,7 +7,8 @@ import server/scenarios {
   Reply, TestClient, anonymous, as_user, day, kill, power_loss, start, stored_rows, wait,
 }
 import server/two_worlds
-import ./examples
+import ./design { Line }
+import ./examples { bass, even, slotted, wool }
 import ./hall { Permit }
 import ./shapes { Cuboid, Cylinder, Dome, Shape }
 
@@ -615,6 +616,8 @@ fn set_up_customer(name: Str) -> Customer {
     hall = "/halls/{owner.post("/halls", body).text_at("id")}"
     _ = owner.put(hall, body)
     _ = owner.get("{hall}/proposal?budget=5000")
+    lines: List<Line> = if body == niche(name) { [] } else { [wool(1, "back wall")] }
+    _ = owner.put("{hall}/designs/{name}", design_of(lines))
   }
 
   Customer {
@@ -782,5 +785,166 @@ test "the server agrees with a plain list of halls and roles" (actions: Actions)
       model.act(ayse, action, "hall {step}")
       for member in Member.all { model.expect_to_match(ayse, member) }
     }
+  })
+}
+
+// The body that saves these lines as a design.
+fn design_of(lines: [Line]) -> Text {
+  written = lines.map((Line { surface, panel, count }) => {
+    json.object().put("surface", surface).put("panel", panel).put("count", count).finish()
+  })
+
+  `{"panels":[` + written.join(",") + "]}"
+}
+
+// A sound design's status, its cost and the number of its misses.
+fn standing(design: Reply) -> Text {
+  "{design.text_at("status")} {design.json_at("cost")} {design.int_at("after.misses.size")}"
+}
+
+fn refusal_in(reply: Reply) -> Text { "{reply.status()} {reply.text_at("error")}" }
+
+const even_when_saved = `{"cost":552650.00,"status":"passes"}`
+
+// Submits the example hall with the design `even`, and returns the hall's path.
+fn submit_with_even(architect: TestClient) -> Text {
+  hall = submit(architect)
+  expect architect.put("{hall}/designs/even", design_of(even(68, 68))).status() == 201
+  hall
+}
+
+test "an architect saves a design, reads it and replaces it" with scenarios {
+  with_server(() => {
+    (_, sinan) = (stock_catalog(), sign_up("sinan"))
+    path = "{submit(sinan)}/designs/even"
+    expect sinan.get(path).status() == 404
+
+    saved = sinan.put(path, design_of(even(68, 68)))
+    expect saved.status() == 201 and standing(saved) == "passes 552650.00 0"
+    expect saved.text_at("name") == "even" and saved.json_at("problems") == "[]"
+    expect saved.json_at("after.cases.2.seconds") == "[2.399,2.000,1.598,1.382,1.294,1.136]"
+    expect saved.json_at("panels.3")
+      == `{"surface":"back wall","panel":"slotted-wood","count":7,"area":10.0800,"cost":29400.00}`
+    expect sinan.get(path).body == saved.body
+
+    replaced = sinan.put(path, design_of(even(68, 67)))
+    expect replaced.status() == 200 and standing(replaced) == "misses 550050.00 2"
+    expect replaced.json_at("when_saved") == `{"cost":550050.00,"status":"misses"}`
+    for at, miss in [`"hz":125,"seconds":2.406`, `"hz":250,"seconds":2.003`] {
+      expect replaced.json_at("after.misses.{at}").starts_with(`{"attendance":"Friday",` + miss)
+    }
+
+    expect sinan.get(path).body == replaced.body
+    expect sinan.put(path, design_of(even(68, 68))).body == saved.body
+  })
+}
+
+test "a design may have a proposal's lines as they are, or no lines" with scenarios {
+  with_server(() => {
+    (_, sinan) = (stock_catalog(), sign_up("sinan"))
+    hall = submit(sinan)
+    lines = sinan.get("{hall}/proposal?budget=600000").json_at("panels")
+    body = `{"panels":` + lines + "}"
+    offered = sinan.put("{hall}/designs/offered", body)
+    expect offered.status() == 201 and standing(offered) == "passes 552650.00 0"
+    expect offered.json_at("panels") == lines
+
+    untrue =
+      body.replace(`"area":10.0800,"cost":29400.00`, `"area":null,"cost":-0.001,"kept":"all"`)
+    expect untrue != body and sinan.put("{hall}/designs/offered", untrue).body == offered.body
+
+    bare = sinan.put("{hall}/designs/bare", design_of([]))
+    expect bare.status() == 201 and standing(bare) == "misses 0.00 12"
+  })
+}
+
+test "a design that's refused leaves the saved one as it was" with scenarios {
+  with_server(() => {
+    (_, sinan) = (stock_catalog(), sign_up("sinan"))
+    hall = submit_with_even(sinan)
+    path = "{hall}/designs/even"
+    saved = sinan.get(path).body
+    unsound: List<(List<Line>, Int, Text)> = [
+      ([wool(1, "minaret")], 0, "no_surface"),
+      ([wool(1, "qibla wall")], 0, "protected"),
+      ([wool(1, "painted dome")], 0, "protected"),
+      ([wool(1, "floor")], 0, "not_permitted"),
+      ([slotted(61, "back wall")], 0, "over_max_count"),
+      ([bass(121, "left wall")], 0, "no_room"),
+      ([bass(Int.max_value(), "left wall"), wool(1, "minaret")], 0, "no_room"),
+      ([wool(117, "back wall"), slotted(42, "back wall")], 1, "no_room"),
+      (List.filled_by(100, at => wool(1, "{at}")), 0, "no_surface"),
+    ]
+
+    for (lines, at, problem) in unsound {
+      reply = sinan.put(path, design_of(lines))
+      expect refusal_in(reply) == "400 invalid_design" and reply.text_at("field") == "panels[{at}]"
+      expect reply.text_at("message").contains(problem)
+    }
+
+    one = design_of([bass(1, "left wall")])
+    for (body, field) in [
+      (one.replace("1", "0"), "panels[0].count"),
+      (one.replace("1", "1.5"), "panels[0].count"),
+      (design_of([bass(1, "left wall"), bass(2, "left wall")]), "panels[1]"),
+      (design_of(List.filled_by(101, at => wool(1, "{at}"))), "panels"),
+    ] {
+      reply = sinan.put(path, body)
+      expect refusal_in(reply) == "400 bad_request" and reply.text_at("field") == field
+    }
+
+    expect refusal_in(sinan.put(path, `{}`)) == "400 bad_request"
+    expect refusal_in(sinan.put("{hall}/designs/Even", one)) == "400 bad_request"
+    expect sinan.get(path).body == saved and stored_rows("designs").size == 1
+  })
+}
+
+test "a design follows the catalog, and remembers how it was when saved" with scenarios {
+  with_server(() => {
+    (ayse, sinan) = (stock_catalog(), sign_up("sinan"))
+    hall = submit_with_even(sinan)
+    entry = ayse.get("/catalog/bass-panel").body
+    _ = ayse.put("/catalog/bass-panel", entry.replace("2600", "3000").replace("0.750", "0.7"))
+    design = sinan.get("{hall}/designs/even")
+    expect standing(design) == "misses 607050.00 1"
+    expect design.json_at("after.misses.0")
+      .starts_with(`{"attendance":"Friday","hz":125,"seconds":2.471`)
+    expect design.json_at("when_saved") == even_when_saved
+
+    _ = ayse.put("/catalog/bass-panel", entry)
+    expect standing(sinan.get("{hall}/designs/even")) == "passes 552650.00 0"
+  })
+}
+
+test "a design is broken for as long as a revision or the catalog gives it a problem"
+    with scenarios {
+  var stricter = examples.hall()
+  stricter.surfaces[6].protected = true
+  stricter.surfaces[2].panels[0].max_count = 6
+
+  with_server(() => {
+    (ayse, sinan) = (stock_catalog(), sign_up("sinan"))
+    hall = submit_with_even(sinan)
+    path = "{hall}/designs/even"
+    _ = sinan.put("{hall}/designs/bare", design_of([]))
+    (original, sound) = (sinan.get(hall).body, sinan.get(path).body)
+
+    expect sinan.put(hall, json.encode(stricter)).status() == 200
+    broken = sinan.get(path)
+    expect broken.text_at("status") == "broken"
+    expect broken.json_at("problems")
+      == `[{"field":"panels[1]","problem":"protected"},`
+        + `{"field":"panels[3]","problem":"over_max_count"}]`
+    expect `{"panels":` + broken.json_at("panels") + "}" == design_of(even(68, 68))
+    expect broken.json_at("when_saved") == even_when_saved
+    expect broken.body.count(`"after"`) == 0 and broken.body.count(`"cost"`) == 1
+    expect standing(sinan.get("{hall}/designs/bare")) == "misses 0.00 12"
+    expect sinan.put(hall, original).status() == 200 and sinan.get(path).body == sound
+
+    plaster = ayse.get("/catalog/plaster").body
+    expect ayse.put("/catalog/plaster", plaster.replace("false", "true")).status() == 200
+    expect sinan.get(path).json_at("problems").count(`"protected"`) == 4
+    _ = ayse.put("/catalog/plaster", plaster)
+    expect sinan.get(path).body == sound
   })
 }

@@ -4,16 +4,19 @@ import server/saved_state { Tx }
 import server/store
 import ./access
 import ./catalog { Catalog }
+import ./design { Design, lay_out }
 import ./hall { Hall }
 import ./roles
+import ./room { room_for }
 
-// A hall's key is its architect and its id.
+// A hall's key is its architect and its id, and a design's is its hall's and its name.
 //
 // `waiting` has the id of each member who hasn't been admitted, and when they joined. It lists them
 // and not the admitted, so that members who are older than the table count as admitted.
 pub type State {
   pub catalog: Catalog = store.Table(),
   pub halls: store.Table<(Text, Text), Private<Hall>> = store.Table(),
+  pub designs: store.Table<(Text, Text, Text), Private<Design>> = store.Table(),
   pub waiting: store.Table<Text, Moment> = store.Table(),
 }
 
@@ -25,9 +28,10 @@ pub const database = saved_state.Database<State>.new()
 // wrote there.
 pub fn State.remove_member(edit self, edit tx: Tx, _member_id: Str) {
   // A new table won't compile until it's listed here.
-  State { catalog: _, halls: _, waiting: _ } = self
+  State { catalog: _, halls: _, designs: _, waiting: _ } = self
   if tx.members.get(tx.user_id) is not none { panic("only a removed member's rows are deleted") }
   _ = @halls.remove_range(:under(tx.user_id))
+  _ = @designs.remove_range(:under(tx.user_id))
   @waiting.remove(tx.user_id)
 }
 
@@ -35,7 +39,8 @@ pub State is saved_state.Stored {
   keeps_members = true
 
   fn rules(before: State, after: State, edit tx: Tx) {
-    State { catalog, halls, waiting } = after  // A new table won't compile until it's listed here.
+    // A new table won't compile until it's listed here.
+    State { catalog, halls, designs, waiting } = after
 
     may_change =
       tx.role >= roles.acoustician or catalog.all_changes(before.catalog, (_, _, _) => false)
@@ -71,6 +76,29 @@ pub State is saved_state.Stored {
 
     kept_still_protected = tx.keeps_rule("only false lifts a surface's protection", still_protected)
     proved require kept_still_protected
+
+    only_own_designs = designs.all_changes(before.designs, ((owner, _, _), _, row) => {
+      owner == tx.user_id and (row is none or row?.owner == owner)
+    })
+
+    kept_only_own_designs =
+      tx.keeps_rule("an architect can change only their own designs", only_own_designs)
+    proved require kept_only_own_designs
+
+    only_sound = designs.all_changes(before.designs, ((_, id, _), _, row) => {
+      design = access.read_design(writer, row else return true) else return false
+      room = room_for(access.hall(after, writer, id), catalog) catch _ { return false }
+      lay_out(room, design.lines) is :sound(_)
+    })
+
+    tx.guard_rule("a design has no problem in its hall when it's saved", only_sound)
+
+    none_left = halls.all_changes(before.halls, (key, _, row) => {
+      row is not none or designs.count_under(key) == 0
+    })
+
+    kept_none_left = tx.keeps_rule("a hall's designs are deleted with it", none_left)
+    proved require kept_none_left
 
     within_limit = halls.count_under(tx.user_id) <= 500
     tx.guard_rule(

@@ -2,6 +2,7 @@
 // would notice if a rule were weakened or removed.
 import server/members
 import ./catalog { Material }
+import ./design { design_for }
 import ./examples
 
 // Returns whether the rules let an architect make this edit.
@@ -62,11 +63,13 @@ test "an architect has at most 500 halls" {
   expect not is_allowed("ann", with_halls(500), state => state.halls.insert(("ann", "new"), hall))
 }
 
-test "a removed member's halls are deleted, and nobody else's are" {
+test "a removed member's halls and designs are deleted, and nobody else's are" {
   var state = with_halls(2), tx = saved_state.fake_tx("ann", Moment.epoch())
   state.halls.put(("bo", "0"), Private("bo", examples.hall()))
+  for owner in ["ann", "bo"] { state.designs.put((owner, "0", "even"), even_design(owner)) }
   state.remove_member(edit tx, "ann")
   expect state.halls.all().keys() == [("bo", "0")]
+  expect state.designs.all().keys() == [("bo", "0", "even")]
 }
 
 test "nobody saves a hall until they're admitted" {
@@ -105,4 +108,40 @@ test "only false lifts a surface's protection, wherever it moves in the list" {
   revised.surfaces.swap(10, each(0, 10))
   row = Private("ann", revised)
   expect is_allowed("ann", with_halls(1), state => state.halls.put(("ann", "0"), row)) == is_fair
+}
+
+fn even_design(owner: Str) -> Private<Design> {
+  Private(owner, design_for(room_for(examples.hall(), examples.catalog()), examples.even(68, 68)))
+}
+
+// Returns a State in which Ann's hall 0 has this many designs, numbered from 0.
+fn with_designs(count: Int) -> State {
+  var state = State { ..with_halls(1), catalog: examples.catalog() }
+  for name in 0..count {
+    state.designs.put(("ann", "0", "{name}"), even_design("ann"))
+  }
+
+  state
+}
+
+test "an architect can change only their own designs" {
+  (user, owner) = (each("ann", "bo"), each("ann", "bo"))
+  (before, row) = (with_designs(1), even_design(owner))
+  expect is_allowed(user, before, state => state.designs.remove(("ann", "0", "0")))
+    == (user == "ann")
+  expect is_allowed(user, before, state => state.designs.put(("ann", "0", "new"), row))
+    == (user == "ann" and owner == "ann")
+}
+
+test "a design is only saved in a hall that it has no problem in" {
+  var before = with_designs(0), guarded = examples.hall()
+  guarded.surfaces[2].protected = true
+  before.halls.put(("ann", "guarded"), Private("ann", guarded))
+  (id, row) = (each("0", "guarded", "missing"), even_design("ann"))
+  expect is_allowed("ann", before, state => state.designs.put(("ann", id, "new"), row))
+    == (id == "0")
+}
+
+test "a hall can't leave its designs behind" {
+  expect not is_allowed("ann", with_designs(1), state => state.halls.remove(("ann", "0")))
 }

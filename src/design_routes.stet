@@ -1,0 +1,107 @@
+// The routes for the designs that an architect saves with a hall.
+import error
+import json { Json, RawJson }
+import server/http { Request, Response, SignedIn }
+import server/private_rows { Private }
+import server/verbs { Verbs }
+import ./access
+import ./catalog { check_name }
+import ./design { Design, design_for, first_repeat, Line, LineCount, Lines }
+import ./room { Room, room_for }
+import ./state { database }
+import ./verdict { judge, Verdict }
+
+pub fn add_routes(edit router: http.Router<Text>) {
+  router.read("GET /halls/:id/designs/:name", show)
+
+  // A hundred surfaces' names may not fit in the usual limit.
+  router.with(http.Options { max_body: 512 << 10 }, group => {
+    group.write("PUT /halls/:id/designs/:name", save)
+  })
+}
+
+// The last three are ignored, so that a proposal's lines can be sent as they are.
+data SentLine is Json {
+  surface: Text,
+  panel: Text,
+  count: LineCount,
+  area: RawJson?,
+  cost: RawJson?,
+  kept: RawJson?,
+}
+
+type SentLines = List<SentLine> where it.size <= 100, "must have at most 100 lines"
+
+data Sent is Json { panels: SentLines }
+
+fn Sent.lines(self) -> Lines {
+  lines = @panels.map(sent => Line { surface: sent.surface, panel: sent.panel, count: sent.count })
+  if first_repeat(lines) is some(at) {
+    refusal = error.bad_request("has the same surface and panel as an earlier line")
+    fail error.with_field(refusal, "panels[{at}]")
+  }
+
+  lines
+}
+
+fn save(caller: SignedIn<Text>, request: Request, id: Str, name: Str, sent: Sent) -> Response {
+  check_name(name)
+  lines = sent.lines()
+  database.write(request, caller, (state, tx) => {
+    viewer = access.writer_for(tx)
+    room = room_for(access.hall(state, viewer, id), state.catalog)
+    design = design_for(room, lines)
+    key = viewer.design_key(id, name)
+    status: u16 = if state.designs.has(key) { 200 } else { 201 }
+    state.designs.put(key, Private(tx.user_id, design))
+    http.json_of(status, judge(room, name, design))
+  })
+}
+
+fn show(caller: SignedIn<Text>, request: Request, id: Str, name: Str) -> Verdict {
+  claim before judge(room, _, design) {
+    last current_design(caller, _, id, name) returned current and identical((room, design), current)
+  }
+
+  claim if succeeds {
+    any judge(_, _, _) returned verdict { identical(result, verdict) }
+  }
+
+  (room, design) = current_design(caller, request, id, name)
+  judge(room, name, design)
+}
+
+// The hall, the catalog and the design are read at one moment.
+pub fn current_design(
+  caller: SignedIn<Text>,
+  request: Request,
+  id: Str,
+  name: Str,
+) -> (Room, Design) {
+  claim before access.design(_, viewer, asked_id, asked_name) {
+    viewer.architect() == caller.id and asked_id == id and asked_name == name
+  }
+
+  claim before access.hall(state, viewer, asked_id) {
+    viewer.architect() == caller.id
+      and asked_id == id
+      and any access.design(earlier, _, _, _) returned _ { identical(state, earlier) }
+  }
+
+  claim before room_for(hall, catalog) {
+    any access.hall(state, _, _) returned stored {
+      identical(hall, stored) and identical(catalog, state.catalog)
+    }
+  }
+
+  claim if succeeds {
+    (any room_for(_, _) returned room { identical(result.0, room) })
+      and any access.design(_, _, _, _) returned design { identical(result.1, design) }
+  }
+
+  database.read(request, state => {
+    viewer = access.viewer_for(caller)
+    design = access.design(state, viewer, id, name)
+    (room_for(access.hall(state, viewer, id), state.catalog), design)
+  })
+}
