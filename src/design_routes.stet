@@ -6,13 +6,16 @@ import server/private_rows { Private }
 import server/verbs { Verbs }
 import ./access
 import ./catalog { check_name }
-import ./design { Design, design_for, first_repeat, Line, LineCount, Lines }
+import ./design { Design, design_for, first_repeat, Line, LineCount, Lines, Outcome, Status }
+import ./paging { Page, PageWanted }
 import ./room { Room, room_for }
 import ./state { database }
 import ./verdict { judge, Verdict }
 
 pub fn add_routes(edit router: http.Router<Text>) {
+  router.read("GET /halls/:id/designs", list)
   router.read("GET /halls/:id/designs/:name", show)
+  router.write("DELETE /halls/:id/designs/:name", delete)
 
   // A hundred surfaces' names may not fit in the usual limit.
   router.with(http.Options { max_body: 512 << 10 }, group => {
@@ -55,6 +58,33 @@ fn save(caller: SignedIn<Text>, request: Request, id: Str, name: Str, sent: Sent
     status: u16 = if state.designs.has(key) { 200 } else { 201 }
     state.designs.put(key, Private(tx.user_id, design))
     http.json_of(status, judge(room, name, design))
+  })
+}
+
+// This works even while the catalog lacks something that the hall names.
+fn delete(caller: SignedIn<Text>, request: Request, id: Str, name: Str) -> Response {
+  database.write(request, caller, (state, tx) => {
+    viewer = access.writer_for(tx)
+    _ = access.design(state, viewer, id, name)
+    state.designs.remove(viewer.design_key(id, name))
+    http.empty(204)
+  })
+}
+
+data Summary is Json { name: Text, status: Status, cost: json.Number?, when_saved: Outcome }
+
+fn list(caller: SignedIn<Text>, request: Request, id: Str, wanted: PageWanted) -> Page<Summary> {
+  database.read(request, state => {
+    viewer = access.viewer_for(caller)
+    room = room_for(access.hall(state, viewer, id), state.catalog)
+    rows = state.designs.all().under(viewer.key(id))
+    page = rows.page(wanted.from, wanted.limit, ((_, _, name), stored) => {
+      design = try access.read_design(viewer, stored)
+      Verdict { status, cost, when_saved, .. } = judge(room, name, design)
+      Summary { name, status, cost, when_saved }
+    })
+
+    Page { items: page.items, next: page.next }
   })
 }
 

@@ -858,6 +858,85 @@ test "a design may have a proposal's lines as they are, or no lines" with scenar
   })
 }
 
+test "a hall's designs are listed by name, in pages" with scenarios {
+  with_server(() => {
+    (_, sinan) = (stock_catalog(), sign_up("sinan"))
+    designs = "{submit_with_even(sinan)}/designs"
+    for name in ["offered", "bare"] { _ = sinan.put("{designs}/{name}", design_of([])) }
+
+    first = sinan.get("{designs}?limit=2")
+    expect first.int_at("items.size") == 2 and first.text_at("items.0.name") == "bare"
+    expect first.json_at("items.1")
+      == `{"name":"even","status":"passes","cost":552650.00,"when_saved":` + even_when_saved + "}"
+
+    second = sinan.get("{designs}?limit=2&from={first.text_at("next")}")
+    expect second.int_at("items.size") == 1 and second.text_at("items.0.name") == "offered"
+    expect second.json_at("next") == "null"
+
+    // A cursor doesn't lead out of the hall in the path.
+    other = sinan.get("{submit(sinan)}/designs?from={first.text_at("next")}")
+    expect other.int_at("items.size") == 0
+  })
+}
+
+test "a design that just fills its wall is saved, and deleted once" with scenarios {
+  with_server(() => {
+    (_, sinan) = (stock_catalog(), sign_up("sinan"))
+    path = "{submit(sinan)}/designs/full"
+    full = design_of([wool(116, "back wall"), slotted(42, "back wall")])
+    expect sinan.put(path, full).status() == 201
+    expect sinan.delete(path).status() == 204
+    expect sinan.delete(path).status() == 404 and sinan.get(path).status() == 404
+  })
+}
+
+test "each hall has its own designs, up to 20, which go when it does" with scenarios {
+  with_server(() => {
+    (_, sinan) = (stock_catalog(), sign_up("sinan"))
+    first = submit_with_even(sinan)
+    for name in 2..=20 {
+      expect sinan.put("{first}/designs/{name}", design_of([])).status() == 201
+    }
+
+    expect refusal_in(sinan.put("{first}/designs/21", design_of([]))) == "409 conflict"
+    expect refusal_in(sinan.put("{first}/designs/21", design_of([wool(1, "minaret")])))
+      == "400 invalid_design"
+    expect sinan.put("{first}/designs/even", design_of(even(68, 68))).status() == 200
+    expect sinan.get("{first}/designs").int_at("items.size") == 20
+
+    second = submit(sinan)
+    expect sinan.get("{second}/designs").int_at("items.size") == 0
+    expect sinan.put("{second}/designs/even", design_of([])).status() == 201
+    expect standing(sinan.get("{first}/designs/even")) == "passes 552650.00 0"
+
+    expect sinan.delete(first).status() == 204
+    for path in ["designs", "designs/even"] { expect sinan.get("{first}/{path}").status() == 404 }
+    expect stored_rows("designs").size == 1 and sinan.get("{second}/designs/even").status() == 200
+  })
+}
+
+test "while the catalog lacks a hall's entry, its designs can only be deleted" with scenarios {
+  with_server(() => {
+    (ayse, sinan) = (stock_catalog(), sign_up("sinan"))
+    designs = "{submit_with_even(sinan)}/designs"
+    _ = sinan.put("{designs}/offered", design_of([]))
+    entry = ayse.get("/catalog/wool-panel").body
+    expect ayse.delete("/catalog/wool-panel").status() == 204
+    for reply in [
+      sinan.get(designs),
+      sinan.get("{designs}/even"),
+      sinan.put("{designs}/even", design_of([])),
+    ] {
+      expect refusal_in(reply) == "409 not_in_catalog"
+    }
+
+    expect sinan.delete("{designs}/offered").status() == 204
+    expect sinan.get("{designs}/offered").status() == 404
+    _ = ayse.put("/catalog/wool-panel", entry)
+    expect standing(sinan.get("{designs}/even")) == "passes 552650.00 0"
+  })
+}
+
 test "a design that's refused leaves the saved one as it was" with scenarios {
   with_server(() => {
     (_, sinan) = (stock_catalog(), sign_up("sinan"))
@@ -910,6 +989,8 @@ test "a design follows the catalog, and remembers how it was when saved" with sc
     expect design.json_at("after.misses.0")
       .starts_with(`{"attendance":"Friday","hz":125,"seconds":2.471`)
     expect design.json_at("when_saved") == even_when_saved
+    expect sinan.get("{hall}/designs").json_at("items.0")
+      == `{"name":"even","status":"misses","cost":607050.00,"when_saved":` + even_when_saved + "}"
 
     _ = ayse.put("/catalog/bass-panel", entry)
     expect standing(sinan.get("{hall}/designs/even")) == "passes 552650.00 0"
@@ -938,6 +1019,8 @@ test "a design is broken for as long as a revision or the catalog gives it a pro
     expect `{"panels":` + broken.json_at("panels") + "}" == design_of(even(68, 68))
     expect broken.json_at("when_saved") == even_when_saved
     expect broken.body.count(`"after"`) == 0 and broken.body.count(`"cost"`) == 1
+    expect sinan.get("{hall}/designs").json_at("items.1")
+      == `{"name":"even","status":"broken","when_saved":` + even_when_saved + "}"
     expect standing(sinan.get("{hall}/designs/bare")) == "misses 0.00 12"
     expect sinan.put(hall, original).status() == 200 and sinan.get(path).body == sound
 

@@ -100,6 +100,16 @@ pub State is saved_state.Stored {
     kept_none_left = tx.keeps_rule("a hall's designs are deleted with it", none_left)
     proved require kept_none_left
 
+    few_designs = designs.all_changes(before.designs, ((owner, id, _), _, _) => {
+      designs.count_under((owner, id)) <= 20
+    })
+
+    tx.guard_rule(
+      "a hall has at most 20 designs",
+      few_designs,
+      message: "This hall has too many designs.",
+    )
+
     within_limit = halls.count_under(tx.user_id) <= 500
     tx.guard_rule(
       "an architect has at most 500 halls",
