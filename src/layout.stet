@@ -1,6 +1,6 @@
 // Where panels may go, and the check that a layout of them has to pass before it's proposed.
 import json { Json }
-import ./estimate { room_gap }
+import ./estimate { no_panels, room_gap }
 import ./room { absorbed, Absorption, Finish, PermittedPanel, Room }
 import ./units { Band, band_count, by_band, Money, SquareMeters }
 
@@ -13,10 +13,45 @@ pub data Placement is Json {
   count: Int,
   area: SquareMeters,
   cost: Money,
+  kept: Int? = none,  // How many are the design's, in a proposal that keeps one.
 }
 
 // Panels that are in place, and the absorption that they add.
 pub data Layout { placements: List<Placement>, added: Absorption }
+
+pub const untreated = Layout { placements: [], added: no_panels }
+
+// Every panel of the design is there, and each placement says how many of its panels those are.
+pub spec fn keeps(design: Layout?, placements: [Placement]) -> Bool {
+  layout = design else return every placement in placements { placement.kept is none }
+  (every line in layout.placements {
+    any placement in placements { placement.includes(line) }
+  })
+    and every placement in placements {
+      placement.kept == 0 or any line in layout.placements { placement.includes(line) }
+    }
+}
+
+spec fn Placement.includes(self, line: Placement) -> Bool {
+  @surface == line.surface and @panel == line.panel and @count >= line.count and @kept == line.count
+}
+
+pub fn has_kept(design: Layout?, placements: [Placement]) -> Bool {
+  claim result == keeps(design, placements)
+
+  layout = design else return placements.all(placement => placement.kept is none)
+  layout.placements.all(line => placements.any(placement => adds_to(line, placement)))
+    and placements.all(placement => {
+      placement.kept == 0 or layout.placements.any(line => adds_to(line, placement))
+    })
+}
+
+fn adds_to(line: Placement, placement: Placement) -> Bool {
+  placement.kept == line.count
+    and placement.count >= line.count
+    and placement.panel == line.panel
+    and placement.surface == line.surface
+}
 
 pub spec fn spares_protected(room: Room, placements: [Placement]) -> Bool {
   every finish in room.finishes {
@@ -114,10 +149,11 @@ pub spec fn would_be_missed(room: Room, gain: Absorption, added: Absorption) -> 
   }
 }
 
-// Taking any one panel off would widen the gap. `added` is what all of them add.
+// Taking off any one panel that isn't a design's would widen the gap. `added` is what all of them
+// add.
 pub spec fn needs_every_panel(room: Room, placements: [Placement], added: Absorption) -> Bool {
   every placement in placements {
-    any gain: Absorption {
+    placement.kept == placement.count or any gain: Absorption {
       is_gain_of(room, placement, gain) and would_be_missed(room, gain, added)
     }
   }
@@ -160,13 +196,16 @@ fn fits_on(finish: Finish, placements: [Placement]) -> Bool {
   here.sum(placement => placement.area) <= finish.area
 }
 
-// A permit that can be used. The search chooses a count for each.
+// A permit that can be used. The search chooses a count for each, which includes any kept panels.
 pub data Slot {
   finish: Size,  // Its position in the room's list.
   permit: PermittedPanel,
-  most: Int,         // How many there could be if every other slot were empty.
+  kept: Int?,        // As in a Placement.
+  most: Int,         // How many there could be if nothing were added to any other slot.
   gain: Absorption,  // What one panel adds. It's negative where it hides something more absorbent.
 }
+
+pub fn Slot.least(self) -> Int { @kept else 0 }
 
 // It's one of the room's permits, and has that panel's true gain.
 pub spec fn Slot.is_in(self, room: Room) -> Bool {
@@ -179,23 +218,30 @@ pub spec fn Slot.is_in(self, room: Room) -> Bool {
     }
 }
 
-pub fn slots_in(room: Room, budget: Budget) -> List<Slot> {
+// `design` has to be allowed in this room, on this budget.
+pub fn slots_in(room: Room, budget: Budget, design: Layout? = none) -> List<Slot> {
   claim every slot in result { slot.is_in(room) }
 
+  start = design else untreated
+  unspent = budget - start.placements.sum(line => line.cost)
   var slots = List<Slot>()
   for at, finish in room.finishes {
     if finish.is_protected { continue }
+    here = start.placements.filter(line => line.surface == finish.name)
+    bare = finish.area - here.sum(line => line.area)
     for permit in finish.permits {
       panel = permit.panel
-      var most = finish.area.units / panel.area.units
+      least = here.first_where(line => line.panel == permit.name)?.count else 0
+      var most = least + bare.units / panel.area.units
       if permit.max_count is some(count) { most = min(most, count) }
-      if panel.price > 0 { most = min(most, budget.units / panel.price.units) }
+      if panel.price > 0 { most = min(most, least + unspent.units / panel.price.units) }
 
       gain: Absorption = by_band(band => {
         absorbed(panel.area, panel.absorption[band]) - absorbed(panel.area, finish.absorption[band])
       })
 
-      if most > 0 { slots.push(Slot { finish: at, permit, most, gain }) }
+      kept = design.map(_ => least)
+      if most > 0 { slots.push(Slot { finish: at, permit, kept, most, gain }) }
     }
   }
 
@@ -216,7 +262,9 @@ pub fn placements_for(room: Room, slots: [Slot], counts: [Int]) -> List<Placemen
   }
 
   claim every placement in result {
-    any at, slot in slots { counts[at] != 0 and is_gain_of(room, placement, slot.gain) }
+    placement.kept == placement.count or any at, slot in slots {
+      counts[at] != slot.least() and is_gain_of(room, placement, slot.gain)
+    }
   }
 
   var placements = List<Placement>()
@@ -234,6 +282,7 @@ pub fn placements_for(room: Room, slots: [Slot], counts: [Int]) -> List<Placemen
       count,
       area: slot.permit.panel.area * count,
       cost: slot.permit.panel.price * count,
+      kept: slot.kept,
     })
   }
 

@@ -2,8 +2,8 @@
 import json { Json }
 import ./estimate { Estimate, estimate, no_panels }
 import ./layout {
-  adds_exactly, Budget, fits_surfaces, keeps_to_permits, needs_every_panel, Placement,
-  spares_protected,
+  adds_exactly, Budget, fits_surfaces, keeps, keeps_to_permits, Layout, needs_every_panel,
+  Placement, spares_protected,
 }
 import ./room { Absorption, Room }
 import ./search { search }
@@ -21,13 +21,20 @@ pub data Proposal is Json {
 // A search that uses all of this takes a few tenths of a second.
 const usual_work = 500_000_000
 
-pub fn propose(room: Room, budget: Budget, max_work: Int = usual_work) -> Proposal {
+// `design` has to be allowed in this room, on this budget.
+pub fn propose(
+  room: Room,
+  budget: Budget,
+  max_work: Int = usual_work,
+  design: Layout? = none,
+) -> Proposal {
+  claim keeps(design, result.panels)
   claim spares_protected(room, result.panels)
   claim fits_surfaces(room, result.panels)
   claim keeps_to_permits(room, result.panels)
   claim result.cost.units == result.panels.sum(placement => placement.cost.units)
   claim result.cost <= budget
-  claim result.before.judges(room, no_panels)
+  claim result.before.judges(room, design?.added else no_panels)
   claim any added: Absorption {
     adds_exactly(room, result.panels, added)
       and result.after.judges(room, added)
@@ -35,21 +42,22 @@ pub fn propose(room: Room, budget: Budget, max_work: Int = usual_work) -> Propos
   }
 
   claim result.after.absorption_gap <= result.before.absorption_gap
-  claim result.panels.is_empty() or result.after.absorption_gap < result.before.absorption_gap
+  claim result.panels.all(it => it.kept == it.count)
+    or result.after.absorption_gap < result.before.absorption_gap
   claim every name: Text {
     result.skipped_as_protected.has(name) == any finish in room.finishes {
       finish.name == name and finish.is_protected and not finish.permits.is_empty()
     }
   }
 
-  found = search(room, budget, max_work)
+  found = search(room, budget, max_work, design)
   skipped = room.finishes.filter(finish => finish.is_protected and not finish.permits.is_empty())
   Proposal {
     panels: found.plan.placements,
     cost: found.plan.cost,
     is_best: found.is_best,
     skipped_as_protected: skipped.map(finish => finish.name),
-    before: estimate(room, no_panels),
+    before: estimate(room, design?.added else no_panels),
     after: estimate(room, found.plan.added),
   }
 }

@@ -3,9 +3,10 @@ import server/store
 import ./catalog {
   Catalog, Coefficient, Formula, Material, Occupant, Panel, Range, Target, TargetTime,
 }
+import ./design { lay_out, Line }
 import ./examples
 import ./hall { Attendance, Count, Hall, Part, People, Permit, Surface }
-import ./layout { added_by, slots_in }
+import ./layout { added_by, cost_of, placements_for, slots_in }
 import ./relaxation { relax }
 import ./room { absorbed, room_for }
 import ./shapes { Cuboid, Face, Shape }
@@ -92,7 +93,8 @@ test "a hall that passes as it is gets no panels, even free ones" (
 
 // Works out the gap from the proposal's own lines, with each in turn a panel short.
 fn expect_every_panel_needed(room: Room, proposal: Proposal) {
-  for short in 0..proposal.panels.size {
+  for short, placement in proposal.panels {
+    if placement.kept == placement.count { continue }
     var added = no_panels
     for at, line in proposal.panels {
       finish = room.finishes.first_where(it => it.name == line.surface) else panic("no surface")
@@ -135,6 +137,33 @@ test "any hall's proposal needs every panel, whatever the prices and the work al
 
   room = priced.room()
   expect_every_panel_needed(room, propose(room, budget, if is_hurried { 1 } else { 1_000_000 }))
+}
+
+// Returns a design that has `percent` of what each slot could hold alone.
+fn share_of_each_slot(room: Room, budget: Budget, percent: Int) -> Layout {
+  slots = slots_in(room, budget)
+  counts = slots.map(slot => slot.most * percent / 100)
+  Layout { placements: placements_for(room, slots, counts), added: added_by(slots, counts) }
+}
+
+// A hall has up to twelve slots, which share the budget.
+type SmallPercent = Int where 0 <= it <= 8
+
+test "any hall's proposal keeps a design, and needs every panel that it adds" (
+  extremes: Extremes,
+  is_free: Bool,
+  is_hurried: Bool,
+  budget: Budget,
+  percent: SmallPercent,
+) {
+  var priced = copy extremes
+  if is_free { priced.panels[0].price = 0 }
+
+  room = priced.room()
+  design = share_of_each_slot(room, budget, percent)
+  proposal = propose(room, budget, if is_hurried { 1 } else { 1_000_000 }, design)
+  expect proposal.panels.filter_map(it => it.kept).sum() == design.placements.sum(it => it.count)
+  expect_every_panel_needed(room, proposal)
 }
 
 const ample_budget: Budget = 1_000_000_000
@@ -190,17 +219,17 @@ test "a larger budget isn't spent just because it's there" {
 }
 
 // What it would cost to pass if panels could be cut, which no real layout can beat.
-fn cost_with_cut_panels(room: Room) -> F64 {
-  relaxed = relax(room, slots_in(room, ample_budget), ample_budget, max_gap: 0)
+fn cost_with_cut_panels(room: Room, design: Layout?) -> F64 {
+  relaxed = relax(room, slots_in(room, ample_budget, design), ample_budget, max_gap: 0)
   program = relaxed.program
   var solver = Solver(program.variables.size, relaxed.cost.terms, program.constraints)
   relaxed.cost.scale * solver.solve(program.variables).floor / 100.0
 }
 
-fn expect_fair_cost(room: Room) {
-  proposal = propose(room, ample_budget)
+fn expect_fair_cost(room: Room, design: Layout? = none) {
+  proposal = propose(room, ample_budget, design: design)
   expect proposal.after.passes
-  expect 1.0 <= F64(proposal.cost) / cost_with_cut_panels(room) < 1.15
+  expect 1.0 <= F64(proposal.cost) / cost_with_cut_panels(room, design) < 1.15
   expect_every_panel_needed(room, proposal)
 }
 
@@ -216,4 +245,16 @@ test "a hall passes at a fair cost though its search meets many dead ends" {
   set_time_limit(2m)
   (seed, patches, choices) = each((19, 5, 20), (29, 10, 10), (53, 20, 5))
   expect_fair_cost(patchwork(u64(seed), patches, choices))
+}
+
+test "a hall with many permits passes at a fair cost from a design of half of a proposal" {
+  set_time_limit(2m)
+  (patches, choices) = each((10, 10), (50, 2))
+  room = patchwork(u64(each(0..3)), patches, choices)
+  half = propose(room, ample_budget).panels.map(line => {
+    Line { surface: line.surface, panel: line.panel, count: line.count.ceil_div(2) }
+  })
+
+  :sound(design) = lay_out(room, half) else panic("half of a proposal is allowed")
+  expect_fair_cost(room, design)
 }

@@ -10,8 +10,8 @@ import ./room { Room }
 import ./simplex { Bounds, Constraint, Term }
 import ./units { Band, band_count, Money, Sabins }
 
-// A quantity that can be minimized. It's `base`, plus `scale` times the sum of `terms`, and it's
-// always a multiple of `step`. Those are in its Decimal's smallest units.
+// A quantity that can be minimized. It's `base`, plus `scale` times the sum of `terms`, and it
+// only changes by multiples of `step`. Those are in its Decimal's smallest units.
 pub data Objective { terms: List<Term>, base: Int, scale: F64, step: Int }
 
 // Returns the sum of the terms at which the quantity is `units`.
@@ -22,15 +22,15 @@ pub fn Objective.level_under(self, units: Int) -> F64 { @level(units - @step) }
 
 pub data Relaxation { program: Program, first_count: Size, gap: Objective, cost: Objective }
 
-// Its whole points are the layouts that fit the surfaces and the budget, and leave at most
-// `max_gap`.
+// Its whole points are the layouts that have the slots' kept panels, fit the surfaces and the
+// budget, and leave at most `max_gap`.
 pub fn relax(room: Room, slots: [Slot], budget: Budget, max_gap: Sabins) -> Relaxation {
   var kinds = List<Text>()
   for slot in slots { kinds.push_unique(slot.permit.name) }
 
   var builder = Builder { slots, first_count: kinds.size }
   for kind in kinds { builder.add_total(kind) }
-  for slot in slots { _ = builder.add_variable(0.0, F64(slot.most)) }
+  for slot in slots { _ = builder.add_variable(F64(slot.least()), F64(slot.most)) }
   whole_count = builder.variables.size
 
   for at, finish in room.finishes {
@@ -84,19 +84,28 @@ fn Builder.add_total(edit self, kind: Str) {
 
 // Limits something that each panel uses up, such as money, and returns how much of it is used.
 fn Builder.limit(edit self, available: Int, used_by: fn(Slot) -> Int) -> Objective {
-  var divisor = 0, largest = 1
+  var base = 0, divisor = 0, largest = 1
   for slot in @slots {
+    // A slot that a design has filled is a constant, which shouldn't set the step or the scale.
+    if is_full(slot) {
+      base += used_by(slot) * slot.most
+      continue
+    }
+
     divisor = divisor.gcd(used_by(slot))
     largest = max(largest, used_by(slot))
   }
 
   // Scaling keeps the weights near 1, which the solver's tolerance is meant for.
   (scale, step) = (F64(largest), max(divisor, 1))
-  used = Objective { terms: @counts(slot => F64(used_by(slot)) / scale), base: 0, scale, step }
-  usable = min(available - available % step, @slots.sum(slot => used_by(slot) * slot.most))
+  terms = @counts(slot => if is_full(slot) { 0.0 } else { F64(used_by(slot)) / scale })
+  used = Objective { terms, base, scale, step }
+  usable = min(available - (available - base) % step, @slots.sum(slot => used_by(slot) * slot.most))
   @constrain(used.terms, 0.0, used.level(usable))
   used
 }
+
+fn is_full(slot: Slot) -> Bool { slot.least() == slot.most }
 
 fn Builder.limit_gap(edit self, room: Room, max_gap: Sabins) -> Objective {
   var terms = List<Term>()

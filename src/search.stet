@@ -1,14 +1,14 @@
 // Finds the layout that comes closest to a room's targets within a budget, and of those the
-// cheapest.
+// cheapest. Given a design, it only considers layouts that keep that design's panels.
 //
 // The linear program only suggests layouts. Each is judged in exact arithmetic, and the best has to
 // pass `is_allowed`, so a slip in the floats can cost a better answer but can't break a rule.
 import ./branching { Tree }
-import ./estimate { no_panels, room_gap, total_gap }
+import ./estimate { room_gap, total_gap }
 import ./layout {
-  added_by, adds_exactly, Budget, cost_of, fits_surfaces, has_space_for, is_allowed,
-  keeps_to_permits, needs_every_panel, Placement, placements_for, Slot, slots_in, space_left,
-  spares_protected,
+  added_by, adds_exactly, Budget, cost_of, fits_surfaces, has_kept, has_space_for, is_allowed,
+  keeps, keeps_to_permits, Layout, needs_every_panel, Placement, placements_for, Slot, slots_in,
+  space_left, spares_protected, untreated,
 }
 import ./relaxation { relax }
 import ./room { Absorption, Room }
@@ -17,9 +17,11 @@ import ./units { by_band, Money, Sabins }
 
 pub data Plan { placements: List<Placement>, added: Absorption, gap: Sabins, cost: Money }
 
-// The plan keeps every rule, its totals are true, and any panels do better than none.
-pub spec fn Plan.is_sound(self, room: Room, budget: Budget) -> Bool {
+// The plan keeps every rule, its totals are true, and any panels that it adds do better than none.
+pub spec fn Plan.is_sound(self, room: Room, budget: Budget, design: Layout?) -> Bool {
+  gap_before = room_gap(room, (design else untreated).added)
   spares_protected(room, @placements)
+    and keeps(design, @placements)
     and fits_surfaces(room, @placements)
     and keeps_to_permits(room, @placements)
     and @cost.units == @placements.sum(placement => placement.cost.units)
@@ -27,8 +29,8 @@ pub spec fn Plan.is_sound(self, room: Room, budget: Budget) -> Bool {
     and adds_exactly(room, @placements, @added)
     and needs_every_panel(room, @placements, @added)
     and @gap.units == room_gap(room, @added)
-    and @gap.units <= room_gap(room, no_panels)
-    and (@placements.is_empty() or @gap.units < room_gap(room, no_panels))
+    and @gap.units <= gap_before
+    and (@placements.all(it => it.kept == it.count) or @gap.units < gap_before)
 }
 
 // `is_best` is false if the work ran out before every better plan had been ruled out.
@@ -37,24 +39,25 @@ pub data Found { plan: Plan, is_best: Bool }
 type Goal = least_gap | least_cost
 
 // Each of the two goals gets `max_work`, in the solver's units.
-pub fn search(room: Room, budget: Budget, max_work: Int) -> Found {
-  claim result.plan.is_sound(room, budget)
+pub fn search(room: Room, budget: Budget, max_work: Int, design: Layout? = none) -> Found {
+  claim result.plan.is_sound(room, budget, design)
 
   // These go through the surfaces and their names, which `max_work` doesn't count. So they run just
   // once, however many layouts are tried.
   claim placements_for.calls.size <= 1
   claim is_allowed.calls.size <= 1
+  claim has_kept.calls.size <= 1
 
-  slots = slots_in(room, budget)
-  var counts = List.filled(slots.size, 0)
+  slots = slots_in(room, budget, design)
+  var counts = slots.map(slot => slot.least())
   is_closest = improve(room, slots, budget, :least_gap, max_work, edit counts)
   is_cheapest = improve(room, slots, budget, :least_cost, max_work, edit counts)
   remove_spares(room, slots, edit counts)
 
   (placements, added) = (placements_for(room, slots, counts), added_by(slots, counts))
-  gap = total_gap(room, added)
-  helps = placements.is_empty() or gap < total_gap(room, no_panels)
-  if not (helps and is_allowed(room, budget, placements)) {
+  (gap, gap_before) = (total_gap(room, added), total_gap(room, (design else untreated).added))
+  helps = gap < gap_before or (gap == gap_before and placements.all(it => it.kept == it.count))
+  if not (helps and has_kept(design, placements) and is_allowed(room, budget, placements)) {
     panic("a layout is only replaced by one that's allowed, and no worse")
   }
 

@@ -1,6 +1,7 @@
 import server/store
 import ./catalog { Catalog, Formula, Material, Method, Occupant, Panel, Range, Target }
-import ./estimate { estimate }
+import ./design { lay_out, Line }
+import ./estimate { estimate, no_panels }
 import ./examples
 import ./hall { Attendance, Hall, Part, Permit, Surface }
 import ./room { room_for }
@@ -162,9 +163,9 @@ fn World.hall(self) -> Hall {
   }
 }
 
-fn counts_in(plan: Plan) -> List<Int> {
+fn counts_in(placements: [Placement]) -> List<Int> {
   var counts = List.filled(4, 0)
-  for placement in plan.placements {
+  for placement in placements {
     at = (if placement.surface == "front" { 0 } else { 2 })
       + (if placement.panel == "panel-0" { 0 } else { 1 })
     counts[at] += placement.count
@@ -173,10 +174,15 @@ fn counts_in(plan: Plan) -> List<Int> {
   counts
 }
 
-test "in a small room, no layout is closer than the plan, or as close and cheaper" (world: World) {
-  room = room_for(world.hall(), world.catalog())
-  Found { plan, is_best } = search(room, Money(world.budget), ample_work)
-  chosen = counts_in(plan)
+fn has_all(counts: [Int], kept: [Int]) -> Bool {
+  every at, count in kept { counts[at] >= count }
+}
+
+// Compares the plan with every layout that has the design's panels.
+fn expect_best_plan(world: World, room: Room, design: Layout?) {
+  Found { plan, is_best } = search(room, Money(world.budget), ample_work, design)
+  (chosen, kept) = (counts_in(plan.placements), counts_in((design else untreated).placements))
+  expect has_all(chosen, kept)
   cost = world.cost(chosen) else panic("the plan breaks a rule")
   expect is_best and plan.cost == Money(cost)
 
@@ -188,6 +194,7 @@ test "in a small room, no layout is closer than the plan, or as close and cheape
   // A wall takes seven panels at most.
   for n in 0..4096 {
     counts = [n % 8, n / 8 % 8, n / 64 % 8, n / 512]
+    if not has_all(counts, kept) { continue }
     other_cost = world.cost(counts) else continue
     other_gap = world.gap(counts, ranges)
     expect other_gap > gap - 2e-6
@@ -202,6 +209,29 @@ test "in a small room, no layout is closer than the plan, or as close and cheape
     expect (F64(seconds) - world.time(world.absorption(chosen, world.people, band))).abs()
       < 0.000501
   }
+}
+
+test "in a small room, no layout is closer than the plan, or as close and cheaper" (world: World) {
+  expect_best_plan(world, room_for(world.hall(), world.catalog()), none)
+}
+
+test "in a small room, no layout that keeps a design beats the plan" (
+  world: World,
+  wanted: [Few; 4],
+) {
+  // The design has as many of the wanted panels as the world allows.
+  var counts = List.filled(4, 0), lines = List<Line>()
+  for at, count in wanted {
+    counts[at] = count
+    while world.cost(counts) is none { counts[at] -= 1 }
+    if counts[at] == 0 { continue }
+    surface = if at < 2 { "front" } else { "back" }
+    lines.insert(0, Line { surface, panel: "panel-{at % 2}", count: counts[at] })
+  }
+
+  room = room_for(world.hall(), world.catalog())
+  :sound(design) = lay_out(room, lines) else panic("the model allows these lines")
+  expect_best_plan(world, room, design)
 }
 
 // Two of each panel would cost 2, but leave exactly 402.5 ms where the target ends at 402.

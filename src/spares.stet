@@ -1,4 +1,5 @@
 // Takes the spare panels off a layout, which are those that it can lose without widening its gap.
+// A design's panels stay, spare or not.
 import ./estimate { total_gap }
 import ./layout { added_by, Slot, would_be_missed }
 import ./room { Absorption, Room }
@@ -24,14 +25,17 @@ const tries_per_pattern = 3
 // for as long as they don't widen the gap.
 pub fn remove_spares(room: Room, slots: [Slot], edit counts: List<Int>) {
   claim if added_by(slots, counts) returns added {
-    every at, slot in slots { counts[at] == 0 or would_be_missed(room, slot.gain, added) }
+    every at, slot in slots {
+      counts[at] == slot.least() or would_be_missed(room, slot.gain, added)
+    }
   }
 
   var earlier = copy counts, failed_leaps = 0
   while has_spares(room, slots, counts) {
     sweep(room, slots, edit counts)
 
-    var leap = List.filled_by(slots.size, at => max(2 * counts[at] - earlier[at], 0))
+    var leap =
+      List.filled_by(slots.size, at => max(2 * counts[at] - earlier[at], slots[at].least()))
     sweep(room, slots, edit leap)
     if total_gap(room, added_by(slots, leap)) <= total_gap(room, added_by(slots, counts)) {
       counts = leap
@@ -45,7 +49,7 @@ pub fn remove_spares(room: Room, slots: [Slot], edit counts: List<Int>) {
 fn has_spares(room: Room, slots: [Slot], counts: [Int]) -> Bool {
   added = added_by(slots, counts)
   for at, slot in slots {
-    if counts[at] != 0 and not is_needed(room, slot, added) { return true }
+    if counts[at] != slot.least() and not is_needed(room, slot, added) { return true }
   }
 
   false
@@ -56,9 +60,9 @@ fn has_spares(room: Room, slots: [Slot], counts: [Int]) -> Bool {
 fn sweep(room: Room, slots: [Slot], edit counts: [Int]) {
   var added = added_by(slots, counts)
   for at, slot in slots {
-    if counts[at] == 0 or is_needed(room, slot, added) { continue }
+    if counts[at] == slot.least() or is_needed(room, slot, added) { continue }
 
-    var spare = 1, most = counts[at]
+    var spare = 1, most = counts[at] - slot.least()
     while spare < most {
       middle = (spare + most) / 2
       if is_needed(room, slot, without(added, slot, middle)) {

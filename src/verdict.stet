@@ -52,7 +52,7 @@ pub fn judge(room: Room, name: Str, design: Design) -> Verdict {
   when_saved = design.when_saved
   match lay_out(room, design.lines) {
     :sound(layout) => {
-      panels = layout.placements.map((Placement { surface, panel, count, area, cost }) => {
+      panels = layout.placements.map((Placement { surface, panel, count, area, cost, .. }) => {
         LineView { surface, panel, count, area, cost }
       })
 
