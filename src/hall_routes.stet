@@ -4,11 +4,12 @@ import server/http { Created, Reply, Request, Response, SignedIn }
 import server/private_rows { Private }
 import server/verbs { Verbs }
 import ./access
+import ./design_routes { current_design }
 import ./estimate { Estimate, estimate, no_panels }
 import ./hall { check_revision, Hall }
 import ./layout { Budget }
 import ./paging { Page, PageWanted }
-import ./proposal { Proposal, propose }
+import ./proposal { build_on, Proposal, propose }
 import ./room { Room, room_for }
 import ./state { database }
 import ./units { CubicMeters, SquareMeters }
@@ -104,7 +105,10 @@ fn show_estimate(caller: SignedIn<Text>, request: Request, id: Str) -> EstimateV
   EstimateView { volume: room.enclosure.volume, surfaces, estimate: estimate(room, no_panels) }
 }
 
-data Spending is http.Query { budget: Budget }
+data Spending { budget: Budget, keep: Text? }
+
+// An empty `keep` gets 404, and not a proposal that keeps nothing.
+Spending is http.Query { null_is_none = false }
 
 // Proposals aren't saved, so none can outlast a change to a price or to what's protected.
 fn show_proposal(
@@ -113,14 +117,33 @@ fn show_proposal(
   id: Str,
   spending: Spending,
 ) -> Proposal {
-  claim before propose(room, budget, _) {
-    budget == spending.budget
-      and last current_room(caller, _, id) returned current
-      and identical(room, current)
+  claim before propose(room, budget, _, design) {
+    spending.keep is not none
+      or (budget == spending.budget
+        and design is none
+        and last current_room(caller, _, id) returned current
+        and identical(room, current))
   }
 
-  claim if succeeds {
-    any propose(_, _, _) returned proposal { identical(result, proposal) }
+  claim before build_on(room, budget, lines) {
+    budget == spending.budget
+      and spending.keep is some(name)
+      and last current_design(caller, _, id, name) returned current
+      and identical(room, current.0)
+      and lines == current.1.lines
+  }
+
+  claim if succeeds and spending.keep is none {
+    any propose(_, _, _, _) returned proposal { identical(result, proposal) }
+  }
+
+  claim if succeeds and spending.keep is not none {
+    any build_on(_, _, _) returned proposal { identical(result, proposal) }
+  }
+
+  if spending.keep is some(name) {
+    (room, design) = current_design(caller, request, id, name)
+    return request.compute(() => build_on(room, spending.budget, design.lines))
   }
 
   room = current_room(caller, request, id)

@@ -10,6 +10,7 @@ import server/two_worlds
 import ./design { Line }
 import ./examples { bass, even, slotted, wool }
 import ./hall { Permit }
+import ./layout { Placement }
 import ./shapes { Cuboid, Cylinder, Dome, Shape }
 
 fn with_server(scenario: fn()) {
@@ -618,6 +619,7 @@ fn set_up_customer(name: Str) -> Customer {
     _ = owner.get("{hall}/proposal?budget=5000")
     lines: List<Line> = if body == niche(name) { [] } else { [wool(1, "back wall")] }
     _ = owner.put("{hall}/designs/{name}", design_of(lines))
+    _ = owner.get("{hall}/proposal?budget=5000&keep={name}")
   }
 
   Customer {
@@ -924,6 +926,7 @@ test "while the catalog lacks a hall's entry, its designs can only be deleted" w
     expect ayse.delete("/catalog/wool-panel").status() == 204
     for reply in [
       sinan.get(designs),
+      sinan.get(designs.replace("designs", "proposal?keep=even&budget=600000")),
       sinan.get("{designs}/even"),
       sinan.put("{designs}/even", design_of([])),
     ] {
@@ -1021,6 +1024,11 @@ test "a design is broken for as long as a revision or the catalog gives it a pro
     expect broken.body.count(`"after"`) == 0 and broken.body.count(`"cost"`) == 1
     expect sinan.get("{hall}/designs").json_at("items.1")
       == `{"name":"even","status":"broken","when_saved":` + even_when_saved + "}"
+    for budget in [0, 600_000] {
+      expect refusal_in(sinan.get("{hall}/proposal?keep=even&budget={budget}"))
+        == "409 broken_design"
+    }
+
     expect standing(sinan.get("{hall}/designs/bare")) == "misses 0.00 12"
     expect sinan.put(hall, original).status() == 200 and sinan.get(path).body == sound
 
@@ -1029,5 +1037,89 @@ test "a design is broken for as long as a revision or the catalog gives it a pro
     expect sinan.get(path).json_at("problems").count(`"protected"`) == 4
     _ = ayse.put("/catalog/plaster", plaster)
     expect sinan.get(path).body == sound
+  })
+}
+
+// How many slotted, wool and bass panels a proposal has in all.
+fn totals_in(proposal: Reply) -> List<Int> {
+  lines = json.decode<List<Placement>>(proposal.json_at("panels"))
+  ["slotted-wood", "wool-panel", "bass-panel"].map(panel => {
+    lines.filter(line => line.panel == panel).sum(line => line.count)
+  })
+}
+
+// Saves a new design, and returns its standing.
+fn add_design(architect: TestClient, path: Str, lines: [Line]) -> Text {
+  reply = architect.put(path, design_of(lines))
+  expect reply.status() == 201
+  standing(reply)
+}
+
+test "a proposal adds a second stage to a design, within one budget" with scenarios {
+  with_server(() => {
+    (_, sinan) = (stock_catalog(), sign_up("sinan"))
+    hall = submit(sinan)
+    path = "{hall}/designs/stage-1"
+    expect add_design(sinan, path, [slotted(60, "back wall")]) == "misses 252000.00 7"
+    design = sinan.get(path)
+    line = `{"surface":"back wall","panel":"slotted-wood","count":60,"area":86.4000,`
+      + `"cost":252000.00,"kept":60}`
+
+    ample = sinan.get("{hall}/proposal?keep=stage-1&budget=900000")
+    expect ample.json_at("before") == design.json_at("after")
+    expect ample.json_at("cost") == "567250.00" and ample.json_at("after.passes") == "true"
+    expect ample.json_at("is_best") == "true" and totals_in(ample) == [60, 13, 114]
+    expect ample.json_at("panels.0") == line and ample.text_at("panels.1.panel") == "wool-panel"
+    for at in 1..ample.int_at("panels.size") { expect ample.int_at("panels.{at}.kept") == 0 }
+
+    second = sinan.put("{hall}/designs/stage-2", `{"panels":` + ample.json_at("panels") + "}")
+    expect second.json_at("after") == ample.json_at("after") and not second.contains("kept")
+
+    exact = sinan.get("{hall}/proposal?keep=stage-1&budget=252000")
+    expect exact.json_at("panels") == "[{line}]" and exact.json_at("is_best") == "true"
+    expect exact.json_at("after") == exact.json_at("before")
+
+    short = sinan.get("{hall}/proposal?keep=stage-1&budget=251999.99")
+    expect refusal_in(short) == "409 over_budget"
+    for name in ["nothing", "Stage-1", "", "a".repeat(9000)] {
+      expect sinan.get("{hall}/proposal?keep={name}&budget=900000").status() == 404
+    }
+
+    expect sinan.get(path).body == design.body
+  })
+}
+
+test "a proposal keeps a design's panels, though others or fewer would do better" with scenarios {
+  with_server(() => {
+    (_, sinan) = (stock_catalog(), sign_up("sinan"))
+    hall = submit(sinan)
+    plain = sinan.get("{hall}/proposal?budget=600000")
+
+    sides = [slotted(20, "left wall"), slotted(20, "right wall")]
+    expect add_design(sinan, "{hall}/designs/sides", sides) == "misses 168000.00 10"
+    expect add_design(sinan, "{hall}/designs/ample", even(80, 80)) == "passes 615050.00 0"
+    expect add_design(sinan, "{hall}/designs/bare", []) == "misses 0.00 12"
+    for (name, budget, cost, misses) in [
+      ("sides", 700_000, "555500.00", 0),
+      ("sides", 300_000, "299950.00", 6),
+      ("ample", 700_000, "615050.00", 0),
+      ("bare", 600_000, "552650.00", 0),
+    ] {
+      proposal = sinan.get("{hall}/proposal?keep={name}&budget={budget}")
+      expect proposal.json_at("cost") == cost and proposal.int_at("after.misses.size") == misses
+      expect proposal.body.count(`"kept"`) == proposal.int_at("panels.size")
+    }
+
+    expect totals_in(sinan.get("{hall}/proposal?keep=sides&budget=300000")) == [41, 63, 14]
+
+    // The lines are in the hall's order, and not the design's.
+    ample = sinan.get("{hall}/proposal?keep=ample&budget=700000")
+    for at, count in [7, 117, 80, 80] {
+      expect ample.int_at("panels.{at}.count") == count
+        and ample.int_at("panels.{at}.kept") == count
+    }
+
+    expect sinan.get("{hall}/proposal?budget=600000").body == plain.body
+    expect not plain.contains("kept")
   })
 }

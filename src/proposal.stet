@@ -1,9 +1,11 @@
 // What an architect is told to buy, and how the hall sounds before and after.
+import error
 import json { Json }
+import ./design { is_layout_of, lay_out, Lines }
 import ./estimate { Estimate, estimate, no_panels }
 import ./layout {
   adds_exactly, Budget, fits_surfaces, keeps, keeps_to_permits, Layout, needs_every_panel,
-  Placement, spares_protected,
+  Placement, spares_protected, total_cost,
 }
 import ./room { Absorption, Room }
 import ./search { search }
@@ -60,4 +62,26 @@ pub fn propose(
     before: estimate(room, design?.added else no_panels),
     after: estimate(room, found.plan.added),
   }
+}
+
+// Returns a proposal that keeps a design. Fails with 409 if that's broken, or over the budget.
+pub fn build_on(room: Room, budget: Budget, lines: Lines) -> Proposal {
+  claim before propose(same_room, same_budget, _, design) {
+    identical(same_room, room)
+      and same_budget == budget
+      and design is some(layout)
+      and is_layout_of(layout, lines, room)
+  }
+
+  claim if succeeds {
+    any propose(_, _, _, _) returned proposal { identical(result, proposal) }
+  }
+
+  :sound(layout) =
+    lay_out(room, lines) else fail error.conflict("that design has problems", code: "broken_design")
+  if total_cost(layout.placements) > budget.units {
+    fail error.conflict("that design costs more than the budget", code: "over_budget")
+  }
+
+  propose(room, budget, design: layout)
 }

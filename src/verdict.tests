@@ -1,7 +1,9 @@
+import error
 import ./catalog { Panel }
 import ./design { design_for, Lines }
 import ./examples { bass, even, slotted, wool }
 import ./hall { Join, Part, Permit, Surface }
+import ./proposal { build_on }
 import ./room { room_for }
 import ./shapes { Cylinder, Shape }
 
@@ -63,4 +65,5 @@ test "a design's cost is exact, even if it's more than a Money holds" {
   room = room_for(hall, catalog)
   verdict = judge(room, "dear", design_for(room, lines))
   expect json.encode(verdict.cost) == "100000003998999999.96"
+  expect build_on(room, 1_000_000_000_000, lines) fails error.Error { status: 409, .. }
 }
