@@ -1,6 +1,6 @@
 // Proves that a lookup of a hall can't depend on anyone else's halls. Every route that takes a
-// hall's id starts with that lookup. Nothing calls this, and main.stet imports it so that it's
-// proved.
+// hall's id starts with that lookup, or with `access.design`, which reads one of the caller's own
+// rows. Nothing calls this, and main.stet imports it so that it's proved.
 import error
 import server/http { SignedIn }
 import server/private_rows { Private }

@@ -2,22 +2,29 @@
 // and the reply, with no Room in between. Nothing calls these, and main.stet imports them so that
 // they're proved.
 import ./catalog { Catalog }
+import ./design { are_placed_as, Design, design_for, Line, Lines }
 import ./estimate { Estimate, estimate, no_panels }
 import ./hall { Hall, Surface }
-import ./layout { area_on, Budget, Placement }
-import ./proposal { propose }
-import ./room { room_for }
+import ./layout { area_on, Budget, keeps_to_permits, Layout, Placement }
+import ./proposal { build_on, propose }
+import ./room { Room, room_for }
 import ./survey { are_areas_of }
-import ./units { band_count }
+import ./units { band_count, SquareMeters }
+import ./verdict { judge }
 
 spec fn is_protected(surface: Surface, catalog: Catalog) -> Bool {
   surface.protected == true
     or (catalog.get(surface.material) is some(:material(material)) and material.protected)
 }
 
-pub proof fn nothing_protected_is_covered(hall: Hall, catalog: Catalog, budget: Budget) {
+pub proof fn nothing_protected_is_covered(
+  hall: Hall,
+  catalog: Catalog,
+  budget: Budget,
+  kept: Layout?,
+) {
   claim if room_for(hall, catalog) returns room {
-    if propose(room, budget) returns proposal {
+    if propose(room, budget, design: kept) returns proposal {
       every placement in proposal.panels {
         every surface in hall.surfaces {
           if surface.name == placement.surface { not is_protected(surface, catalog) }
@@ -39,19 +46,37 @@ spec fn permits(surface: Surface, placement: Placement, catalog: Catalog) -> Boo
     and placement.cost.units == placement.count * panel.price.units
 }
 
-pub proof fn only_permitted_panels_are_bought(hall: Hall, catalog: Catalog, budget: Budget) {
+proof fn permits_are_the_halls(placements: [Placement], room: Room, hall: Hall, catalog: Catalog) {
+  require room.is_of(hall, catalog), keeps_to_permits(room, placements)
+  claim every placement in placements {
+    any surface in hall.surfaces { permits(surface, placement, catalog) }
+  }
+}
+
+pub proof fn only_permitted_panels_are_bought(
+  hall: Hall,
+  catalog: Catalog,
+  budget: Budget,
+  kept: Layout?,
+) {
   claim if room_for(hall, catalog) returns room {
-    if propose(room, budget) returns proposal {
+    if propose(room, budget, design: kept) returns proposal {
       every placement in proposal.panels {
         any surface in hall.surfaces { permits(surface, placement, catalog) }
       }
     }
   }
+
+  if room_for(hall, catalog) returns room {
+    if propose(room, budget, design: kept) returns proposal {
+      permits_are_the_halls(proposal.panels, room, hall, catalog)
+    }
+  }
 }
 
-pub proof fn panels_fit_their_surface(hall: Hall, catalog: Catalog, budget: Budget) {
+pub proof fn panels_fit_their_surface(hall: Hall, catalog: Catalog, budget: Budget, kept: Layout?) {
   claim if room_for(hall, catalog) returns room {
-    if propose(room, budget) returns proposal {
+    if propose(room, budget, design: kept) returns proposal {
       are_areas_of(room.areas(), hall) and every at, surface in hall.surfaces {
         area_on(surface.name, proposal.panels) <= room.areas()[at].units
       }
@@ -72,14 +97,134 @@ spec fn meets_targets(estimate: Estimate, hall: Hall, catalog: Catalog) -> Bool 
   }
 }
 
-pub proof fn a_pass_meets_every_target(hall: Hall, catalog: Catalog, budget: Budget) {
+pub proof fn a_pass_meets_every_target(
+  hall: Hall,
+  catalog: Catalog,
+  budget: Budget,
+  kept: Layout?,
+) {
   claim if room_for(hall, catalog) returns room {
     if estimate(room, no_panels) returns bare { bare.passes == meets_targets(bare, hall, catalog) }
   }
 
   claim if room_for(hall, catalog) returns room {
-    if propose(room, budget) returns proposal {
+    if propose(room, budget, design: kept) returns proposal {
       proposal.after.passes == meets_targets(proposal.after, hall, catalog)
+    }
+  }
+}
+
+// What a line covers of a surface, by the catalog's area for its panel.
+spec fn covered_by(line: Line, surface: Str, catalog: Catalog) -> Int {
+  some(:panel(panel)) = catalog.get(line.panel) else return 0
+  if line.surface == surface { line.count * panel.area.units } else { 0 }
+}
+
+// No line covers a protected surface or exceeds a permit, and together they exceed no surface.
+spec fn suit(lines: [Line], hall: Hall, catalog: Catalog, areas: [SquareMeters]) -> Bool {
+  are_areas_of(areas, hall)
+    and (every line in lines {
+      every surface in hall.surfaces {
+        if surface.name == line.surface { not is_protected(surface, catalog) }
+      }
+    })
+    and (every line in lines {
+      catalog.get(line.panel) is some(:panel(_)) and any surface in hall.surfaces {
+        surface.name == line.surface and any permit in surface.panels {
+          permit.panel == line.panel and line.count <= (permit.max_count else line.count)
+        }
+      }
+    })
+    and every at, surface in hall.surfaces {
+      lines.sum(line => covered_by(line, surface.name, catalog)) <= areas[at].units
+    }
+}
+
+proof fn lines_cover_as_placed(
+  lines: [Line],
+  placements: [Placement],
+  surface: Str,
+  catalog: Catalog,
+) {
+  require lines.size == placements.size
+  require every at, placed in placements {
+    covered_by(lines[at], surface, catalog)
+      == if placed.surface == surface { placed.area.units } else { 0 }
+  }
+
+  claim lines.sum(line => covered_by(line, surface, catalog)) == area_on(surface, placements)
+
+  last = lines.size - 1
+  if last >= 0 {
+    lines_cover_as_placed(lines[..last], placements[..last], surface, catalog)
+  }
+}
+
+proof fn placed_lines_suit(
+  lines: [Line],
+  placements: [Placement],
+  room: Room,
+  hall: Hall,
+  catalog: Catalog,
+) {
+  require room.is_of(hall, catalog), are_placed_as(lines, placements, room)
+  claim suit(lines, hall, catalog, room.areas())
+
+  permits_are_the_halls(placements, room, hall, catalog)
+  prove every surface in hall.surfaces {
+    lines.sum(line => covered_by(line, surface.name, catalog)) == area_on(surface.name, placements)
+  } by {
+    lines_cover_as_placed(lines, placements, surface.name, catalog)
+  }
+}
+
+// The design is any at all, so it may have been saved under another hall or catalog.
+pub proof fn only_a_design_that_suits_its_hall_is_used(
+  hall: Hall,
+  catalog: Catalog,
+  budget: Budget,
+  name: Text,
+  design: Design,
+) {
+  claim if room_for(hall, catalog) returns room {
+    if design_for(room, design.lines) returns saved {
+      suit(saved.lines, hall, catalog, room.areas())
+    }
+  }
+
+  claim if room_for(hall, catalog) returns room {
+    if judge(room, name, design) returns verdict {
+      verdict.status is :broken or suit(design.lines, hall, catalog, room.areas())
+    }
+  }
+
+  claim if room_for(hall, catalog) returns room {
+    if build_on(room, budget, design.lines) returns _ {
+      suit(design.lines, hall, catalog, room.areas())
+    }
+  }
+
+  prove every room: Room {
+    every layout: Layout {
+      if room.is_of(hall, catalog) and are_placed_as(design.lines, layout.placements, room) {
+        suit(design.lines, hall, catalog, room.areas())
+      }
+    }
+  } by {
+    placed_lines_suit(design.lines, layout.placements, room, hall, catalog)
+  }
+}
+
+pub proof fn a_passing_design_meets_every_target(
+  hall: Hall,
+  catalog: Catalog,
+  name: Text,
+  design: Design,
+) {
+  claim if room_for(hall, catalog) returns room {
+    if judge(room, name, design) returns verdict {
+      (verdict.status is :passes)
+        == (verdict.after is some(after) and meets_targets(after, hall, catalog))
     }
   }
 }

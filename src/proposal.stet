@@ -66,6 +66,20 @@ pub fn propose(
 
 // Returns a proposal that keeps a design. Fails with 409 if that's broken, or over the budget.
 pub fn build_on(room: Room, budget: Budget, lines: Lines) -> Proposal {
+  claim if succeeds {
+    every line in lines {
+      any placement in result.panels {
+        placement.surface == line.surface
+          and placement.panel == line.panel
+          and placement.count >= line.count
+      }
+    }
+  }
+
+  claim if succeeds {
+    any layout: Layout { is_layout_of(layout, lines, room) }
+  }
+
   claim before propose(same_room, same_budget, _, design) {
     identical(same_room, room)
       and same_budget == budget

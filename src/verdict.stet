@@ -45,6 +45,8 @@ pub spec fn Verdict.judges(self, room: Room, layout: Layout) -> Bool {
 
 pub fn judge(room: Room, name: Str, design: Design) -> Verdict {
   claim result.shows(design.lines)
+  claim result.when_saved == design.when_saved
+  claim if result.status is :broken { result.after is none and result.cost is none }
   claim result.status is :broken or any layout: Layout {
     is_layout_of(layout, design.lines, room) and result.judges(room, layout)
   }
