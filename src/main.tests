@@ -591,16 +591,19 @@ test "a hall of any shape is only its architect's" with scenarios {
   })
 }
 
-test "nobody else can tell that Ann has a hall" with scenarios {
+test "nobody else can tell that Ann has a hall or a design" with scenarios {
   set_time_limit(5m)
   two_worlds.run(with_server, worlds => {
     (_, ann, bo) = (stock_catalog(), sign_up("ann"), sign_up("bo"))
-    _ = worlds.secretly(
-      owner: ann,
-      outsiders: [bo, anonymous()],
-      () => ann.post("/halls", niche("ann")),
-    )
-    _ = bo.put("/halls/{bo.post("/halls", niche("bo")).text_at("id")}", niche("bo"))
+    _ = worlds.secretly(owner: ann, outsiders: [bo, anonymous()], () => {
+      submitted = ann.post("/halls", niche("ann"))
+      _ = add_design(ann, "/halls/{submitted.text_at("id")}/designs/ann", [])
+      submitted
+    })
+
+    hall = "/halls/{bo.post("/halls", niche("bo")).text_at("id")}"
+    _ = bo.put(hall, niche("bo"))
+    _ = bo.put("{hall}/designs/ann", design_of([]))
   })
 }
 
@@ -665,6 +668,7 @@ test "an old session needs the password to delete the account" with scenarios {
 }
 
 type Member = ann | bo
+type DesignName = first | second
 type Pick = Int where 0 <= it <= 3
 
 // A Pick chooses among all the halls that were ever submitted, including others' and deleted ones.
@@ -672,6 +676,8 @@ type Action =
   | submit(Member)
   | revise(Member, Pick)
   | delete(Member, Pick)
+  | save_design(Member, Pick, DesignName)
+  | delete_design(Member, Pick, DesignName)
   | leave_and_rejoin(Member)
   | remove_and_rejoin(Member)
   | admit(Member)
@@ -682,7 +688,7 @@ type Action =
 type Actions = List<Action> where it.size <= 12
 
 // A deleted hall has no owner.
-data ModelHall { path: Text, owner: Member?, name: Text }
+data ModelHall { path: Text, owner: Member?, name: Text, has_design: [Bool; 2] = [false, false] }
 
 type Model {
   clients: List<TestClient>,
@@ -713,6 +719,23 @@ fn Model.act(edit self, ayse: TestClient, action: Action, name: Str) {
       status = @clients[Int(member)].delete(@halls[at].path).status()
       expect status == if @halls[at].owner == member { 204 } else { 404 }
       if status == 204 { @halls[at].owner = none }
+    }
+    :save_design(member, pick, design) => {
+      edit hall = @halls[pick % @halls.size]
+      reply = @clients[Int(member)].put("{hall.path}/designs/{design}", design_of([]))
+      expect reply.status() == match (hall.owner == member, hall.has_design[Int(design)]) {
+        (false, _) => 404
+        (true, false) => 201
+        (true, true) => 200
+      }
+
+      if hall.owner == member { hall.has_design[Int(design)] = true }
+    }
+    :delete_design(member, pick, design) => {
+      edit hall = @halls[pick % @halls.size]
+      status = @clients[Int(member)].delete("{hall.path}/designs/{design}").status()
+      expect status == if hall.owner == member and hall.has_design[Int(design)] { 204 } else { 404 }
+      if status == 204 { hall.has_design[Int(design)] = false }
     }
     :leave_and_rejoin(member) | :remove_and_rejoin(member) => {
       if action is :leave_and_rejoin(_) {
@@ -768,12 +791,16 @@ fn Model.expect_to_match(self, ayse: TestClient, member: Member) {
   for at, hall in own { expect listed.text_at("items.{at}.name") == hall.name }
 
   for hall in @halls {
-    estimate = client.get("{hall.path}/estimate")
+    (estimate, designs) = (client.get("{hall.path}/estimate"), client.get("{hall.path}/designs"))
     if hall.owner == member {
       expect estimate.text_at("surfaces.2.name") == hall.name
       expect estimate.json_at("surfaces.2.protected") == "{@is_plaster_protected}"
+
+      names = DesignName.all.filter(design => hall.has_design[Int(design)])
+      expect designs.int_at("items.size") == names.size
+      for at, design in names { expect designs.text_at("items.{at}.name") == design.name }
     } else {
-      expect estimate.status() == 404
+      expect estimate.status() == 404 and designs.status() == 404
     }
   }
 }
@@ -1121,5 +1148,106 @@ test "a proposal keeps a design's panels, though others or fewer would do better
 
     expect sinan.get("{hall}/proposal?budget=600000").body == plain.body
     expect not plain.contains("kept")
+  })
+}
+
+test "a design is only its architect's, and outlasts a crash but not the account" with scenarios {
+  with_server(() => {
+    (ayse, sinan, mihri) = (stock_catalog(), sign_up("sinan"), sign_up("mihri"))
+    (hall, hers) = (submit_with_even(sinan), submit_with_even(mihri))
+    path = "{hall}/designs/even"
+    _ = ayse.put(
+      "/catalog/bass-panel",
+      ayse.get("/catalog/bass-panel").body.replace("2600", "2700"),
+    )
+    reads = [path, "{hall}/designs", "{hall}/proposal?keep=even&budget=600000"]
+    before = reads.map(url => sinan.get(url).body)
+
+    for (outsider, status) in [(mihri, 404), (ayse, 404), (anonymous(), 401)] {
+      for url in reads { expect outsider.get(url).status() == status }
+      expect outsider.put(path, design_of([])).status() == status
+      expect outsider.delete(path).status() == status
+    }
+
+    power_loss()
+    start([])
+    expect reads.map(url => sinan.get(url).body) == before
+    expect sinan.get(path).json_at("when_saved") == even_when_saved
+
+    expect ayse.delete("/members/sinan").status() == 204
+    wait(1m)
+    expect stored_rows("designs").size == 1 and mihri.get("{hers}/designs/even").status() == 200
+  })
+}
+
+test "whatever fails, an acknowledged change to a design is kept whole" with scenarios {
+  set_time_limit(5m)
+  with_server(() => {
+    (_, ann) = (stock_catalog(), sign_up("ann"))
+    (hall, doomed) = (submit_with_even(ann), submit_with_even(ann))
+    _ = add_design(ann, "{hall}/designs/gone", [])
+    replies = simulate(() => tasks.map_index(3, i => match i {
+      0 => ann.put("{hall}/designs/even", design_of(even(68, 67)))
+      1 => ann.delete("{hall}/designs/gone")
+      else => ann.delete(doomed)
+    }))
+
+    power_loss()
+    start([])
+    now = standing(ann.get("{hall}/designs/even"))
+    expect now == "misses 550050.00 2"
+      or (now == "passes 552650.00 0" and replies[0].end is not :status(200))
+
+    statuses = [ann.get("{hall}/designs/gone").status(), ann.get(doomed).status()]
+    for at, status in statuses {
+      expect status == 404 or (status == 200 and replies[at + 1].end is not :status(204))
+    }
+
+    expect stored_rows("designs").size == 1 + statuses.count(status => status == 200)
+  })
+}
+
+test "of the designs that race to be a hall's 20th, one is saved" with scenarios {
+  with_server(() => {
+    (_, ann) = (stock_catalog(), sign_up("ann"))
+    designs = "/halls/{ann.post("/halls", niche("full")).text_at("id")}/designs"
+    for name in 0..19 { _ = add_design(ann, "{designs}/{name}", []) }
+    statuses = simulate(only: [], () => tasks.map_index(2, i => {
+      ann.put("{designs}/last-{i}", design_of([])).status()
+    }))
+
+    expect statuses.sorted() == [201, 409] and stored_rows("designs").size == 20
+  })
+}
+
+test "a design that races with its hall's deletion isn't left behind" with scenarios {
+  with_server(() => {
+    (_, ann) = (stock_catalog(), sign_up("ann"))
+    hall = submit_with_even(ann)
+    replies = simulate(only: [], () => tasks.map_index(2, i => {
+      if i == 0 { ann.delete(hall) } else { ann.put("{hall}/designs/late", design_of([])) }
+    }))
+
+    expect replies[0].status() == 204 and replies[1].status() is 201 | 404
+    expect stored_rows("designs").is_empty()
+  })
+}
+
+test "a design that races with a protection is refused or broken" with scenarios {
+  with_server(() => {
+    (ayse, ann) = (stock_catalog(), sign_up("ann"))
+    path = "{submit(ann)}/designs/even"
+    replies = simulate(only: [], () => tasks.map_index(2, i => {
+      if i == 0 {
+        ayse.put("/catalog/plaster", tile)
+      } else {
+        ann.put(path, design_of(even(68, 68)))
+      }
+    }))
+
+    expect replies[0].status() == 200
+    design = ann.get(path)
+    expect (replies[1].status(), design.status()) is (201, 200) | (400, 404)
+    expect design.status() == 404 or design.text_at("status") == "broken"
   })
 }
