@@ -1,5 +1,5 @@
-// Runs the built server: the README's example across a kill, the largest hall that's allowed, and a
-// search that uses all of its work.
+// Runs the built server: the README's example across a kill, the largest hall and designs that are
+// allowed, and a search that uses all of its work.
 //
 // It starts in an empty folder, with the program's path in PROGRAM and its address in URL.
 import exec
@@ -15,7 +15,7 @@ type SquareMeters = Decimal(4)
 
 data Joined is Json { token: Text }
 data Saved is Json { id: Text }
-data Placement is Json { surface: Text, area: SquareMeters }
+data Placement is Json { surface: Text, area: SquareMeters, kept: Int? }
 data Estimate is Json { passes: Bool, absorption_gap: F64 }
 data Proposal is Json { panels: List<Placement>, cost: Money, before: Estimate, after: Estimate }
 
@@ -37,12 +37,11 @@ fn start() -> exec.Child {
   server
 }
 
-fn save_entry(api: web.Client, name: Str, entry: [u8]) {
-  _ = api.request("/catalog/{name}", web.Request {
-    method: "PUT",
-    body: :bytes("application/json", copy entry),
-  })
+fn put(api: web.Client, path: Url, body: [u8]) {
+  _ = api.request(path, web.Request { method: "PUT", body: :bytes("application/json", copy body) })
 }
+
+fn save_entry(api: web.Client, name: Str, entry: [u8]) { put(api, "/catalog/{name}", entry) }
 
 // 50 bays in a row, with 500 surfaces, 100 permits for as many kinds of panel, and 24 attendances.
 // Each bay's ceiling has a patch of 20 m2 that may be treated, and every tenth of those is
@@ -136,10 +135,11 @@ fn try_largest(api: web.Client) {
   }
 }
 
+const prefix: Text = "🕌".repeat(90)
+
 // A hall that needs far more panels than it can afford, with this many mats on its floor. Its
 // surfaces' names are long, and differ only at the end.
 fn matted_hall(mats: Int, permits: List<Permit>) -> Text {
-  prefix = "🕌".repeat(90)
   var surfaces = List<Text>()
   for i in 0..mats {
     surfaces.push(surface(0, "{prefix}mat {i.zero_pad(3)}", "floor").put("area", 1).finish())
@@ -195,6 +195,28 @@ fn try_many_surfaces(api: web.Client) {
   }
 }
 
+data Line is Json { surface: Text, panel: Text, count: Int }
+data Design is Json { status: Text, cost: Money }
+data Designs is Json { items: List<Design> }
+
+// 20 designs of 100 lines, on the last of 500 surfaces. They use the panels from `try_largest`, and
+// their surface's name is sent with escapes, which take the body past 100 KB.
+fn try_largest_designs(api: web.Client) {
+  permits = List.filled_by(100, i => Permit { panel: "panel-{i}" })
+  id = api.post_json<Saved>("/halls", matted_hall(494, permits)).id
+  lines =
+    permits.map(permit => Line { surface: "{prefix}ceiling 0", panel: permit.panel, count: 2 })
+  body = json.object().put("panels", lines).finish().replace("🕌", `\ud83d\udd4c`)
+  for name in 0..20 { put(api, "/halls/{id}/designs/{name}", body) }
+
+  designs = api.get_json<Designs>("/halls/{id}/designs").items
+  if designs.count(design => design.status == "misses") != 20 { panic("a design isn't listed") }
+
+  proposal = api.get_json<Proposal>("/halls/{id}/proposal?budget=900000&keep=19")
+  if proposal.panels.count(line => line.kept == 2) != 100 { panic("a line wasn't kept") }
+  if proposal.after.absorption_gap >= proposal.before.absorption_gap { panic("it's no better") }
+}
+
 fn main() {
   url = settings.url("URL") else panic("URL isn't set")
   var api = web.Client { site: web.site(url) }, server = start()
@@ -202,8 +224,10 @@ fn main() {
   api.auth = web.bearer_from_secret(copy token, url)
   for (file, entry) in entry_files { save_entry(api, file.trim_suffix(".json"), entry) }
   id = api.post_json<Saved>("/halls", example_hall).id
+  stage = `{"panels":[{"surface":"back wall","panel":"slotted-wood","count":60}]}`
+  put(api, "/halls/{id}/designs/stage-1", stage)
 
-  // The catalog and the hall are really on the disk.
+  // The catalog, the hall and the design are really on the disk.
   _ = exec.stop(server, :kill, 0s)
   server = start()
   proposal = api.get_json<Proposal>("/halls/{id}/proposal?budget=600000")
@@ -211,7 +235,13 @@ fn main() {
     panic("the example's proposal changed")
   }
 
+  second_stage = api.get_json<Proposal>("/halls/{id}/proposal?budget=900000&keep=stage-1")
+  if not second_stage.after.passes or second_stage.cost != 567_250 {
+    panic("the example's second stage changed")
+  }
+
   try_largest(api)
+  try_largest_designs(api)
   try_many_surfaces(api)
   if exec.stop(server, :term, 10s) is not :exited(0) { panic("the server didn't stop cleanly") }
 }
