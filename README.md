@@ -2,7 +2,8 @@
 
 An HTTP service that estimates a prayer hall's reverberation time at each attendance, and proposes
 panels within a budget that leave protected surfaces bare. Acousticians keep a shared catalog of
-materials, panels, occupants, targets and formulas. Architects submit halls, which only they see.
+materials, panels, occupants, targets and formulas. Architects submit halls and save designs for
+them, which only they see.
 
 ## Running it
 
@@ -30,6 +31,20 @@ then admits an architect, who treats the example hall:
 
 That proposal passes for 552,650. With a budget of 300,000, it shows six targets still missed.
 
+It puts 120 bass panels on the left wall and 16 on the right. This saves a design that evens them
+out, and passes for the same cost. Then it saves a first stage, and asks what to add to it, which
+passes for 567,250 in all:
+
+    curl -s -X PUT $url/halls/$hall/designs/even --oauth2-bearer $sinan --json '{"panels": [
+      {"surface": "left wall", "panel": "bass-panel", "count": 68},
+      {"surface": "right wall", "panel": "bass-panel", "count": 68},
+      {"surface": "back wall", "panel": "wool-panel", "count": 117},
+      {"surface": "back wall", "panel": "slotted-wood", "count": 7}]}'
+
+    curl -s -X PUT $url/halls/$hall/designs/stage-1 --oauth2-bearer $sinan --json '{"panels": [
+      {"surface": "back wall", "panel": "slotted-wood", "count": 60}]}'
+    curl -s "$url/halls/$hall/proposal?budget=900000&keep=stage-1" --oauth2-bearer $sinan
+
 ## Routes
 
 | Route | Who | What it does |
@@ -43,9 +58,11 @@ That proposal passes for 552,650. With a budget of 300,000, it shows six targets
 | `GET /catalog?kind=`, `GET /catalog/:name` | Members | Reads the catalog |
 | `PUT`, `DELETE /catalog/:name` | Acousticians, the admin | Changes it |
 | `POST`, `GET /halls` | Members | Submits a hall, or lists your own. Submitting gets 403 `not_admitted` while you're waiting |
-| `GET`, `PUT`, `DELETE /halls/:id` | Its architect | Reads, replaces or deletes it |
+| `GET`, `PUT`, `DELETE /halls/:id` | Its architect | Reads, replaces or deletes it. Its designs are deleted with it |
 | `GET /halls/:id/estimate` | Its architect | Its volume, areas, times and missed targets |
-| `GET /halls/:id/proposal?budget=` | Its architect | Panels, their cost, and the estimates before and after |
+| `GET /halls/:id/proposal?budget=&keep=` | Its architect | Panels, their cost, and the estimates before and after. `keep` is optional, and names a design to add to |
+| `GET`, `PUT`, `DELETE /halls/:id/designs/:name` | Its architect | Reads, saves or deletes a design. A hall's 21st gets 409 `conflict` |
+| `GET /halls/:id/designs` | Its architect | Lists each design's `name`, `status`, `cost` and `when_saved`, in order of name |
 | `GET /healthz` | Anyone | Says whether it's ready |
 
 Admins are admitted, as are members who were saved by a version without admission.
@@ -93,8 +110,34 @@ second. If it hasn't ruled out every better layout by then, it returns the best 
 `is_best` false. That happens most with dozens of permits. Such a proposal may cost more than it has
 to, or miss a target that another layout within the budget would meet.
 
-Taking any one panel off a proposal would widen its `absorption_gap`, even if the panel is free or
-`is_best` is false. Another layout may still do as well with fewer panels.
+Taking off any one panel that a proposal adds would widen its `absorption_gap`, even if the panel is
+free or `is_best` is false. Another layout may still do as well with fewer panels.
+
+**A design** is sent as `panels`: up to 100 lines, each with a `surface`, a `panel` and a whole
+`count` of at least 1, and no two with the same surface and panel. A line's `area`, `cost` and `kept`
+are ignored, so a proposal's lines can be sent unchanged. A line's problem is the first of these:
+
+| Problem | When |
+|-|-|
+| `no_surface` | The hall has no such surface |
+| `protected` | Its architect or its material protects the surface |
+| `not_permitted` | The surface doesn't list that panel |
+| `over_max_count` | The count is over the permit's `max_count` |
+| `no_room` | It exceeds the surface's area, together with the earlier lines there that have no problem |
+
+A design with a problem isn't saved. It gets 400 `invalid_design`, whose `field` is the first such
+line. A design may miss targets, have spare panels or worsen the hall.
+
+Each read judges it by the current hall and catalog. It has its `name`, its `panels` with their
+`area` and `cost`, the whole `cost`, the estimate `after`, a `status` of `passes`, `misses` or
+`broken`, its lines' `problems`, and in `when_saved` its `cost` and `status` when it was last saved.
+It's `broken` for as long as a revision or the catalog gives a line a problem, and then has no
+`after`, `cost`, or lines' `area` and `cost`.
+
+**With `keep`,** a proposal has all of that design's panels, and searches for more. Its lines and its
+cost include them, as do the budget, the permits and the areas, and each line's `kept` says how many
+are the design's. `before` is the design's estimate, and `is_best` speaks of layouts that keep it. A
+broken design gets 409 `broken_design`, and one that's dearer than the budget 409 `over_budget`.
 
 Both formulas suppose that sound is spread evenly, so they don't show a dome's focusing, a distinct
 echo, or the effect of where on a surface the panels go.
@@ -104,8 +147,8 @@ echo, or the effect of where on a surface the panels go.
 The numbers are those of the rules in NOTES.md.
 
 **Proved** for every hall, catalog and budget, of any estimate or proposal that's returned. The
-search itself isn't proved to keep rules 1, 2, 3 and 5. They're checked on every call, by a check
-that's proved, and a layout that failed it would fail the request.
+search itself isn't proved to keep rules 1, 2, 3, 5 and 13. They're checked on every call, by a
+check that's proved, and a layout that failed it would fail the request.
 
 - (1) A proposal puts no panel on a surface that its architect or its material protects.
 - (2) Its counts are whole and within their permits, and the panels on a surface never add up to
@@ -119,17 +162,29 @@ that's proved, and a layout that failed it would fail the request.
 - (4) Each time is the one that the hall's formula gives for its volume, its area, and the
   absorption of its surfaces and people at the catalog's values. A proposal's `after` adds just what
   the listed panels absorb, less the finishes that they hide.
-- (5) A proposal's `absorption_gap` is never more than the bare hall's, and is less if it has any
-  panels. A gap is measured to the amounts of absorption at which the time crosses the ends of its
-  target's range.
-- (10) With any one of a proposal's panels taken off, that gap would be wider.
-- The estimate and proposal routes work from the caller's hall of that id, the catalog as it was at
-  the same moment and the budget that was asked for, and return what was worked out from them.
+- (5) A proposal's `absorption_gap` is never more than the bare hall's, or the design's if it keeps
+  one, and is less if it adds any panels. A gap is measured to the amounts of absorption at which the
+  time crosses the ends of its target's range.
+- (10) With any one of the panels that it adds taken off, that gap would be wider.
+- (13) A proposal that keeps a design has each of its lines, with at least that count. `kept` is the
+  design's count or else 0, and is left out if no design is kept. `before` is the design's estimate.
+- The routes for an estimate, a proposal and reading one design work from the caller's hall of that
+  id, the catalog and the named design as they were at the same moment, and the budget that was asked
+  for. They return what was worked out from those.
+
+**Proved** for every hall, catalog and design, whatever they were when it was saved:
+
+- (11) A design that covers a protected surface, or exceeds a permit or a surface, fails the check
+  for saving, reads as `broken` and isn't built on.
+- (4) A design `passes` just when it has an `after` whose every time is in its target's range. That's
+  the estimate for exactly its lines' panels, and each line has the catalog's area and cost for them.
+- (12) A design reads with its stored lines, in their order, and its stored `when_saved`.
 
 **Proved** for every route, and also checked on every write:
 
 - (6) Only acousticians and the admin change the catalog, and only its architect changes a hall.
   Deleting a removed member's halls counts as that member's own change.
+- (12) Only its architect changes a design, and a hall that's deleted leaves no designs behind.
 - (8) A member who's waiting adds no hall, and only an admin ends a member's wait.
 - (9) If a saved surface has `protected` true, no revision is saved in which the surface of that name
   lacks the field.
@@ -142,10 +197,12 @@ that's proved, and a layout that failed it would fail the request.
 
 - (6) A saved hall can only be read for its architect. Whether a hall is found by its id, and how
   the caller is refused, doesn't depend on anyone else's halls.
+- (12) A saved design can only be read for its architect, and whether it's found doesn't depend on
+  anyone else's.
 
 **Where the proofs stop.** They take sign-in, the store and JSON on trust, and don't rule out a
 panic, which would fail that one request. They'd also hold of a service that refused every hall or
-never proposed a panel. So these are only tested:
+design, or never proposed a panel. So these are only tested:
 
 - A shape's volume and the area of each of its faces, against values worked out separately, exact
   bounds on π and sums of thin slices.
@@ -154,8 +211,11 @@ never proposed a panel. So these are only tested:
   target. It takes these for the gap to be 0 just when a design passes, and so for a hall that
   passes to be left alone.
 - That valid halls are accepted, and that an invalid one is refused with the right field.
+- That sound designs are accepted and don't read as `broken`, and which problem each line is given.
+- A design's whole `cost` as it's shown, what goes in `when_saved`, and the list of designs.
+- (12) That a revision or a change to the catalog leaves the stored designs alone.
 - That the search finds the best layout and that `is_best` is true to it, against trying every
-  layout in small rooms.
+  layout in small rooms, with and without a design to keep.
 - That a search which can't finish still comes close. In 33 halls with 40 to 100 permits, it passes
   for less than 15% over what panels that could be cut would cost. Other halls may do worse.
 - How long a search takes. It's proved to write out and check just one layout by its surfaces'
@@ -167,11 +227,12 @@ never proposed a panel. So these are only tested:
 - That the routes save what was sent, that only the admin appoints acousticians, and that an
   account's halls are deleted with it.
 - (8) That whoever joins starts out waiting, that an admin can't be removed, and the list of members.
-- (6) That the list of halls, and replies as a whole, give away nothing of other people's halls.
-  Nothing checks what the time that a reply takes gives away.
+- (6) That the list of halls, and replies as a whole, give away nothing of other people's halls or
+  designs. Nothing checks what the time that a reply takes gives away.
 - (7) That saved data survives crashes, power failures, disk faults and requests that race.
 
-**Only checked at run time,** on every write: an architect has at most 500 halls.
+**Only checked at run time,** on every write: an architect has at most 500 halls, a hall has at most
+20 designs, and (11) a design that any route saves has no problem in its hall at that moment.
 
 `stet test` notes that the access test didn't try one of the cases of `shape`. When that test
 changes a hall's shape it keeps just one surface, so the hall is never valid. The test "a hall of
