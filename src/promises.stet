@@ -140,26 +140,6 @@ spec fn suit(lines: [Line], hall: Hall, catalog: Catalog, areas: [SquareMeters])
     }
 }
 
-proof fn lines_cover_as_placed(
-  lines: [Line],
-  placements: [Placement],
-  surface: Str,
-  catalog: Catalog,
-) {
-  require lines.size == placements.size
-  require every at, placed in placements {
-    covered_by(lines[at], surface, catalog)
-      == if placed.surface == surface { placed.area.units } else { 0 }
-  }
-
-  claim lines.sum(line => covered_by(line, surface, catalog)) == area_on(surface, placements)
-
-  last = lines.size - 1
-  if last >= 0 {
-    lines_cover_as_placed(lines[..last], placements[..last], surface, catalog)
-  }
-}
-
 proof fn placed_lines_suit(
   lines: [Line],
   placements: [Placement],
@@ -173,8 +153,6 @@ proof fn placed_lines_suit(
   permits_are_the_halls(placements, room, hall, catalog)
   prove every surface in hall.surfaces {
     lines.sum(line => covered_by(line, surface.name, catalog)) == area_on(surface.name, placements)
-  } by {
-    lines_cover_as_placed(lines, placements, surface.name, catalog)
   }
 }
 
