@@ -6,7 +6,7 @@ None.
 ## Rules that must always hold
 1. A proposal never covers protected tilework or calligraphy.
 2. Panels come in whole numbers, go only where I permitted them, and never exceed the surface.
-3. A proposal never costs more than my budget.
+3. A proposal never costs more than my budget, tax included.
 4. A design passes only if it meets every band's target at every attendance that I submitted, and
    I'm shown every target that it misses.
 5. A proposal never leaves my hall further from its targets than it was. If it keeps a design, that's
@@ -24,6 +24,8 @@ None.
     to pass or built on, whatever has changed since I saved it.
 12. A design's lines stay as I saved them, and only I can see or replace them.
 13. A proposal that keeps a design has every one of that design's panels.
+14. A proposal's or a design's `cost` is exactly its lines' costs plus any `tax` that it shows.
+15. A hall that has never had a tax rate is charged no tax, and no reply shows a rate or a tax for it.
 
 ## Other rules
 - A formula is Sabine's or Eyring's equation. Acousticians can't type in one of their own.
@@ -57,6 +59,8 @@ None.
 - The admin may delete their own account. To add another, restart with an `ADMIN_NAME` that no
   member has had.
 - When two people save the same hall or entry, the later save wins.
+- A design that only fits the budget before tax gets 409 `over_budget` when a proposal would keep it.
+- A `tax_percent` of `null` counts as leaving it out.
 - All money is in one unnamed currency, with two decimal places. A price may be 0.
 - A number with more decimal places than its field has is refused. Lengths have two, and areas four.
 - Lengths are 0.1 to 200 m, coefficients 0.001 to 1.5, and target times 0.1 to 60 s.
