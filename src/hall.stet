@@ -3,6 +3,7 @@ import error
 import json { Json }
 import ./catalog { Name }
 import ./shapes { Face, Shape }
+import ./tax { TaxPercent }
 import ./units { SquareMeters }
 
 pub type Label = Text where 1 <= it.char_count() <= 100, "must be 1 to 100 characters"
@@ -20,6 +21,7 @@ pub data Hall is Json {
   parts: Parts,
   surfaces: Surfaces,
   attendances: Attendances,
+  tax_percent: TaxPercent? = none,
 }
 
 pub data Part is Json { name: Label, shape: Shape, joins: List<Join> = [] }

@@ -613,10 +613,7 @@ fn set_up_customer(name: Str) -> Customer {
   (owner, spare, ayse) = (sign_up(name), log_in(name), stock_catalog())
   _ = join("{name}-waiting")  // so that there's someone left to admit
   _ = ayse.delete("/acousticians/{name}-waiting")
-  for body in [
-    examples.hall_json.replace("Yeni Mahalle", name).replace("Friday", name),
-    niche(name),
-  ] {
+  for body in [taxed_at("20").replace("Yeni Mahalle", name).replace("Friday", name), niche(name)] {
     hall = "/halls/{owner.post("/halls", body).text_at("id")}"
     _ = owner.put(hall, body)
     _ = owner.get("{hall}/proposal?budget=5000")
@@ -1249,5 +1246,44 @@ test "a design that races with a protection is refused or broken" with scenarios
     design = ann.get(path)
     expect (replies[1].status(), design.status()) is (201, 200) | (400, 404)
     expect design.status() == 404 or design.text_at("status") == "broken"
+  })
+}
+
+// The example hall, with this JSON for its rate.
+fn taxed_at(percent: Str) -> Text {
+  examples.hall_json.replace(`"formula"`, `"tax_percent": ` + percent + `, "formula"`)
+}
+
+test "a revision adds, changes or removes a hall's tax rate, and leaves its estimate alone"
+    with scenarios {
+  with_server(() => {
+    (_, sinan) = (stock_catalog(), sign_up("sinan"))
+    hall = submit(sinan)
+    (untaxed, estimate) = (sinan.get(hall).body, sinan.get("{hall}/estimate").body)
+    expect not untaxed.contains("tax")
+
+    for removal in [examples.hall_json, taxed_at("null")] {
+      for (sent, shown) in [("20", "20.00"), ("0", "0.00"), ("100", "100.00"), ("8.25", "8.25")] {
+        expect sinan.put(hall, taxed_at(sent)).status() == 200
+        expect sinan.get(hall).json_at("tax_percent") == shown
+        expect sinan.get("{hall}/estimate").body == estimate
+      }
+
+      expect sinan.put(hall, removal).status() == 200 and sinan.get(hall).body == untaxed
+    }
+  })
+}
+
+test "a tax rate is from 0 to 100 with at most two places, or nothing is saved" with scenarios {
+  with_server(() => {
+    (_, sinan) = (stock_catalog(), sign_up("sinan"))
+    hall = "/halls/{sinan.post("/halls", taxed_at("10")).text_at("id")}"
+    for percent in ["-1", "-0.01", "100.01", "8.255", "1e30", `"twenty"`, "true"] {
+      for reply in [sinan.post("/halls", taxed_at(percent)), sinan.put(hall, taxed_at(percent))] {
+        expect refusal_in(reply) == "400 bad_request" and reply.text_at("field") == "tax_percent"
+      }
+    }
+
+    expect stored_rows("halls").size == 1 and sinan.get(hall).json_at("tax_percent") == "10.00"
   })
 }
