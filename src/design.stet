@@ -8,6 +8,7 @@ import ./layout {
   total_cost,
 }
 import ./room { Room }
+import ./tax { Bill, bill_for }
 
 pub type LineCount = Int where it >= 1, "must be at least 1"
 
@@ -29,7 +30,10 @@ pub fn design_for(room: Room, lines: Lines) -> Design {
   }
 
   match lay_out(room, lines) {
-    :sound(layout) => Design { lines, when_saved: outcome_of(layout, estimate(room, layout.added)) }
+    :sound(layout) => {
+      bill = bill_for(total_cost(layout.placements), room.tax_percent)
+      Design { lines, when_saved: outcome_of(bill, estimate(room, layout.added)) }
+    }
     :broken(problems) => {
       LineProblem { field, problem } = problems[0]
       refusal = error.bad_request("has the problem {problem}", code: "invalid_design")
@@ -38,12 +42,14 @@ pub fn design_for(room: Room, lines: Lines) -> Design {
   }
 }
 
-// `after` is the layout's estimate.
-pub fn outcome_of(layout: Layout, after: Estimate) -> Outcome {
-  units = total_cost(layout.placements)
-  cost = json.Number.of("{units / 100}.{Int(units % 100).zero_pad(2)}")
-    else panic("a cost isn't negative")
-  Outcome { cost, status: if after.passes { :passes } else { :misses } }
+// `bill` and `after` are those of one layout.
+pub fn outcome_of(bill: Bill, after: Estimate) -> Outcome {
+  Outcome { cost: as_money(bill.cost), status: if after.passes { :passes } else { :misses } }
+}
+
+// Writes an amount as a Money of that many units would be written.
+pub fn as_money(units: i128) -> json.Number {
+  json.Number.of("{units / 100}.{Int(units % 100).zero_pad(2)}") else panic("a cost isn't negative")
 }
 
 // Returns the position of the first line that has an earlier one's surface and panel.

@@ -1287,3 +1287,81 @@ test "a tax rate is from 0 to 100 with at most two places, or nothing is saved" 
     expect stored_rows("halls").size == 1 and sinan.get(hall).json_at("tax_percent") == "10.00"
   })
 }
+
+fn tax_and_cost(reply: Reply) -> Text { "{reply.json_at("tax")} {reply.json_at("cost")}" }
+
+const taxed_even_when_saved = `{"cost":663180.00,"status":"passes"}`
+
+test "a design is read at the current rate, and remembers the tax from when it was saved"
+    with scenarios {
+  with_server(() => {
+    (_, sinan) = (stock_catalog(), sign_up("sinan"))
+    hall = submit_with_even(sinan)
+    path = "{hall}/designs/even"
+    untaxed = sinan.get(path)
+    expect standing(untaxed) == "passes 552650.00 0" and not untaxed.body.contains("tax")
+
+    expect sinan.put(hall, taxed_at("20")).status() == 200
+    taxed = sinan.get(path)
+    expect taxed.text_at("status") == "passes" and tax_and_cost(taxed) == "110530.00 663180.00"
+    for at, cost in [176_800, 176_800, 169_650, 29_400] {
+      expect taxed.json_at("panels.{at}.cost") == "{cost}.00"
+    }
+
+    expect taxed.json_at("after") == untaxed.json_at("after")
+    expect taxed.json_at("when_saved") == even_when_saved
+    expect sinan.get("{hall}/designs").json_at("items.0")
+      == `{"name":"even","status":"passes","cost":663180.00,"when_saved":` + even_when_saved + "}"
+
+    again = sinan.put(path, design_of(even(68, 68)))
+    expect again.status() == 200 and again.json_at("when_saved") == taxed_even_when_saved
+
+    expect sinan.put(hall, examples.hall_json).status() == 200
+    expect sinan.get(path).body == untaxed.body.replace(even_when_saved, taxed_even_when_saved)
+  })
+}
+
+test "a design's tax is rounded once, and is shown even if it's 0" with scenarios {
+  cases: List<(Text, List<Line>, Text)> = [
+    ("20", [], "0.00 0.00"),
+    ("8.25", [wool(1, "back wall")], "119.63 1569.63"),
+    ("100", even(68, 68), "552650.00 1105300.00"),
+    ("0", even(68, 68), "0.00 552650.00"),
+  ]
+
+  with_server(() => {
+    (ayse, sinan) = (stock_catalog(), sign_up("sinan"))
+    hall = submit(sinan)
+    for (percent, lines, expected) in cases {
+      _ = sinan.put(hall, taxed_at(percent))
+      expect tax_and_cost(sinan.put("{hall}/designs/one", design_of(lines))) == expected
+    }
+
+    _ = sinan.put(hall, taxed_at("10"))
+    entry = ayse.get("/catalog/bass-panel").body
+    _ = ayse.put("/catalog/bass-panel", entry.replace("2600.00", "2600.05"))
+    pair = design_of([bass(1, "left wall"), bass(1, "right wall")])
+    expect tax_and_cost(sinan.put("{hall}/designs/pair", pair)) == "520.01 5720.11"
+  })
+}
+
+test "a broken design has no tax, and a hall's rate outlasts a crash" with scenarios {
+  with_server(() => {
+    (_, sinan) = (stock_catalog(), sign_up("sinan"))
+    hall = submit_with_even(sinan)
+    var revised = examples.hall()
+    revised.tax_percent = 20
+    revised.surfaces[6].protected = true
+    expect sinan.put(hall, json.encode(revised)).status() == 200
+    broken = sinan.get("{hall}/designs/even")
+    expect broken.text_at("status") == "broken" and not broken.body.contains("tax")
+    expect broken.json_at("when_saved") == even_when_saved and broken.body.count(`"cost"`) == 1
+
+    revised.surfaces[6].protected = false
+    expect sinan.put(hall, json.encode(revised)).status() == 200
+    power_loss()
+    start([])
+    expect sinan.get(hall).json_at("tax_percent") == "20.00"
+    expect tax_and_cost(sinan.get("{hall}/designs/even")) == "110530.00 663180.00"
+  })
+}

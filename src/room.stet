@@ -1,10 +1,12 @@
 // A hall that has been measured and looked up in the catalog, which is all that's needed to
-// estimate it. It's made for each request, so it always has the catalog's current values.
+// estimate it and price its panels. It's made for each request, so it always has the catalog's
+// current values.
 import error
 import ./catalog { Catalog, Coefficient, Kind, Panel, Target }
 import ./hall { are_distinct, Attendance, check_distinct, Count, flaw, Hall, Surface }
 import ./reverberation { Enclosure, Window }
 import ./survey { are_areas_of, cover_every_face, survey }
+import ./tax { TaxPercent }
 import ./units { band_count, by_band, Sabins, SquareMeters }
 
 pub type Absorption = [Sabins; band_count]
@@ -13,6 +15,7 @@ pub type Room {
   pub readonly enclosure: Enclosure,
   pub readonly finishes: List<Finish>,  // One for each of the hall's surfaces.
   pub readonly cases: List<Case>,       // One for each of its attendances.
+  pub readonly tax_percent: TaxPercent?,
 }
   // A reply refers to these by name.
   claim are_distinct(@cases.map(case => case.attendance.name))
@@ -91,6 +94,7 @@ pub spec fn Room.areas(self) -> [SquareMeters] {
 pub spec fn Room.is_of(self, hall: Hall, catalog: Catalog) -> Bool {
   catalog.get(hall.formula) is some(:formula(formula))
     and @enclosure.formula == formula
+    and @tax_percent == hall.tax_percent
     and @enclosure.area.units == @finishes.sum(finish => finish.area.units)
     and are_areas_of(@areas(), hall)
     and cover_every_face(@areas(), hall)
@@ -154,7 +158,7 @@ pub fn room_for(hall: Hall, catalog: Catalog) -> Room {
   }
 
   prove finishes.map(finish => SquareMeters.units(finish.area.units)) == measured.areas
-  Room { enclosure, finishes, cases }
+  Room { enclosure, finishes, cases, tax_percent: hall.tax_percent }
 }
 
 fn finish_for(surface: Surface, area: SquareMeters, catalog: Catalog, field: Str) -> Finish {

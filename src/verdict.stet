@@ -1,15 +1,19 @@
 // What an architect is told of a design, by the hall and the catalog as they are now.
 import json { Json }
-import ./design { Design, is_layout_of, lay_out, Line, LineProblem, Outcome, outcome_of, Status }
+import ./design {
+  as_money, Design, is_layout_of, lay_out, Line, LineProblem, Outcome, outcome_of, Status,
+}
 import ./estimate { Estimate, estimate }
-import ./layout { Layout, Placement }
+import ./layout { Layout, Placement, total_cost }
 import ./room { Room }
+import ./tax { bill_for }
 import ./units { Money, SquareMeters }
 
-// A broken design has no `cost` or `after`, and its lines have no `area` or `cost`.
+// A broken design has no `tax`, `cost` or `after`, and its lines have no `area` or `cost`.
 pub data Verdict is Json {
   name: Text,
   panels: List<LineView>,
+  tax: json.Number?,  // It's none if the hall has no rate.
   cost: json.Number?,
   after: Estimate?,
   status: Status,
@@ -59,15 +63,26 @@ pub fn judge(room: Room, name: Str, design: Design) -> Verdict {
       })
 
       after = estimate(room, layout.added)
-      Outcome { cost, status } = outcome_of(layout, after)
-      Verdict { name, panels, cost, after, status, problems: [], when_saved }
+      bill = bill_for(total_cost(layout.placements), room.tax_percent)
+      Outcome { cost, status } = outcome_of(bill, after)
+      tax = bill.tax.map(as_money)
+      Verdict { name, panels, tax, cost, after, status, problems: [], when_saved }
     }
     :broken(problems) => {
       panels = design.lines.map((Line { surface, panel, count }) => {
         LineView { surface, panel, count, area: none, cost: none }
       })
 
-      Verdict { name, panels, cost: none, after: none, status: :broken, problems, when_saved }
+      Verdict {
+        name,
+        panels,
+        tax: none,
+        cost: none,
+        after: none,
+        status: :broken,
+        problems,
+        when_saved,
+      }
     }
   }
 }

@@ -2,7 +2,7 @@ import error
 import ./catalog { Panel }
 import ./design { design_for, Lines }
 import ./examples { bass, even, slotted, wool }
-import ./hall { Join, Part, Permit, Surface }
+import ./hall { Hall, Join, Part, Permit, Surface }
 import ./proposal { build_on }
 import ./room { room_for }
 import ./shapes { Cylinder, Shape }
@@ -66,4 +66,10 @@ test "a design's cost is exact, even if it's more than a Money holds" {
   verdict = judge(room, "dear", design_for(room, lines))
   expect json.encode(verdict.cost) == "100000003998999999.96"
   expect build_on(room, 1_000_000_000_000, lines) fails error.Error { status: 409, .. }
+
+  taxed = room_for(Hall { ..hall, tax_percent: 99.99 }, catalog)
+  with_tax = judge(taxed, "dear", design_for(taxed, lines))
+  expect json.encode(with_tax.tax) == "99990003998600099.96"
+  expect json.encode(with_tax.cost) == "199990007997600099.92"
+  expect build_on(taxed, 1_000_000_000_000, lines) fails error.Error { status: 409, .. }
 }
