@@ -12,6 +12,7 @@ import ./examples { bass, even, slotted, wool }
 import ./hall { Permit }
 import ./layout { Placement }
 import ./shapes { Cuboid, Cylinder, Dome, Shape }
+import ./units { Money }
 
 fn with_server(scenario: fn()) {
   scenarios.run(main, settings: ["ADMIN_NAME=ayse", "ADMIN_PASSWORD=ayse password"], scenario)
@@ -1363,5 +1364,75 @@ test "a broken design has no tax, and a hall's rate outlasts a crash" with scena
     start([])
     expect sinan.get(hall).json_at("tax_percent") == "20.00"
     expect tax_and_cost(sinan.get("{hall}/designs/even")) == "110530.00 663180.00"
+  })
+}
+
+test "a proposal's cost includes the tax on all of its panels, at its own hall's rate"
+    with scenarios {
+  with_server(() => {
+    (_, sinan) = (stock_catalog(), sign_up("sinan"))
+    hall = submit(sinan)
+    _ = sinan.put(hall, taxed_at("20"))
+    whole = sinan.get("{hall}/proposal?budget=900000")
+    expect whole.json_at("after.passes") == "true" and whole.json_at("is_best") == "true"
+    expect totals_in(whole) == [7, 117, 136] and tax_and_cost(whole) == "110530.00 663180.00"
+
+    stage = sinan.put("{hall}/designs/stage-1", design_of([slotted(60, "back wall")]))
+    expect stage.status() == 201 and stage.text_at("status") == "misses"
+    expect tax_and_cost(stage) == "50400.00 302400.00"
+    staged = sinan.get("{hall}/proposal?budget=900000&keep=stage-1")
+    expect staged.json_at("after.passes") == "true"
+    expect tax_and_cost(staged) == "113450.00 680700.00"
+    for (proposal, net) in [(whole, 552_650), (staged, 567_250)] {
+      lines = json.decode<List<Placement>>(proposal.json_at("panels"))
+      expect lines.sum(line => line.cost) == Money(net)
+    }
+
+    untaxed = sinan.get("{submit(sinan)}/proposal?budget=900000")
+    expect untaxed.json_at("cost") == "552650.00" and not untaxed.body.contains("tax")
+
+    _ = sinan.put(hall, taxed_at("0"))
+    expect tax_and_cost(sinan.get("{hall}/proposal?budget=900000")) == "0.00 552650.00"
+  })
+}
+
+test "a budget has to cover the tax, on a kept design too" with scenarios {
+  with_server(() => {
+    (_, sinan) = (stock_catalog(), sign_up("sinan"))
+    hall = submit_with_even(sinan)
+    _ = sinan.put(hall, taxed_at("20"))
+    for keep in ["", "&keep=even"] {
+      exact = sinan.get("{hall}/proposal?budget=663180{keep}")
+      expect exact.json_at("after.passes") == "true" and exact.json_at("cost") == "663180.00"
+    }
+
+    too_little: List<Money> = [0, 552_650, 600_000, 663_179.99]
+    for budget in too_little {
+      path = "{hall}/proposal?budget={budget}"
+      short = sinan.get(path)
+      expect short.json_at("after.passes") == "false" and short.json_at("is_best") == "true"
+      expect json.decode<Money>(short.json_at("cost")) <= budget
+      expect refusal_in(sinan.get("{path}&keep=even")) == "409 over_budget"
+    }
+  })
+}
+
+test "a proposal or a design that races with a new rate uses one rate throughout" with scenarios {
+  with_server(() => {
+    (_, ann) = (stock_catalog(), sign_up("ann"))
+    hall = submit(ann)
+    path = "{hall}/proposal?budget=10000"
+    before = ann.get(path).body
+    replies = simulate(only: [], () => tasks.map_index(3, i => match i {
+      0 => ann.put(hall, taxed_at("20"))
+      1 => ann.get(path)
+      else => ann.put("{hall}/designs/even", design_of(even(68, 68)))
+    }))
+
+    after = ann.get(path).body
+    expect before != after and (replies[1].body == before or replies[1].body == after)
+
+    cost = if replies[2].body.contains("tax") { "663180.00" } else { "552650.00" }
+    expect replies[2].json_at("cost") == cost and replies[2].json_at("when_saved.cost") == cost
   })
 }

@@ -9,10 +9,12 @@ import ./layout {
 }
 import ./room { Absorption, Room }
 import ./search { search }
+import ./tax { bill_for, is_tax_on, net_within, TaxPercent }
 import ./units { Money }
 
 pub data Proposal is Json {
   panels: List<Placement>,
+  tax: Money?,  // It's none if the hall has no rate.
   cost: Money,
   is_best: Bool,
   skipped_as_protected: List<Text>,  // The surfaces whose permits weren't used for that reason.
@@ -20,10 +22,17 @@ pub data Proposal is Json {
   after: Estimate,
 }
 
+// Its tax is this rate's share of its lines' costs, and its cost is those and the tax together.
+pub spec fn Proposal.is_priced_at(self, rate: TaxPercent?) -> Bool {
+  net = @panels.sum(placement => placement.cost.units)
+  tax = @tax else return rate is none and @cost.units == net
+  is_tax_on(i128(tax.units), net, rate) and @cost.units == net + tax.units
+}
+
 // A search that uses all of this takes a few tenths of a second.
 const usual_work = 500_000_000
 
-// `design` has to be allowed in this room, on this budget.
+// The budget covers the tax too. `design` has to be allowed in this room, on this budget.
 pub fn propose(
   room: Room,
   budget: Budget,
@@ -34,7 +43,7 @@ pub fn propose(
   claim spares_protected(room, result.panels)
   claim fits_surfaces(room, result.panels)
   claim keeps_to_permits(room, result.panels)
-  claim result.cost.units == result.panels.sum(placement => placement.cost.units)
+  claim result.is_priced_at(room.tax_percent)
   claim result.cost <= budget
   claim result.before.judges(room, design?.added else no_panels)
   claim any added: Absorption {
@@ -52,11 +61,13 @@ pub fn propose(
     }
   }
 
-  found = search(room, budget, max_work, design)
+  found = search(room, net_within(budget, room.tax_percent), max_work, design)
+  bill = bill_for(found.plan.cost.units, room.tax_percent)
   skipped = room.finishes.filter(finish => finish.is_protected and not finish.permits.is_empty())
   Proposal {
     panels: found.plan.placements,
-    cost: found.plan.cost,
+    tax: bill.tax.map(units => Money.units(Int(units))),
+    cost: Money.units(Int(bill.cost)),
     is_best: found.is_best,
     skipped_as_protected: skipped.map(finish => finish.name),
     before: estimate(room, design?.added else no_panels),
@@ -93,7 +104,7 @@ pub fn build_on(room: Room, budget: Budget, lines: Lines) -> Proposal {
 
   :sound(layout) =
     lay_out(room, lines) else fail error.conflict("that design has problems", code: "broken_design")
-  if total_cost(layout.placements) > budget.units {
+  if bill_for(total_cost(layout.placements), room.tax_percent).cost > budget.units {
     fail error.conflict("that design costs more than the budget", code: "over_budget")
   }
 

@@ -23,6 +23,7 @@ type Extremes {
   occupant: Occupant,
   target: Target,
   people: People,
+  tax_percent: TaxPercent?,
 }
 
 fn Extremes.room(self) -> Room {
@@ -52,6 +53,7 @@ fn Extremes.room(self) -> Room {
       parts: [Part { name: "only", shape: @shape }],
       surfaces,
       attendances,
+      tax_percent: @tax_percent,
     },
     catalog,
   )
@@ -141,7 +143,7 @@ test "any hall's proposal needs every panel, whatever the prices and the work al
 
 // Returns a design that has `percent` of what each slot could hold alone.
 fn share_of_each_slot(room: Room, budget: Budget, percent: Int) -> Layout {
-  slots = slots_in(room, budget)
+  slots = slots_in(room, net_within(budget, room.tax_percent))
   counts = slots.map(slot => slot.most * percent / 100)
   Layout { placements: placements_for(room, slots, counts), added: added_by(slots, counts) }
 }

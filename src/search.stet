@@ -1,5 +1,6 @@
 // Finds the layout that comes closest to a room's targets within a budget, and of those the
-// cheapest. Given a design, it only considers layouts that keep that design's panels.
+// cheapest. Given a design, it only considers layouts that keep that design's panels. Budgets and
+// costs here are before tax.
 //
 // The linear program only suggests layouts. Each is judged in exact arithmetic, and the best has to
 // pass `is_allowed`, so a slip in the floats can cost a better answer but can't break a rule.

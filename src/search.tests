@@ -4,8 +4,10 @@ import ./design { lay_out, Line }
 import ./estimate { estimate, no_panels }
 import ./examples
 import ./hall { Attendance, Hall, Part, Permit, Surface }
+import ./proposal { propose }
 import ./room { room_for }
 import ./shapes { Cuboid, Face }
+import ./tax { TaxPercent }
 import ./units { by_band, Fraction, Seconds, SquareMeters }
 
 const ample_work = 100_000_000
@@ -27,6 +29,7 @@ type World {
   slack: Few,
   people: Few,
   budget: Coins,
+  tax_percent: TaxPercent? = none,
 }
 
 fn SmallPanel.square_meters(self) -> F64 { 1.0 + F64(@area) / 4.0 }
@@ -95,22 +98,26 @@ fn World.is_borderline(self, counts: [Int], ranges: [Range]) -> Bool {
   false
 }
 
-// Returns none if the counts break a rule.
-fn World.cost(self, counts: [Int]) -> Int? {
-  var cost = 0
+// Returns the cost with its tax, or none if the counts break a rule.
+fn World.cost(self, counts: [Int]) -> Money? {
+  var cost: Money = 0
   for at, wall in @walls {
     var covered = 0.0
     for kind, panel in @panels {
       count = counts[2 * at + kind]
       if wall.limits[kind] is some(limit) and count > limit { return none }
       covered += panel.square_meters() * F64(count)
-      cost += panel.price * count
+      cost += Money(panel.price) * count
     }
 
     if covered > (if wall.is_protected { 0.0 } else { 9.0 }) { return none }
   }
 
-  if cost <= @budget { cost } else { none }
+  if @tax_percent is some(percent) {
+    cost += cost.mul_div(percent.units, 10_000, :half_up) else panic("it's a few coins")
+  }
+
+  if cost <= Money(@budget) { cost } else { none }
 }
 
 fn World.catalog(self) -> Catalog {
@@ -160,6 +167,7 @@ fn World.hall(self) -> Hall {
     parts: [Part { name: "room", shape: :box(Cuboid { length: 3, width: 3, height: 3 }) }],
     surfaces,
     attendances: [empty, Attendance { ..empty, name: "busy", people: @people }],
+    tax_percent: @tax_percent,
   }
 }
 
@@ -178,18 +186,18 @@ fn has_all(counts: [Int], kept: [Int]) -> Bool {
   every at, count in kept { counts[at] >= count }
 }
 
-// Compares the plan with every layout that has the design's panels.
+// Compares the proposal with every layout that has the design's panels.
 fn expect_best_plan(world: World, room: Room, design: Layout?) {
-  Found { plan, is_best } = search(room, Money(world.budget), ample_work, design)
-  (chosen, kept) = (counts_in(plan.placements), counts_in((design else untreated).placements))
+  proposal = propose(room, Money(world.budget), ample_work, design)
+  (chosen, kept) = (counts_in(proposal.panels), counts_in((design else untreated).placements))
   expect has_all(chosen, kept)
   cost = world.cost(chosen) else panic("the plan breaks a rule")
-  expect is_best and plan.cost == Money(cost)
+  expect proposal.is_best and proposal.cost == cost
 
   // The model's windows aren't rounded to the places of Sabins, in any of its twelve cases.
   ranges = List.filled_by(6, band => world.range(band))
   gap = world.gap(chosen, ranges)
-  expect (gap - F64(plan.gap)).abs() < 2e-6
+  expect (gap - F64(proposal.after.absorption_gap)).abs() < 2e-6
 
   // A wall takes seven panels at most.
   for n in 0..4096 {
@@ -203,8 +211,8 @@ fn expect_best_plan(world: World, room: Room, design: Layout?) {
     }
   }
 
-  treated = estimate(room, plan.added)
-  expect treated.passes == (plan.gap == 0)
+  treated = proposal.after
+  expect treated.passes == (treated.absorption_gap == 0)
   for band, seconds in treated.cases[1].seconds {
     expect (F64(seconds) - world.time(world.absorption(chosen, world.people, band))).abs()
       < 0.000501

@@ -1,4 +1,5 @@
 // The tax that's added to the catalog's prices, at a hall's own rate.
+import ./units { Money }
 
 pub type TaxPercent = Decimal(2) where 0 <= it <= 100
 
@@ -27,4 +28,19 @@ pub fn bill_for(net: i128, rate: TaxPercent?) -> Bill {
   percent = rate else return Bill { tax: none, cost: net }
   tax = (net * percent.units + whole / 2) / whole
   Bill { tax, cost: net + tax }
+}
+
+// Returns the most that can be spent before tax, if the budget has to cover the tax too.
+pub fn net_within(budget: Money, rate: TaxPercent?) -> Money {
+  require budget >= 0
+  claim every net: Int {
+    every bill: Bill {
+      if bill.is_for(net, rate) { (bill.cost <= budget.units) == (net <= result.units) }
+    }
+  }
+
+  percent = rate else return budget
+
+  // A cost that's less than half a unit over the budget is rounded down to it.
+  Money.units((budget.units * whole + whole / 2 - 1) / (whole + percent.units))
 }
