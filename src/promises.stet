@@ -84,6 +84,21 @@ pub proof fn panels_fit_their_surface(hall: Hall, catalog: Catalog, budget: Budg
   }
 }
 
+pub proof fn a_proposal_is_taxed_at_its_halls_rate_within_the_budget(
+  hall: Hall,
+  catalog: Catalog,
+  budget: Budget,
+  kept: Layout?,
+) {
+  claim if room_for(hall, catalog) returns room {
+    if propose(room, budget, design: kept) returns proposal {
+      proposal.is_priced_at(hall.tax_percent)
+        and proposal.panels.sum(line => line.cost.units) + (proposal.tax?.units else 0)
+          <= budget.units
+    }
+  }
+}
+
 // Every time that it shows is in the range of the target that its attendance names.
 spec fn meets_targets(estimate: Estimate, hall: Hall, catalog: Catalog) -> Bool {
   estimate.cases.size == hall.attendances.size and every at, attendance in hall.attendances {
@@ -203,6 +218,19 @@ pub proof fn a_passing_design_meets_every_target(
     if judge(room, name, design) returns verdict {
       (verdict.status is :passes)
         == (verdict.after is some(after) and meets_targets(after, hall, catalog))
+    }
+  }
+}
+
+pub proof fn a_design_is_taxed_at_its_halls_rate(
+  hall: Hall,
+  catalog: Catalog,
+  name: Text,
+  design: Design,
+) {
+  claim if room_for(hall, catalog) returns room {
+    if judge(room, name, design) returns verdict {
+      verdict.status is :broken or verdict.is_priced_at(hall.tax_percent)
     }
   }
 }

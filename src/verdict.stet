@@ -6,7 +6,7 @@ import ./design {
 import ./estimate { Estimate, estimate }
 import ./layout { Layout, Placement, total_cost }
 import ./room { Room }
-import ./tax { bill_for }
+import ./tax { Bill, bill_for, TaxPercent }
 import ./units { Money, SquareMeters }
 
 // A broken design has no `tax`, `cost` or `after`, and its lines have no `area` or `cost`.
@@ -47,13 +47,27 @@ pub spec fn Verdict.judges(self, room: Room, layout: Layout) -> Bool {
     and (@status is :passes) == after.passes
 }
 
+// It shows the bill for its lines' costs at this rate.
+pub spec fn Verdict.is_priced_at(self, rate: TaxPercent?) -> Bool {
+  any bill: Bill {
+    bill.is_for(@panels.sum(line => line.cost?.units else 0), rate)
+      and @cost == as_money(bill.cost)
+      and @tax == bill.tax.map(as_money)
+  }
+}
+
 pub fn judge(room: Room, name: Str, design: Design) -> Verdict {
   claim result.shows(design.lines)
   claim result.when_saved == design.when_saved
-  claim if result.status is :broken { result.after is none and result.cost is none }
+  claim if result.status is :broken {
+    result.after is none and result.tax is none and result.cost is none
+  }
+
   claim result.status is :broken or any layout: Layout {
     is_layout_of(layout, design.lines, room) and result.judges(room, layout)
   }
+
+  claim result.status is :broken or result.is_priced_at(room.tax_percent)
 
   when_saved = design.when_saved
   match lay_out(room, design.lines) {
