@@ -15,9 +15,16 @@ type SquareMeters = Decimal(4)
 
 data Joined is Json { token: Text }
 data Saved is Json { id: Text }
-data Placement is Json { surface: Text, area: SquareMeters, kept: Int? }
+data Placement is Json { surface: Text, area: SquareMeters, cost: Money, kept: Int? }
 data Estimate is Json { passes: Bool, absorption_gap: F64 }
-data Proposal is Json { panels: List<Placement>, cost: Money, before: Estimate, after: Estimate }
+
+data Proposal is Json {
+  panels: List<Placement>,
+  tax: Money?,
+  cost: Money,
+  before: Estimate,
+  after: Estimate,
+}
 
 // Starts the server, and waits until it says that it's ready.
 fn start() -> exec.Child {
@@ -133,6 +140,23 @@ fn try_largest(api: web.Client) {
       if covered > (if bay % 10 == 0 { 0 } else { 20 }) { panic("too much is covered") }
     }
   }
+
+  try_full_tax(api, id, largest_hall(), 200_000)
+  try_full_tax(api, id, largest_hall(), 1_000_000_000_000)
+}
+
+// Revises a hall to have the highest rate, at which half of a proposal's cost is tax.
+fn try_full_tax(api: web.Client, id: Str, hall: Str, budget: Int, keep: Str? = none) {
+  put(api, "/halls/{id}", hall.replace(`"formula"`, `"tax_percent":100,"formula"`))
+  proposal = if keep is some(name) {
+    api.get_json<Proposal>("/halls/{id}/proposal?budget={budget}&keep={name}")
+  } else {
+    api.get_json<Proposal>("/halls/{id}/proposal?budget={budget}")
+  }
+
+  net = proposal.panels.sum(line => line.cost)
+  if net == 0 or proposal.tax != net or proposal.cost != net * 2 { panic("its tax is wrong") }
+  if proposal.cost > Money(budget) { panic("it's over budget with its tax") }
 }
 
 const prefix: Text = "🕌".repeat(90)
@@ -215,6 +239,8 @@ fn try_largest_designs(api: web.Client) {
   proposal = api.get_json<Proposal>("/halls/{id}/proposal?budget=900000&keep=19")
   if proposal.panels.count(line => line.kept == 2) != 100 { panic("a line wasn't kept") }
   if proposal.after.absorption_gap >= proposal.before.absorption_gap { panic("it's no better") }
+
+  try_full_tax(api, id, matted_hall(494, permits), 900_000, keep: "19")
 }
 
 fn main() {
