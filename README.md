@@ -81,7 +81,8 @@ of six values is for the bands at 125, 250, 500, 1000, 2000 and 4000 Hz.
 | `target` | Six `bands`, each with a `min` for resonance and a `max` for clear speech |
 | `formula` | A `method`, a `constant` k, and six `air` attenuations m. `sabine` is kV / (A + 4mV), and `eyring` is kV / (−S ln(1 − A/S) + 4mV) |
 
-**A hall,** such as example/hall.json, names its `formula` and has three lists.
+**A hall,** such as example/hall.json, names its `formula`, may give a `tax_percent`, and has three
+lists.
 
 - `parts`, each with a shape. Every part after the first `joins` an earlier one, and both lose the
   opening. That's the whole of the smaller face, unless the join gives an `area`.
@@ -132,12 +133,22 @@ Each read judges it by the current hall and catalog. It has its `name`, its `pan
 `area` and `cost`, the whole `cost`, the estimate `after`, a `status` of `passes`, `misses` or
 `broken`, its lines' `problems`, and in `when_saved` its `cost` and `status` when it was last saved.
 It's `broken` for as long as a revision or the catalog gives a line a problem, and then has no
-`after`, `cost`, or lines' `area` and `cost`.
+`after`, `tax`, `cost`, or lines' `area` and `cost`.
 
 **With `keep`,** a proposal has all of that design's panels, and searches for more. Its lines and its
 cost include them, as do the budget, the permits and the areas, and each line's `kept` says how many
 are the design's. `before` is the design's estimate, and `is_best` speaks of layouts that keep it. A
 broken design gets 409 `broken_design`, and one that's dearer than the budget 409 `over_budget`.
+
+**Tax.** The catalog's prices are before tax. A hall's `tax_percent` is from 0 to 100, with at most
+two decimal places, as in `"tax_percent": 8.25`. A revision that leaves it out removes it. While a
+hall has a rate, even 0, each proposal and each design that isn't broken has a `tax`. That's the
+rate's share of the sum of its lines' costs, rounded once to the nearest 0.01, and a half goes up.
+The whole `cost` includes it, in the list of designs too, and each line's stays at the catalog's
+price. The `cost` in `when_saved` has whatever tax applied then.
+
+The `budget` has to cover the tax, on kept panels too. At 20%, the example hall takes a budget of
+663,180 to pass, and the proposal for 600,000 misses some targets.
 
 Both formulas suppose that sound is spread evenly, so they don't show a dome's focusing, a distinct
 echo, or the effect of where on a surface the panels go.
@@ -155,7 +166,10 @@ check that's proved, and a layout that failed it would fail the request.
   more than the surface's area. That area is the one that was submitted, or else what the openings
   and the other surfaces leave of its face. A face's surfaces and openings add up to the face,
   unless it has no surface and its openings leave just 0.0001 m².
-- (3) Its cost is the sum of the catalog's prices for those panels, and is within the budget.
+- (3, 14) Its cost is the sum of the catalog's prices for those panels plus any `tax`, and is within
+  the budget.
+- (15) It has a `tax` just when its hall has a rate, and that's the rate's share of that sum, to the
+  nearest 0.01 with a half going up.
 - (4) An estimate has times for every attendance, and passes just when every one of them is in the
   range of that attendance's target. It lists each miss once, with its own time, range, problem and
   gap, and lists nothing else.
@@ -178,7 +192,10 @@ check that's proved, and a layout that failed it would fail the request.
   for saving, reads as `broken` and isn't built on.
 - (4) A design `passes` just when it has an `after` whose every time is in its target's range. That's
   the estimate for exactly its lines' panels, and each line has the catalog's area and cost for them.
-- (12) A design reads with its stored lines, in their order, and its stored `when_saved`.
+- (14, 15) A design that isn't broken is taxed as a proposal is, at its hall's current rate, and its
+  cost is its lines' costs plus that tax. Writing those two amounts as digits is only tested. A broken
+  design has neither.
+ its stored lines, in their order, and its stored `when_saved`.
 
 **Proved** for every route, and also checked on every write:
 
@@ -212,10 +229,12 @@ design, or never proposed a panel. So these are only tested:
   passes to be left alone.
 - That valid halls are accepted, and that an invalid one is refused with the right field.
 - That sound designs are accepted and don't read as `broken`, and which problem each line is given.
-- A design's whole `cost` as it's shown, what goes in `when_saved`, and the list of designs.
+- The digits of a design's `tax` and whole `cost`, what goes in `when_saved`, and the list of designs.
+- (15) That the replies for a hall with no rate leave out `tax_percent` and `tax`.
+- That a design is refused as `over_budget` just when it's dearer than the budget with its tax.
 - (12) That a revision or a change to the catalog leaves the stored designs alone.
 - That the search finds the best layout and that `is_best` is true to it, against trying every
-  layout in small rooms, with and without a design to keep.
+  layout in small rooms, with and without tax or a design to keep.
 - That a search which can't finish still comes close. In 33 halls with 40 to 100 permits, it passes
   for less than 15% over what panels that could be cut would cost. Other halls may do worse.
 - How long a search takes. It's proved to write out and check just one layout by its surfaces'
