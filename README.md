@@ -157,19 +157,19 @@ echo, or the effect of where on a surface the panels go.
 
 The numbers are those of the rules in NOTES.md.
 
-**Proved** for every hall, catalog and budget, of any estimate or proposal that's returned. The
-search itself isn't proved to keep rules 1, 2, 3, 5 and 13. They're checked on every call, by a
-check that's proved, and a layout that failed it would fail the request.
+**Proved** of every estimate and proposal that's returned, for any hall, catalog and budget. Rules 1,
+2, 3, 5 and 13 are checked on every call: the check is proved, but the search isn't. If the search
+ever broke one of them, the request would fail.
 
 - (1) A proposal puts no panel on a surface that its architect or its material protects.
 - (2) Its counts are whole and within their permits, and the panels on a surface never add up to
   more than the surface's area. That area is the one that was submitted, or else what the openings
   and the other surfaces leave of its face. A face's surfaces and openings add up to the face,
   unless it has no surface and its openings leave just 0.0001 m².
-- (3, 14) Its cost is the sum of the catalog's prices for those panels plus any `tax`, and is within
-  the budget.
-- (15) It has a `tax` just when its hall has a rate, and that's the rate's share of that sum, to the
-  nearest 0.01 with a half going up.
+- (3, 14) A proposal costs what its panels do at the catalog's prices, plus any `tax`, and that total
+  is within the budget.
+- (15) A proposal has a `tax` just when its hall has a rate. The tax is that rate's share of the
+  panels' cost, to the nearest 0.01 with a half going up.
 - (4) An estimate has times for every attendance, and passes just when every one of them is in the
   range of that attendance's target. It lists each miss once, with its own time, range, problem and
   gap, and lists nothing else.
@@ -177,9 +177,9 @@ check that's proved, and a layout that failed it would fail the request.
   absorption of its surfaces and people at the catalog's values. A proposal's `after` adds just what
   the listed panels absorb, less the finishes that they hide.
 - (5) A proposal's `absorption_gap` is never more than the bare hall's, or the design's if it keeps
-  one, and is less if it adds any panels. A gap is measured to the amounts of absorption at which the
-  time crosses the ends of its target's range.
-- (10) With any one of the panels that it adds taken off, that gap would be wider.
+  one, and is less if it adds any panels. That gap is a total over all bands and attendances, so one
+  of them may still get worse, or miss a target that it met before.
+- (10) Taking off any one panel that a proposal adds would widen that gap.
 - (13) A proposal that keeps a design has each of its lines, with at least that count. `kept` is the
   design's count or else 0, and is left out if no design is kept. `before` is the design's estimate.
 - The routes for an estimate, a proposal and reading one design work from the caller's hall of that
@@ -193,9 +193,8 @@ check that's proved, and a layout that failed it would fail the request.
 - (4) A design `passes` just when it has an `after` whose every time is in its target's range. That's
   the estimate for exactly its lines' panels, and each line has the catalog's area and cost for them.
 - (14, 15) A design that isn't broken is taxed as a proposal is, at its hall's current rate, and its
-  cost is its lines' costs plus that tax. Writing those two amounts as digits is only tested. A broken
-  design has neither.
- its stored lines, in their order, and its stored `when_saved`.
+  cost is its lines' costs plus that tax. A broken design has no `tax` or `cost`.
+- (12) Reading a design shows its stored lines, in their order, and its stored `when_saved`.
 
 **Proved** for every route, and also checked on every write:
 
@@ -203,8 +202,9 @@ check that's proved, and a layout that failed it would fail the request.
   Deleting a removed member's halls counts as that member's own change.
 - (12) Only its architect changes a design, and a hall that's deleted leaves no designs behind.
 - (8) A member who's waiting adds no hall, and only an admin ends a member's wait.
-- (9) If a saved surface has `protected` true, no revision is saved in which the surface of that name
-  lacks the field.
+- (9) If a saved surface has `protected` true, a revision has to say `true` or `false` for the surface
+  with exactly that name. This doesn't cover a surface whose name changes at all, or one that only its
+  material protects.
 
 **Proved** of removal:
 
@@ -225,26 +225,26 @@ design, or never proposed a panel. So these are only tested:
   bounds on π and sums of thin slices.
 - Sabine's and Eyring's equations, against values worked out separately.
 - That more absorption never lengthens a time, and that the largest hall can reach the shortest
-  target. It takes these for the gap to be 0 just when a design passes, and so for a hall that
-  passes to be left alone.
+  target. Two things rest on these: that the gap is 0 just when every target is met, and that a hall
+  which already passes is proposed no panels.
 - That valid halls are accepted, and that an invalid one is refused with the right field.
 - That sound designs are accepted and don't read as `broken`, and which problem each line is given.
-- The digits of a design's `tax` and whole `cost`, what goes in `when_saved`, and the list of designs.
+- Writing a design's `tax` and whole `cost` out as digits, and what goes in `when_saved`.
+- That the list of designs, and the reply to saving one, agree with reading that design.
 - (15) That the replies for a hall with no rate leave out `tax_percent` and `tax`.
 - That a design is refused as `over_budget` just when it's dearer than the budget with its tax.
 - (12) That a revision or a change to the catalog leaves the stored designs alone.
 - That the search finds the best layout and that `is_best` is true to it, against trying every
   layout in small rooms, with and without tax or a design to keep.
 - That a search which can't finish still comes close. In 33 halls with 40 to 100 permits, it passes
-  for less than 15% over what panels that could be cut would cost. Other halls may do worse.
-- How long a search takes. It's proved to write out and check just one layout by its surfaces'
-  names, and a script tests that 500 surfaces don't make it much slower than 6.
+  for less than 15% over the lowest cost if panels could be cut to size. Other halls may do worse.
+- How long a search takes, and that 500 surfaces don't make it much slower than 6.
 - That taking off the spare panels, which follows the search, never widens the gap or adds to the
   cost. It has no limit on its work, and is tested to be quick on billions that cancel each other.
 - The pitch of each band.
 - The `volume` and `surfaces` that are shown beside an estimate.
-- That the routes save what was sent, that only the admin appoints acousticians, and that an
-  account's halls are deleted with it.
+- That the routes save what was sent, and that reading a hall shows what was saved.
+- That only the admin appoints acousticians, and that an account's halls are deleted with it.
 - (8) That whoever joins starts out waiting, that an admin can't be removed, and the list of members.
 - (6) That the list of halls, and replies as a whole, give away nothing of other people's halls or
   designs. Nothing checks what the time that a reply takes gives away.
