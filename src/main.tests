@@ -1436,3 +1436,50 @@ test "a proposal or a design that races with a new rate uses one rate throughout
     expect replies[2].json_at("cost") == cost and replies[2].json_at("when_saved.cost") == cost
   })
 }
+
+// Revises the example hall at this path, to say this of its back wall.
+fn set_back_wall(architect: TestClient, hall: Str, protected: Bool) {
+  var revised = examples.hall()
+  revised.surfaces[2].protected = protected
+  expect architect.put(hall, json.encode(revised)).status() == 200
+}
+
+test "a copy of a hall that was read before a protection doesn't lift it" with scenarios {
+  with_server(() => {
+    (_, sinan) = (stock_catalog(), sign_up("sinan"))
+    hall = submit(sinan)
+    first_copy = sinan.get(hall).body
+    set_back_wall(sinan, hall, protected: true)
+
+    refusal = sinan.put(hall, first_copy.replace(`"formula"`, `"tax_percent":20,"formula"`))
+    expect refusal.status() == 400 and refusal.text_at("error") == "invalid_hall"
+    expect refusal.text_at("field") == "surfaces[2].protected"
+    expect first_copy.count(`"protected"`) == 1
+
+    proposal = sinan.get("{hall}/proposal?budget=900000")
+    expect proposal.json_at("cost") == "575800.00" and proposal.json_at("after.passes") == "true"
+    expect not proposal.body.contains("tax")
+      and not proposal.json_at("panels").contains("back wall")
+    expect proposal.json_at("skipped_as_protected") == `["back wall"]`
+  })
+}
+
+test "a lifted protection reads as false, and an estimate shows every surface's" with scenarios {
+  with_server(() => {
+    (_, sinan) = (stock_catalog(), sign_up("sinan"))
+    hall = submit(sinan)
+    for protected in [true, false] { set_back_wall(sinan, hall, protected) }
+
+    saved = sinan.get(hall)
+    expect saved.json_at("surfaces.2.protected") == "false"
+    expect saved.json_at("surfaces.10.protected") == "true" and saved.body.count(`"protected"`) == 2
+    expect sinan.put(hall, saved.body).status() == 200
+
+    proposal = sinan.get("{hall}/proposal?budget=900000")
+    expect proposal.json_at("cost") == "552650.00" and proposal.json_at("after.passes") == "true"
+    estimate = sinan.get("{hall}/estimate")
+    for at in 0..11 {
+      expect estimate.json_at("surfaces.{at}.protected") == "{at is 1 | 9 | 10}"
+    }
+  })
+}
