@@ -48,6 +48,13 @@ fn list(caller: SignedIn<Text>, request: Request, wanted: PageWanted) -> Page<Su
 }
 
 fn show(caller: SignedIn<Text>, request: Request, id: Str) -> Hall {
+  // The reply may be sent back as a revision, so it says nothing that its architect didn't.
+  claim if succeeds {
+    any access.hall(_, viewer, asked) returned stored {
+      viewer.architect() == caller.id and asked == id and identical(result, stored)
+    }
+  }
+
   var hall = database.read(request, state => access.hall(state, access.viewer_for(caller), id))
   for edit surface in hall.surfaces { surface.protected = surface.protected else false }
   hall
