@@ -26,11 +26,14 @@ None.
 13. A proposal that keeps a design has every one of that design's panels.
 14. A proposal's or a design's `cost` is exactly its lines' costs plus any `tax` that it shows.
 15. A hall that has never had a tax rate is charged no tax, and no reply shows a rate or a tax for it.
+16. A hall reads with `"protected": false` only where that was saved.
 
 ## Other rules
 - A formula is Sabine's or Eyring's equation. Acousticians can't type in one of their own.
 - An acoustician may protect a material in every hall, and an architect may protect one surface.
   Neither can lift the other's protection.
+- The first version saved a `protected` that was left out as `false`. Its halls read that way until
+  they're revised.
 - A proposal that can't pass may give up a target that was met before it, and shows that miss.
 - A time is rounded to the millisecond before it's judged, and both ends of a target's range pass.
   One that's exactly halfway may go either way, as it's worked out in floats.

@@ -102,7 +102,8 @@ lists.
 **A revision** replaces the whole hall. If a saved surface has `protected` true, the surface of that
 name has to give it again, as `true` to keep it or `false` to lift it. Leaving it out gets 400
 `invalid_hall`. This goes by name alone: a renamed surface is a new one, and isn't protected unless
-it says so.
+it says so. A hall reads with each `protected` as it was saved: `true`, `false` or left out. So an old
+copy only lifts a newer protection if it was saved with `false` there.
 
 **A proposal** is the cheapest layout that passes. If none within the budget does, it's the cheapest
 with the least `absorption_gap`, which is the square meters of absorption that are lacking or in
@@ -214,6 +215,7 @@ ever broke one of them, the request would fail.
 
 - (6) A saved hall can only be read for its architect. Whether a hall is found by its id, and how
   the caller is refused, doesn't depend on anyone else's halls.
+- (16) Reading a hall returns the caller's hall of that id exactly as it's stored.
 - (12) A saved design can only be read for its architect, and whether it's found doesn't depend on
   anyone else's.
 
@@ -243,7 +245,7 @@ design, or never proposed a panel. So these are only tested:
   cost. It has no limit on its work, and is tested to be quick on billions that cancel each other.
 - The pitch of each band.
 - The `volume` and `surfaces` that are shown beside an estimate.
-- That the routes save what was sent, and that reading a hall shows what was saved.
+- That the routes save what was sent, and that a hall's JSON leaves out a `protected` that wasn't.
 - That only the admin appoints acousticians, and that an account's halls are deleted with it.
 - (8) That whoever joins starts out waiting, that an admin can't be removed, and the list of members.
 - (6) That the list of halls, and replies as a whole, give away nothing of other people's halls or

@@ -55,9 +55,7 @@ fn show(caller: SignedIn<Text>, request: Request, id: Str) -> Hall {
     }
   }
 
-  var hall = database.read(request, state => access.hall(state, access.viewer_for(caller), id))
-  for edit surface in hall.surfaces { surface.protected = surface.protected else false }
-  hall
+  database.read(request, state => access.hall(state, access.viewer_for(caller), id))
 }
 
 fn create(caller: SignedIn<Text>, request: Request, body: http.Later<Hall>) -> Response {

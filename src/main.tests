@@ -446,7 +446,7 @@ test "`protected` is only needed for a surface that its architect has protected"
   with_server(() => {
     (_, ann) = (stock_catalog(), sign_up("ann"))
     hall = submit(ann)
-    expect ann.get(hall).json_at("surfaces.8.protected") == "false"
+    expect not ann.get(hall).json_at("surfaces.8").contains("protected")
 
     var revised = examples.hall()
     revised.surfaces[8].protected = true
@@ -1027,16 +1027,17 @@ test "a design follows the catalog, and remembers how it was when saved" with sc
 
 test "a design is broken for as long as a revision or the catalog gives it a problem"
     with scenarios {
-  var stricter = examples.hall()
+  var stricter = examples.hall(), lifted = examples.hall()
   stricter.surfaces[6].protected = true
   stricter.surfaces[2].panels[0].max_count = 6
+  lifted.surfaces[6].protected = false
 
   with_server(() => {
     (ayse, sinan) = (stock_catalog(), sign_up("sinan"))
     hall = submit_with_even(sinan)
     path = "{hall}/designs/even"
     _ = sinan.put("{hall}/designs/bare", design_of([]))
-    (original, sound) = (sinan.get(hall).body, sinan.get(path).body)
+    sound = sinan.get(path).body
 
     expect sinan.put(hall, json.encode(stricter)).status() == 200
     broken = sinan.get(path)
@@ -1055,7 +1056,7 @@ test "a design is broken for as long as a revision or the catalog gives it a pro
     }
 
     expect standing(sinan.get("{hall}/designs/bare")) == "misses 0.00 12"
-    expect sinan.put(hall, original).status() == 200 and sinan.get(path).body == sound
+    expect sinan.put(hall, json.encode(lifted)).status() == 200 and sinan.get(path).body == sound
 
     plaster = ayse.get("/catalog/plaster").body
     expect ayse.put("/catalog/plaster", plaster.replace("false", "true")).status() == 200
