@@ -5,7 +5,7 @@ import server/store
 import ./catalog { Catalog, Entry }
 import ./design { Line, LineCount, Lines }
 import ./hall { Attendance, Hall, Part, Surface }
-import ./shapes { Face, Shape }
+import ./shapes { Cuboid, Cylinder, Dome, Face, Shape }
 
 const entry_files = embed "../example/catalog/"
 pub const hall_json: Str = embed "../example/hall.json"
@@ -16,6 +16,23 @@ pub fn entries() -> List<(Text, Text)> {
 }
 
 pub fn hall() -> Hall { json.decode<Hall>(hall_json) }
+
+// The example hall with every size in its parts multiplied, and no permits.
+pub fn enlarged(times: Int) -> Hall {
+  var large = hall()
+  for edit surface in large.surfaces { surface.panels = [] }
+  for edit part in large.parts {
+    part.shape = match part.shape {
+      :box(Cuboid { length, width, height }) => {
+        :box(Cuboid { length: length * times, width: width * times, height: height * times })
+      }
+      :cylinder(drum) => :cylinder(Cylinder { radius: drum.radius * times, height: drum.height * times })
+      :dome(dome) => :dome(Dome { radius: dome.radius * times, rise: dome.rise * times })
+    }
+  }
+
+  large
+}
 
 pub fn catalog() -> Catalog {
   var stocked: Catalog = store.Table()

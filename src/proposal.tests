@@ -1,7 +1,8 @@
 import random
 import server/store
 import ./catalog {
-  Catalog, Coefficient, Formula, Material, Occupant, Panel, Range, Target, TargetTime,
+  Catalog, Coefficient, Formula, Material, Occupant, Panel, PanelArea, Price, Range, Target,
+  TargetTime,
 }
 import ./design { lay_out, Line }
 import ./examples
@@ -259,4 +260,45 @@ test "a hall with many permits passes at a fair cost from a design of half of a 
 
   :sound(design) = lay_out(room, half) else panic("half of a proposal is allowed")
   expect_fair_cost(room, design)
+}
+
+fn tripled_room() -> Room {
+  panels: List<(Text, [Coefficient; 6], PanelArea, Price, List<Text>)> = [
+    ("a", [0.77, 0.46, 0.17, 0.15, 0.04, 0.01], 0.09, 4740, ["floor", "back wall"]),
+    ("b", [0.34, 0.75, 0.91, 1, 0.99, 0.9], 1, 0, ["floor"]),
+    ("c", [0.2, 0.6, 0.88, 0.98, 0.95, 0.95], 1, 380, ["left windows"]),
+    ("d", [0.72, 0.48, 0.25, 0.19, 0.02, 0.05], 0.72, 3430, ["drum"]),
+    ("e", [0.79, 0.43, 0.16, 0.06, 0.01, 0.01], 1.44, 2150, ["right windows", "drum"]),
+    ("f", [0.24, 0.75, 1, 0.92, 0.92, 0.94], 1.44, 2370.99, ["right windows"]),
+    ("g", [0.79, 0.35, 0.06, 0.13, 0.09, 0.06], 2.88, 600.99, ["right wall"]),
+    ("h", [0.69, 0.49, 0.08, 0.2, 0.05, 0.03], 1.44, 4310, ["right wall"]),
+    ("i", [0.22, 0.64, 1.03, 0.9, 0.92, 0.82], 2.88, 4680, ["right wall"]),
+    ("j", [0.72, 0.31, 0.07, 0.03, 0.14, 0.01], 1.44, 0, ["right wall"]),
+    ("k", [0.51, 0.71, 0.63, 0.58, 0.4, 0.28], 1.44, 0, ["ceiling"]),
+    ("l", [0.51, 0.74, 0.77, 0.54, 0.39, 0.32], 1, 320, ["drum"]),
+  ]
+
+  var hall = examples.enlarged(3), catalog = examples.catalog()
+  for (name, absorption, area, price, surfaces) in panels {
+    catalog.put(name, :panel(Panel { absorption, area, price }))
+    for edit surface in hall.surfaces {
+      if surfaces.has(surface.name) { surface.panels.push(Permit { panel: name, max_count: none }) }
+    }
+  }
+
+  times: [Seconds; 6] = [5.022, 3.719, 3.163, 2.965, 2.874, 2.342]
+  catalog.put("sermon", :target(Target {
+    bands: by_band(band => Range { min: times[band] - 0.1, max: times[band] + 0.1 }),
+  }))
+
+  hall.formula = "eyring"
+  hall.attendances = [
+    Attendance { name: "all", people: 1574, occupant: "seated", target: "sermon" },
+  ]
+  room_for(hall, catalog)
+}
+
+test "a large hall with free panels passes for the same cost on any budget that covers it" {
+  proposal = propose(tripled_room(), each<Budget>(58_340, 100_000, 900_000, 1_000_000_000))
+  expect proposal.after.passes and proposal.cost == 58_340
 }
