@@ -7,6 +7,7 @@ import ./catalog {
 import ./design { lay_out, Line }
 import ./examples
 import ./hall { Attendance, Count, Hall, Part, People, Permit, Surface }
+import ./large_halls
 import ./layout { added_by, cost_of, placements_for, slots_in }
 import ./relaxation { relax }
 import ./room { absorbed, room_for }
@@ -301,4 +302,37 @@ fn tripled_room() -> Room {
 test "a large hall with free panels passes for the same cost on any budget that covers it" {
   proposal = propose(tripled_room(), each<Budget>(58_340, 100_000, 900_000, 1_000_000_000))
   expect proposal.after.passes and proposal.cost == 58_340
+}
+
+// A generous budget passes if a smaller one does, and for at most 15% more.
+fn expect_no_bargain_on_less(seed: Int) {
+  drawn = large_halls.draw(seed)
+  generous = propose(drawn.room, ample_budget)
+  floor = cost_with_cut_panels(drawn.room, none)
+  if generous.after.passes and F64(generous.cost) <= 1.15 * floor { return }  // Nothing beats that.
+
+  shares = [0, 10, 50, 86].map(percent => Money.units(generous.cost.units * percent / 100))
+  for budget in shares + [drawn.known_cost] {
+    smaller = propose(drawn.room, budget)
+    if smaller.after.passes {
+      expect generous.after.passes and generous.cost * 100 <= smaller.cost * 115
+    }
+  }
+}
+
+// These seeds are fixed too. README.md says how rarely another one fails.
+test "a large hall's generous budget passes for little more than a smaller one" {
+  set_time_limit(10m)
+  expect_no_bargain_on_less(each(0..40))
+}
+
+test "a generous budget does as well in the hardest of the large halls" {
+  set_time_limit(10m)
+  [first, second] = each(
+    [61, 132],    // Rounding the counts keeps missing a target.
+    [768, 1852],  // The solver's rounding errors build up until its points are useless.
+    [333, 1697],  // They can pass on free panels alone.
+  )
+
+  expect_no_bargain_on_less(each(first, second))
 }
