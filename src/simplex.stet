@@ -95,10 +95,17 @@ fn Solver.values(edit self, bounds: [Bounds]) -> List<F64> {
   })
 
   for column in @basis { resting[column] = 0.0 }
+
+  // Most columns rest at 0, and add nothing to any row.
+  var nonzero = List<Size>()
+  for column, value in resting {
+    if value != 0.0 { nonzero.push(column) }
+  }
+
   var values = copy resting
   for at, row in @rows {
     var sum = 0.0
-    for column, weight in row { sum += weight * resting[column] }
+    for column in nonzero { sum += row[column] * resting[column] }
     values[@basis[at]] = -sum
   }
 
