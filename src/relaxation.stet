@@ -30,22 +30,32 @@ pub fn relax(room: Room, slots: [Slot], budget: Budget, max_gap: Sabins) -> Rela
 
   var builder = Builder { slots, first_count: kinds.size }
   for kind in kinds { builder.add_total(kind) }
-  for slot in slots { _ = builder.add_variable(F64(slot.least()), F64(slot.most)) }
-  whole_count = builder.variables.size
+  cost = builder.add_slots(room, budget)
+  gap = builder.limit_gap(room, max_gap)
+  builder.finish(gap, cost)
+}
 
-  for at, finish in room.finishes {
-    if slots.count(slot => slot.finish == at) < 2 { continue }  // One slot's `most` is enough.
-    _ = builder.limit(finish.area.units, slot => if slot.finish == at {
-      slot.permit.panel.area.units
-    } else {
-      0
-    })
+// Its whole points are the layouts that are allowed as in `relax`, and pass with `margin` square
+// meters of absorption to spare in each band. It has no totals or stretches, so it's much quicker
+// to solve. Returns none if the attendances' targets rule each other out.
+pub fn relax_to_pass(room: Room, slots: [Slot], budget: Budget, margin: F64) -> Relaxation? {
+  var builder = Builder { slots, first_count: 0 }
+  cost = builder.add_slots(room, budget)
+  for band in 0..band_count {
+    var least = -F64.infinity(), most = F64.infinity()
+    for case in room.cases {
+      least = max(least, F64(case.windows[band].least - case.absorption[band]))
+      most = min(most, F64(case.windows[band].most - case.absorption[band]))
+    }
+
+    if least > most { return none }
+
+    // A window that's too narrow for the margin keeps its middle fifth.
+    spare = min(margin, 0.4 * (most - least))
+    builder.constrain(builder.counts(slot => F64(slot.gain[band])), least + spare, most - spare)
   }
 
-  cost = builder.limit(budget.units, slot => slot.permit.panel.price.units)
-  gap = builder.limit_gap(room, max_gap)
-  program = Program { variables: builder.variables, whole_count, constraints: builder.constraints }
-  Relaxation { program, first_count: kinds.size, gap, cost }
+  builder.finish(gap: Objective { terms: [], base: 0, scale: 1.0, step: 1 }, cost)
 }
 
 type Builder {
@@ -53,6 +63,12 @@ type Builder {
   first_count: Size,
   variables: List<Bounds> = [],
   constraints: List<Constraint> = [],
+}
+
+fn Builder.finish(take self, take gap: Objective, take cost: Objective) -> Relaxation {
+  whole_count = @first_count + @slots.size
+  program = Program { variables: @variables, whole_count, constraints: @constraints }
+  Relaxation { program, first_count: @first_count, gap, cost }
 }
 
 fn Builder.add_variable(edit self, low: F64, high: F64) -> Size {
@@ -80,6 +96,22 @@ fn Builder.add_total(edit self, kind: Str) {
   total = Term { variable: @add_variable(0.0, F64(most)), weight: -1.0 }
   counts = @counts(slot => if slot.permit.name == kind { 1.0 } else { 0.0 })
   @constrain(counts + [total], 0.0, 0.0)
+}
+
+// Adds each slot's count, keeps those within the surfaces and the budget, and returns their cost.
+fn Builder.add_slots(edit self, room: Room, budget: Budget) -> Objective {
+  for slot in @slots { _ = @add_variable(F64(slot.least()), F64(slot.most)) }
+
+  for at, finish in room.finishes {
+    if @slots.count(slot => slot.finish == at) < 2 { continue }  // One slot's `most` is enough.
+    _ = @limit(finish.area.units, slot => if slot.finish == at {
+      slot.permit.panel.area.units
+    } else {
+      0
+    })
+  }
+
+  @limit(budget.units, slot => slot.permit.panel.price.units)
 }
 
 // Limits something that each panel uses up, such as money, and returns how much of it is used.

@@ -11,7 +11,7 @@ import ./layout {
   keeps, keeps_to_permits, Layout, needs_every_panel, Placement, placements_for, Slot, slots_in,
   space_left, spares_protected, untreated,
 }
-import ./relaxation { relax }
+import ./relaxation { Objective, relax, relax_to_pass }
 import ./room { Absorption, Room }
 import ./spares { remove_spares }
 import ./units { by_band, Money, Sabins }
@@ -37,9 +37,12 @@ pub spec fn Plan.is_sound(self, room: Room, budget: Budget, design: Layout?) -> 
 // `is_best` is false if the work ran out before every better plan had been ruled out.
 pub data Found { plan: Plan, is_best: Bool }
 
-type Goal = least_gap | least_cost
+// `least_cost` is among the layouts that are as close as the best so far, and `cheapest_pass` among
+// those that pass with a margin, as in `relax_to_pass`.
+type Goal = least_gap | least_cost | cheapest_pass(margin: F64)
 
-// Each of the two goals gets `max_work`, in the solver's units.
+// The least gap and the least cost each get `max_work`, in the solver's units. If that isn't
+// enough, the further tries get shares of it.
 pub fn search(room: Room, budget: Budget, max_work: Int, design: Layout? = none) -> Found {
   claim result.plan.is_sound(room, budget, design)
 
@@ -53,6 +56,7 @@ pub fn search(room: Room, budget: Budget, max_work: Int, design: Layout? = none)
   var counts = slots.map(slot => slot.least())
   is_closest = improve(room, slots, budget, :least_gap, max_work, edit counts)
   is_cheapest = improve(room, slots, budget, :least_cost, max_work, edit counts)
+  is_best = (is_closest and is_cheapest) or aim_inside(room, slots, budget, max_work, edit counts)
   remove_spares(room, slots, edit counts)
 
   (placements, added) = (placements_for(room, slots, counts), added_by(slots, counts))
@@ -63,7 +67,49 @@ pub fn search(room: Room, budget: Budget, max_work: Int, design: Layout? = none)
   }
 
   cost = placements.sum(placement => placement.cost)
-  Found { plan: Plan { placements, added, gap, cost }, is_best: is_closest and is_cheapest }
+  Found { plan: Plan { placements, added, gap, cost }, is_best }
+}
+
+// In square meters of absorption. The widest is about what a large panel adds.
+const margins = [1.5, 0.3, 0.06]
+
+// For a search that ran out of work, which may be far from the best. With panels that can be cut,
+// the cheapest way to pass is at the very edge of several targets, so whole counts near it nearly
+// always miss one. This aims inside the targets, where rounding does no harm, and then ever nearer
+// their edges. Each try has a new solver, as rounding errors build up in one that has run for long.
+//
+// Replaces `best_counts` by any better layout, and returns whether it's the cheapest that passes.
+fn aim_inside(
+  room: Room,
+  slots: [Slot],
+  budget: Budget,
+  max_work: Int,
+  edit best_counts: List<Int>,
+) -> Bool {
+  // Large panels are settled first, which leaves the small ones to make up the difference.
+  by_size = slots.sorted_by(slot => -slot.permit.panel.area.units)
+  var counts = counts_for(by_size, slots, best_counts)
+
+  work = max_work / 16
+  for margin in margins {
+    _ = improve(room, by_size, budget, :cheapest_pass(margin), work, edit counts)
+  }
+
+  is_finished = improve(room, by_size, budget, :cheapest_pass(0.0), work, edit counts)
+  best_counts = counts_for(slots, by_size, counts)
+  is_finished and passes(room, slots, best_counts)
+}
+
+fn passes(room: Room, slots: [Slot], counts: [Int]) -> Bool {
+  total_gap(room, added_by(slots, counts)) == 0
+}
+
+// `counts` has a count for each of `others`. Returns the same layout, with one for each of `slots`.
+fn counts_for(slots: [Slot], others: [Slot], counts: [Int]) -> List<Int> {
+  slots.map(slot => {
+    at = others.find_where(other => other.finish == slot.finish and other.permit == slot.permit)
+    counts[at else return 0]
+  })
 }
 
 data Score { gap: Sabins, cost: Money }
@@ -72,11 +118,15 @@ fn Score.beats(self, other: Score) -> Bool {
   @gap < other.gap or (@gap == other.gap and @cost < other.cost)
 }
 
-fn Score.measure(self, goal: Goal) -> Int {
-  match goal {
+// Returns how low the goal's objective has to be to improve on this score, or none if nothing can.
+fn Score.cutoff(self, goal: Goal, objective: Objective) -> F64? {
+  units = match goal {
     :least_gap => @gap.units
-    :least_cost => @cost.units
+    :cheapest_pass(_) if @gap > 0 => return F64.max_value()
+    :least_cost | :cheapest_pass(_) => @cost.units
   }
+
+  if units > 0 { objective.level_under(units) } else { none }
 }
 
 // Replaces `best_counts` by any better layout that it finds, and returns whether it's now the best
@@ -94,12 +144,15 @@ fn improve(
     cost: cost_of(slots, best_counts),
   }
 
-  relaxed = relax(room, slots, budget, max_gap: best.gap)
+  relaxed = match goal {
+    :least_gap | :least_cost => relax(room, slots, budget, max_gap: best.gap)
+    :cheapest_pass(margin) => relax_to_pass(room, slots, budget, margin) else return true
+  }
+
   objective = if goal is :least_gap { relaxed.gap } else { relaxed.cost }
   var tree = Tree(relaxed.program, objective.terms, max_work)
   var top_up_work = 0
-  while best.measure(goal) > 0 {
-    cutoff = objective.level_under(best.measure(goal))
+  while best.cutoff(goal, objective) is some(cutoff) {
     point = tree.next_point(cutoff) else return tree.is_finished(cutoff)
 
     // The nearest counts may not fit, and those that are rounded down may fall short. Topping them

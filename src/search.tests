@@ -302,3 +302,14 @@ test "topping up keeps the rules, and stops when no one panel would help" (world
     }
   }
 }
+
+test "aiming inside the targets finds a small room's cheapest pass, if it has one" (world: World) {
+  (room, budget) = (room_for(world.hall(), world.catalog()), Money(world.budget))
+  best = search(room, budget, ample_work).plan
+  slots = slots_in(room, budget)
+  var counts = List.filled(slots.size, 0)
+  is_cheapest_pass = aim_inside(room, slots, budget, ample_work, edit counts)
+  expect is_allowed(room, budget, placements_for(room, slots, counts))
+  expect is_cheapest_pass == (best.gap == 0)
+  if is_cheapest_pass { expect cost_of(slots, counts) == best.cost }
+}
