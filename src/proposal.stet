@@ -29,7 +29,7 @@ pub spec fn Proposal.is_priced_at(self, rate: TaxPercent?) -> Bool {
   is_tax_on(i128(tax.units), net, rate) and @cost.units == net + tax.units
 }
 
-// A search that uses all of this takes a few tenths of a second.
+// A search that uses all of this, and then tries again, still takes under a second.
 const usual_work = 500_000_000
 
 // The budget covers the tax too. `design` has to be allowed in this room, on this budget.

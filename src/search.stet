@@ -54,9 +54,8 @@ pub fn search(room: Room, budget: Budget, max_work: Int, design: Layout? = none)
 
   slots = slots_in(room, budget, design)
   var counts = slots.map(slot => slot.least())
-  is_closest = improve(room, slots, budget, :least_gap, max_work, edit counts)
-  is_cheapest = improve(room, slots, budget, :least_cost, max_work, edit counts)
-  is_best = (is_closest and is_cheapest) or aim_inside(room, slots, budget, max_work, edit counts)
+  is_best = choose(room, slots, budget, max_work, edit counts)
+    or tighten_budget(room, slots, max_work, design, edit counts)
   remove_spares(room, slots, edit counts)
 
   (placements, added) = (placements_for(room, slots, counts), added_by(slots, counts))
@@ -68,6 +67,19 @@ pub fn search(room: Room, budget: Budget, max_work: Int, design: Layout? = none)
 
   cost = placements.sum(placement => placement.cost)
   Found { plan: Plan { placements, added, gap, cost }, is_best }
+}
+
+// Replaces `counts` by the best layout that it finds, and returns whether it ruled out any better.
+fn choose(
+  room: Room,
+  slots: [Slot],
+  budget: Budget,
+  max_work: Int,
+  edit counts: List<Int>,
+) -> Bool {
+  is_closest = improve(room, slots, budget, :least_gap, max_work, edit counts)
+  is_cheapest = improve(room, slots, budget, :least_cost, max_work, edit counts)
+  (is_closest and is_cheapest) or aim_inside(room, slots, budget, max_work, edit counts)
 }
 
 // In square meters of absorption. The widest is about what a large panel adds.
@@ -98,6 +110,46 @@ fn aim_inside(
   is_finished = improve(room, by_size, budget, :cheapest_pass(0.0), work, edit counts)
   best_counts = counts_for(slots, by_size, counts)
   is_finished and passes(room, slots, best_counts)
+}
+
+// A layout shouldn't cost more than this much over one that passes on a smaller budget.
+const max_excess_percent = 15
+
+// Where only a few panels have to be paid for, one too many is a large share of the cost. A tighter
+// budget rules out most of the slots, so a search on that may do better with less work.
+//
+// Replaces `counts` by any that pass for much less, and returns whether those are the cheapest.
+fn tighten_budget(
+  room: Room,
+  slots: [Slot],
+  max_work: Int,
+  design: Layout?,
+  edit counts: List<Int>,
+) -> Bool {
+  if not passes(room, slots, counts) { return false }
+
+  kept_cost = cost_of(slots, slots.map(slot => slot.least()))
+  var work = max_work
+  loop {
+    budget = Money.units(cost_of(slots, counts).units * 100 / (100 + max_excess_percent))
+    if budget < kept_cost { return false }
+    affordable = slots_in(room, budget, design)
+    if not may_pass(room, affordable, budget) { return false }
+
+    work /= 2
+    var cheaper = affordable.map(slot => slot.least())
+    is_best = choose(room, affordable, budget, work, edit cheaper)
+    if not passes(room, affordable, cheaper) { return false }
+    counts = counts_for(slots, affordable, cheaper)
+    if is_best { return true }
+  }
+}
+
+// Returns false if not even panels that can be cut would pass on this budget.
+fn may_pass(room: Room, slots: [Slot], budget: Budget) -> Bool {
+  relaxed = relax_to_pass(room, slots, budget, margin: 0.0) else return false
+  var tree = Tree(relaxed.program, relaxed.cost.terms, max_work: 1)
+  tree.next_point(F64.max_value()) is not none
 }
 
 fn passes(room: Room, slots: [Slot], counts: [Int]) -> Bool {

@@ -313,3 +313,24 @@ test "aiming inside the targets finds a small room's cheapest pass, if it has on
   expect is_cheapest_pass == (best.gap == 0)
   if is_cheapest_pass { expect cost_of(slots, counts) == best.cost }
 }
+
+type LittleWork = Int where 1 <= it <= 60
+
+test "a hurried search only says that it's the best if it is" (world: World, work: LittleWork) {
+  (room, budget) = (room_for(world.hall(), world.catalog()), Money(world.budget))
+  (hurried, best) = (search(room, budget, 500 * work), search(room, budget, ample_work).plan)
+  if hurried.is_best {
+    expect hurried.plan.gap == best.gap and hurried.plan.cost == best.cost
+  }
+}
+
+test "a tighter budget replaces a layout that's far too dear, and keeps the design" {
+  room = example_room()
+  :sound(design) = lay_out(room, [examples.slotted(60, "back wall")]) else panic("it's permitted")
+  slots = slots_in(room, 2_000_000, design)
+  var counts: List<Int> = [60, 13, 100, 0, 70, 0, 0]
+  expect passes(room, slots, counts) and cost_of(slots, counts) == 712_850
+
+  expect tighten_budget(room, slots, ample_work, design, edit counts)
+  expect passes(room, slots, counts) and cost_of(slots, counts) == 567_250 and counts[0] == 60
+}
