@@ -4,7 +4,7 @@ import json
 import server/store
 import ./catalog { Catalog, Entry }
 import ./design { Line, LineCount, Lines }
-import ./hall { Attendance, Hall, Part, Surface }
+import ./hall { Attendance, GivenArea, Hall, Part, Surface }
 import ./shapes { Cuboid, Cylinder, Dome, Face, Shape }
 
 const entry_files = embed "../example/catalog/"
@@ -32,6 +32,13 @@ pub fn enlarged(times: Int) -> Hall {
   }
 
   large
+}
+
+// The example hall, with a last surface of plaster on the face of its tiled qibla wall.
+pub fn with_front_plaster(area: GivenArea) -> Hall {
+  var patched = hall()
+  patched.surfaces.push(Surface { name: "new wall", part: "hall", face: :front, material: "plaster", area })
+  patched
 }
 
 pub fn catalog() -> Catalog {

@@ -9,7 +9,7 @@ import server/scenarios {
 import server/two_worlds
 import ./design { Line }
 import ./examples { bass, even, slotted, wool }
-import ./hall { Permit }
+import ./hall { Hall, Permit }
 import ./layout { Placement }
 import ./shapes { Cuboid, Cylinder, Dome, Shape }
 import ./units { Money }
@@ -1482,5 +1482,33 @@ test "a lifted protection reads as false, and an estimate shows every surface's"
     for at in 0..11 {
       expect estimate.json_at("surfaces.{at}.protected") == "{at is 1 | 9 | 10}"
     }
+  })
+}
+
+// Neither submitting this hall nor revising another to it saves anything.
+fn expect_refused(architect: TestClient, flawed: Hall, field: Str, reason: Str) {
+  (hall, body) = (submit(architect), json.encode(flawed))
+  (saved, listed) = (architect.get(hall).body, architect.get("/halls").body)
+  for reply in [architect.post("/halls", body), architect.put(hall, body)] {
+    expect reply.status() == 400 and reply.text_at("error") == "invalid_hall"
+    expect reply.text_at("field") == field and reply.text_at("message").contains(reason)
+  }
+
+  expect architect.get(hall).body == saved and architect.get("/halls").body == listed
+}
+
+test "a surface that takes the rest of its face has to be left some area" with scenarios {
+  var glazed = examples.hall(), both = examples.with_front_plaster(144)
+  glazed.surfaces[3].area = 144
+  both.surfaces[3].area = 144
+
+  with_server(() => {
+    (_, sinan) = (stock_catalog(), sign_up("sinan"))
+    for (flawed, at) in [(examples.with_front_plaster(144), 1), (glazed, 4), (both, 1)] {
+      expect_refused(sinan, flawed, "surfaces[{at}].area", "nothing is left")
+    }
+
+    id = sinan.post("/halls", json.encode(examples.with_front_plaster(143.9999))).text_at("id")
+    expect sinan.get("/halls/{id}/estimate").json_at("surfaces.1.area") == "0.0001"
   })
 }
