@@ -8,6 +8,7 @@ import ./design { Design, lay_out }
 import ./hall { Hall }
 import ./roles
 import ./room { room_for }
+import ./survey { survey }
 
 // A hall's key is its architect and its id, and a design's is its hall's and its name.
 //
@@ -77,6 +78,13 @@ pub State is saved_state.Stored {
     kept_still_protected = tx.keeps_rule("only false lifts a surface's protection", still_protected)
     proved require kept_still_protected
 
+    none_empty = halls.all_changes(before.halls, (_, _, row) => {
+      gives_every_surface_area(access.read_hall(writer, row else return true) else return false)
+    })
+
+    kept_none_empty = tx.keeps_rule("no hall is saved with a surface of no area", none_empty)
+    proved require kept_none_empty
+
     only_own_designs = designs.all_changes(before.designs, ((owner, _, _), _, row) => {
       owner == tx.user_id and (row is none or row?.owner == owner)
     })
@@ -125,4 +133,9 @@ fn keeps_protection(saved: Hall, revised: Hall) -> Bool {
     was.protected != true
       or revised.surfaces.all(now => now.protected is not none or now.name != was.name)
   })
+}
+
+fn gives_every_surface_area(hall: Hall) -> Bool {
+  measured = survey(hall) catch _ { return false }
+  measured.areas.all(area => area > 0)
 }

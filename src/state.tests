@@ -4,6 +4,7 @@ import server/members
 import ./catalog { Material }
 import ./design { design_for }
 import ./examples
+import ./hall { GivenArea }
 
 // Returns whether the rules let an architect make this edit.
 fn is_allowed(user_id: Str, before: State, make_edit: fn(edit State)) -> Bool {
@@ -144,4 +145,10 @@ test "a design is only saved in a hall that it has no problem in" {
 
 test "a hall can't leave its designs behind" {
   expect not is_allowed("ann", with_designs(1), state => state.halls.remove(("ann", "0")))
+}
+
+test "no hall is saved with a surface of no area" {
+  (area, is_fair) = each<(GivenArea, Bool)>((143.9999, true), (144, false))
+  (id, row) = (each("0", "new"), Private("ann", examples.with_front_plaster(area)))
+  expect is_allowed("ann", with_halls(1), state => state.halls.put(("ann", id), row)) == is_fair
 }
