@@ -97,6 +97,10 @@ lists.
 - `surfaces`, which cover what's left of every face. One with no `area` takes the rest of its face.
   A surface may be `protected`, and lists the `panels` that it permits, each with an optional
   `max_count`. No panel goes where it isn't listed.
+
+  If a surface takes the rest of its face and nothing is left, submitting or revising the hall gets
+  400 `invalid_hall`. Any area above 0 is accepted, so a new surface can still shrink a protected one
+  to 0.0001 m². The estimate shows each surface's area.
 - `attendances`, each with a number of `people`, their kind of `occupant`, and its own `target`.
 
 **A revision** replaces the whole hall. If a saved surface has `protected` true, the surface of that

@@ -12,6 +12,7 @@ import ./paging { Page, PageWanted }
 import ./proposal { build_on, Proposal, propose }
 import ./room { Room, room_for }
 import ./state { database }
+import ./survey { check_no_slips }
 import ./units { CubicMeters, SquareMeters }
 
 pub fn add_routes(edit router: http.Router<Text>) {
@@ -66,6 +67,7 @@ fn create(caller: SignedIn<Text>, request: Request, body: http.Later<Hall>) -> R
   hall = body.read()
   database.write(request, caller, (state, tx) => {
     access.check_admitted(state, tx.user_id)
+    check_no_slips(hall)
     _ = room_for(hall, state.catalog)  // This fails unless the hall can be estimated.
     id = tx.new_id()
     state.halls.insert(access.writer_for(tx).key(id), Private(tx.user_id, hall))
@@ -77,6 +79,7 @@ fn update(caller: SignedIn<Text>, request: Request, id: Str, hall: Hall) -> Resp
   database.write(request, caller, (state, tx) => {
     viewer = access.writer_for(tx)
     saved = access.hall(state, viewer, id)
+    check_no_slips(hall)
     _ = room_for(hall, state.catalog)
     check_revision(saved, hall)
     state.halls.put(viewer.key(id), Private(tx.user_id, hall))

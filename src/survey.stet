@@ -122,6 +122,14 @@ pub fn survey(hall: Hall) -> Survey {
   Survey { volume, areas }
 }
 
+// Fails if a hall that's about to be saved has a likely slip. This isn't part of `survey`, which
+// still has to measure the halls that were saved before these were refused.
+pub fn check_no_slips(hall: Hall) {
+  if survey(hall).areas.find_where(area => area == 0) is some(at) {
+    fail flaw("surfaces[{at}].area", "it takes the rest of its face, but nothing is left")
+  }
+}
+
 fn whole_faces(parts: [Part]) -> Map<FaceId, SquareMeters> {
   claim every at, part in parts {
     every face: Face { left_of(result, at, face) == whole(part, face) }

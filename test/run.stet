@@ -71,10 +71,12 @@ fn largest_hall() -> Text {
     )
 
     for face in ["floor", "ceiling", "front", "back", "left", "right"] {
-      surfaces.push(surface(bay, face, face).finish())
+      is_open = (face == "front" and bay > 0) or (face == "back" and bay < 49)
+      if not is_open { surfaces.push(surface(bay, face, face).finish()) }
     }
 
-    for i in 0..3 {
+    mats = if bay is 0 | 49 { 4 } else { 5 }
+    for i in 0..mats {
       surfaces.push(surface(bay, "mat {i}", "floor").put("area", 1).finish())
     }
 
