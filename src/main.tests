@@ -1512,3 +1512,31 @@ test "a surface that takes the rest of its face has to be left some area" with s
     expect sinan.get("/halls/{id}/estimate").json_at("surfaces.1.area") == "0.0001"
   })
 }
+
+fn expect_unknown(reply: Reply, name: Str) {
+  expect reply.status() == 400 and reply.text_at("error") == "unknown_name"
+  expect reply.text_at("field") == name
+}
+
+test "a misspelled `keep` or a rate in the query is refused, and not ignored" with scenarios {
+  with_server(() => {
+    (_, sinan) = (stock_catalog(), sign_up("sinan"))
+    hall = submit(sinan)
+    _ = add_design(sinan, "{hall}/designs/stage-1", [slotted(60, "back wall")])
+    path = "{hall}/proposal?budget=900000"
+    expect_unknown(sinan.get("{path}&Keep=stage-1"), "Keep")
+    expect_unknown(sinan.get("{path}&tax_percent=20&Keep=stage-1"), "tax_percent")
+    expect_unknown(sinan.get("{hall}/proposal?Budget=900000"), "Budget")
+    expect_unknown(sinan.get("{hall}/estimate?keep=stage-1"), "keep")
+
+    for spelling in ["keep", "%6Beep"] {
+      proposal = sinan.get("{path}&{spelling}=stage-1&")
+      expect proposal.json_at("cost") == "567250.00" and proposal.json_at("after.passes") == "true"
+    }
+
+    expect sinan.get("{hall}/estimate?").status() == 200
+    for other in ["/catalog", "/halls", hall, "{hall}/designs", "{hall}/designs/stage-1"] {
+      expect sinan.get("{other}?Keep=stage-1").status() == 200
+    }
+  })
+}
