@@ -1540,3 +1540,22 @@ test "a misspelled `keep` or a rate in the query is refused, and not ignored" wi
     }
   })
 }
+
+type QueryName = Text where it.size <= 200
+
+test "an estimate or a proposal refuses any name that it doesn't take" (
+  name: QueryName,
+  has_value: Bool,
+) with scenarios {
+  pair = name.percent_encode() + if has_value { "=1" } else { "=" }
+  with_server(() => {
+    ayse = stock_catalog()
+    hall = submit(ayse)
+    expect_unknown(ayse.get("{hall}/estimate?{pair}"), name)
+    if name == "budget" or name == "keep" { return }
+
+    for query in [pair, "budget=0&{pair}", "{pair}&budget=0", "budget=0&{pair}&keep=none"] {
+      expect_unknown(ayse.get("{hall}/proposal?{query}"), name)
+    }
+  })
+}
