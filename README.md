@@ -67,6 +67,10 @@ passes for 567,250 in all:
 
 Admins are admitted, as are members who were saved by a version without admission.
 
+A proposal's query takes only `budget` and `keep`, and an estimate's takes nothing. The first other
+name gets 400 `unknown_name`, with that name as its `field`. Other routes ignore a name that they
+don't know.
+
 A list takes `limit`, and `from`, which is the last page's `next`. An error has `error`, `message`
 and, where one value is at fault, its `field`. Units are meters, square meters and seconds. A list
 of six values is for the bands at 125, 250, 500, 1000, 2000 and 4000 Hz.

@@ -1,5 +1,7 @@
 // The routes for each architect's halls.
+import error
 import json { Json }
+import url
 import server/http { Created, Reply, Request, Response, SignedIn }
 import server/private_rows { Private }
 import server/verbs { Verbs }
@@ -105,6 +107,7 @@ fn show_estimate(caller: SignedIn<Text>, request: Request, id: Str) -> EstimateV
     last current_room(caller, _, id) returned room and result.estimate.judges(room, no_panels)
   }
 
+  check_query_names(request, [])
   room = current_room(caller, request, id)
   surfaces = room.finishes.map(finish => {
     SurfaceView { name: finish.name, area: finish.area, protected: finish.is_protected }
@@ -123,8 +126,25 @@ fn show_proposal(
   caller: SignedIn<Text>,
   request: Request,
   id: Str,
-  spending: Spending,
+  query: http.Later<Spending>,
 ) -> Proposal {
+  claim before proposal_for(same_caller, _, same_id, spending) {
+    same_caller.id == caller.id
+      and same_id == id
+      and last http.Later<Spending>.read(_) returned asked
+      and spending == asked
+  }
+
+  claim if succeeds {
+    any proposal_for(_, _, _, _) returned proposal { identical(result, proposal) }
+  }
+
+  // The names come first, so that a misspelled `budget` is refused as that and not as missing.
+  check_query_names(request, ["budget", "keep"])
+  proposal_for(caller, request, id, query.read())
+}
+
+fn proposal_for(caller: SignedIn<Text>, request: Request, id: Str, spending: Spending) -> Proposal {
   claim before propose(room, budget, _, design) {
     spending.keep is not none
       or (budget == spending.budget
@@ -156,6 +176,18 @@ fn show_proposal(
 
   room = current_room(caller, request, id)
   request.compute(() => propose(room, spending.budget))
+}
+
+// Fails at the first name that isn't known. The router would ignore it, and the reply would then
+// answer a different question than the one that was meant.
+fn check_query_names(request: Request, known: [Str]) {
+  (_, query) = request.target().cut('?')
+  for param in url.parse_query(query else return) {
+    if not known.has(param.name) {
+      refusal = error.bad_request("this route's query has no such name", code: "unknown_name")
+      fail error.with_field(refusal, param.name)
+    }
+  }
 }
 
 // The hall and the catalog are read at one moment.

@@ -1515,7 +1515,11 @@ test "a surface that takes the rest of its face has to be left some area" with s
 
 fn expect_unknown(reply: Reply, name: Str) {
   expect reply.status() == 400 and reply.text_at("error") == "unknown_name"
-  expect reply.text_at("field") == name
+  if name.is_empty() {
+    expect not reply.body.contains(`"field"`)
+  } else {
+    expect reply.text_at("field") == name
+  }
 }
 
 test "a misspelled `keep` or a rate in the query is refused, and not ignored" with scenarios {
