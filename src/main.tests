@@ -9,9 +9,9 @@ import server/scenarios {
 import server/two_worlds
 import ./design { Line }
 import ./examples { bass, even, slotted, wool }
-import ./hall { Hall, Permit }
+import ./hall { Hall, Join, Part, Permit, Surface }
 import ./layout { Placement }
-import ./shapes { Cuboid, Cylinder, Dome, Shape }
+import ./shapes { Cuboid, Cylinder, Dome, Face, Shape }
 import ./units { Money }
 
 fn with_server(scenario: fn()) {
@@ -1561,5 +1561,38 @@ test "an estimate or a proposal refuses any name that it doesn't take" (
     for query in [pair, "budget=0&{pair}", "{pair}&budget=0", "budget=0&{pair}&keep=none"] {
       expect_unknown(ayse.get("{hall}/proposal?{query}"), name)
     }
+  })
+}
+
+test "a floor isn't joined to a floor, or a ceiling to a ceiling" with scenarios {
+  var sunken = examples.hall(), upended = examples.hall()
+  sunken.parts[1].joins[0].to_face = :floor
+  upended.parts[1].joins[0].face = :ceiling
+  upended.parts[2].joins[0].to_face = :floor
+
+  with_server(() => {
+    (_, sinan) = (stock_catalog(), sign_up("sinan"))
+    expect_refused(sinan, sunken, "parts[1].joins[0].to_face", "another floor")
+    expect_refused(sinan, upended, "parts[1].joins[0].to_face", "another ceiling")
+  })
+}
+
+test "a barrel vault may lie on a hall's ceiling" with scenarios {
+  var vaulted = examples.hall()
+  vault = Part {
+    name: "vault",
+    shape: :cylinder(Cylinder { radius: 7, height: 18, half: true }),
+    joins: [Join { face: :cut, to: "hall", to_face: :ceiling, area: none }],
+  }
+
+  vaulted.parts = [vaulted.parts[0], vault]
+  vaulted.surfaces.retain(surface => surface.part == "hall")
+  for face in [Face.wall, :floor, :ceiling] {
+    name = "vault {face}"
+    vaulted.surfaces.push(Surface { name, part: "vault", face, material: "stone", area: none })
+  }
+
+  with_server(() => {
+    expect stock_catalog().post("/halls", json.encode(vaulted)).status() == 201
   })
 }
