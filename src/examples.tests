@@ -4,7 +4,7 @@ import json
 import server/store
 import ./catalog { Catalog, Entry }
 import ./design { Line, LineCount, Lines }
-import ./hall { Attendance, GivenArea, Hall, Part, Surface }
+import ./hall { Attendance, GivenArea, Hall, Join, Part, Surface }
 import ./shapes { Cuboid, Cylinder, Dome, Face, Shape }
 
 const entry_files = embed "../example/catalog/"
@@ -85,4 +85,17 @@ pub fn plastered(name: Str, shape: Shape) -> Hall {
     surfaces,
     attendances: [Attendance { name: "one", people: 1, occupant: "seated", target: "sermon" }],
   }
+}
+
+// Two cubes with a doorway between them, and a second opening between these faces.
+pub fn twin_cubes(face: Face, to_face: Face) -> Hall {
+  cube: Shape = :box(Cuboid { length: 5, width: 5, height: 5 })
+  doorway = Join { face: :front, to: "only", to_face: :back, area: 2 }
+  var twins = plastered("twins", cube)
+  twins.parts.push(Part { name: "twin", shape: cube, joins: [doorway, Join { ..doorway, face, to_face }] })
+  for surface in plastered("twin", cube).surfaces {
+    twins.surfaces.push(Surface { ..surface, name: "twin {surface.name}", part: "twin" })
+  }
+
+  twins
 }

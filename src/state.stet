@@ -85,6 +85,14 @@ pub State is saved_state.Stored {
     kept_none_empty = tx.keeps_rule("no hall is saved with a surface of no area", none_empty)
     proved require kept_none_empty
 
+    none_upended = halls.all_changes(before.halls, (_, _, row) => {
+      not has_upended_join(access.read_hall(writer, row else return true) else return false)
+    })
+
+    kept_none_upended =
+      tx.keeps_rule("no hall is saved with two floors or two ceilings joined", none_upended)
+    proved require kept_none_upended
+
     only_own_designs = designs.all_changes(before.designs, ((owner, _, _), _, row) => {
       owner == tx.user_id and (row is none or row?.owner == owner)
     })
@@ -138,4 +146,10 @@ fn keeps_protection(saved: Hall, revised: Hall) -> Bool {
 fn gives_every_surface_area(hall: Hall) -> Bool {
   measured = survey(hall) catch _ { return false }
   measured.areas.all(area => area > 0)
+}
+
+fn has_upended_join(hall: Hall) -> Bool {
+  hall.parts.any(part => {
+    part.joins.any(join => (join.face, join.to_face) is (:floor, :floor) | (:ceiling, :ceiling))
+  })
 }

@@ -5,6 +5,7 @@ import ./catalog { Material }
 import ./design { design_for }
 import ./examples
 import ./hall { GivenArea }
+import ./shapes { Face }
 
 // Returns whether the rules let an architect make this edit.
 fn is_allowed(user_id: Str, before: State, make_edit: fn(edit State)) -> Bool {
@@ -150,5 +151,12 @@ test "a hall can't leave its designs behind" {
 test "no hall is saved with a surface of no area" {
   (area, is_fair) = each<(GivenArea, Bool)>((143.9999, true), (144, false))
   (id, row) = (each("0", "new"), Private("ann", examples.with_front_plaster(area)))
+  expect is_allowed("ann", with_halls(1), state => state.halls.put(("ann", id), row)) == is_fair
+}
+
+test "no hall is saved with two floors or two ceilings joined, but any other faces may be" {
+  (face, to_face) = (Face.all[each(0..6)], Face.all[each(0..6)])
+  is_fair = face != to_face or face is :front | :back | :left | :right
+  (id, row) = (each("0", "new"), Private("ann", examples.twin_cubes(face, to_face)))
   expect is_allowed("ann", with_halls(1), state => state.halls.put(("ann", id), row)) == is_fair
 }
