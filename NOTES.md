@@ -27,7 +27,7 @@ None.
 14. A proposal's or a design's `cost` is exactly its lines' costs plus any `tax` that it shows.
 15. A hall that has never had a tax rate is charged no tax, and no reply shows a rate or a tax for it.
 16. A hall reads with `"protected": false` only where that was saved.
-17. No hall is newly saved with a surface of no area.
+17. No hall is newly saved with a surface of no area, or with two floors or two ceilings joined.
 
 ## Other rules
 - A formula is Sabine's or Eyring's equation. Acousticians can't type in one of their own.

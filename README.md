@@ -98,6 +98,9 @@ lists.
   | `dome` | `radius` of its base, `rise` | `floor`, `shell` |
 
   With `"half": true`, a cylinder is an apse and a dome is a semi-dome, and each has a face `cut`.
+
+  Submitting or revising a hall that joins a `floor` to a `floor`, or a `ceiling` to a `ceiling`, gets
+  400 `invalid_hall`. Any other pair of faces only has to fit by area, even if they couldn't meet.
 - `surfaces`, which cover what's left of every face. One with no `area` takes the rest of its face.
   A surface may be `protected`, and lists the `panels` that it permits, each with an optional
   `max_count`. No panel goes where it isn't listed.
