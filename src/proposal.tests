@@ -328,12 +328,12 @@ test "a large hall's generous budget passes for little more than a smaller one" 
 
 test "a generous budget does as well in the hardest of the large halls" {
   set_time_limit(10m)
-  [first, second] = each(
-    [61, 132],         // Rounding the counts keeps missing a target.
-    [768, 1852],       // The solver's rounding errors build up until its points are useless.
-    [333, 1697],       // They can pass on free panels alone.
-    [15_886, 70_983],  // They only have to pay for a few panels, or none.
+  seeds = each<List<Int>>(
+    [61, 132, 108_948],  // Rounding the counts keeps missing a target.
+    [768, 1852],         // The solver's rounding errors build up until its points are useless.
+    [333, 1697],         // They can pass on free panels alone.
+    [15_886, 70_983],    // They only have to pay for a few panels, or none.
   )
 
-  expect_no_bargain_on_less(each(first, second))
+  for seed in seeds { expect_no_bargain_on_less(seed) }
 }

@@ -82,8 +82,8 @@ fn choose(
   (is_closest and is_cheapest) or aim_inside(room, slots, budget, max_work, edit counts)
 }
 
-// In square meters of absorption. The widest is about what a large panel adds.
-const margins = [1.5, 0.3, 0.06]
+// In square meters of absorption. The widest allows for rounding several large panels down.
+const margins = [10.0, 1.5, 0.3, 0.06]
 
 // For a search that ran out of work, which may be far from the best. With panels that can be cut,
 // the cheapest way to pass is at the very edge of several targets, so whole counts near it nearly
