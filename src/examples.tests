@@ -26,7 +26,8 @@ pub fn enlarged(times: Int) -> Hall {
       :box(Cuboid { length, width, height }) => {
         :box(Cuboid { length: length * times, width: width * times, height: height * times })
       }
-      :cylinder(drum) => :cylinder(Cylinder { radius: drum.radius * times, height: drum.height * times })
+      :cylinder(drum) =>
+        :cylinder(Cylinder { radius: drum.radius * times, height: drum.height * times })
       :dome(dome) => :dome(Dome { radius: dome.radius * times, rise: dome.rise * times })
     }
   }
@@ -37,7 +38,14 @@ pub fn enlarged(times: Int) -> Hall {
 // The example hall, with a last surface of plaster on the face of its tiled qibla wall.
 pub fn with_front_plaster(area: GivenArea) -> Hall {
   var patched = hall()
-  patched.surfaces.push(Surface { name: "new wall", part: "hall", face: :front, material: "plaster", area })
+  patched.surfaces.push(Surface {
+    name: "new wall",
+    part: "hall",
+    face: :front,
+    material: "plaster",
+    area,
+  })
+
   patched
 }
 
@@ -92,7 +100,12 @@ pub fn twin_cubes(face: Face, to_face: Face) -> Hall {
   cube: Shape = :box(Cuboid { length: 5, width: 5, height: 5 })
   doorway = Join { face: :front, to: "only", to_face: :back, area: 2 }
   var twins = plastered("twins", cube)
-  twins.parts.push(Part { name: "twin", shape: cube, joins: [doorway, Join { ..doorway, face, to_face }] })
+  twins.parts.push(Part {
+    name: "twin",
+    shape: cube,
+    joins: [doorway, Join { ..doorway, face, to_face }],
+  })
+
   for surface in plastered("twin", cube).surfaces {
     twins.surfaces.push(Surface { ..surface, name: "twin {surface.name}", part: "twin" })
   }

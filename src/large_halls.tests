@@ -21,13 +21,21 @@ pub fn draw(seed: Int) -> LargeHall {
   permit_count = pick(edit rng, [13, 25, 40, 60, 80, 100, 100])
   names = List.filled_by(pick(edit rng, [12, 12, 20, 40, 100]), at => "panel-{at}")
   (percent_free, are_unlike) = (pick(edit rng, [0, 0, 10, 25]), rng.chance(0.15))
-  for name in names { catalog.put(name, :panel(draw_panel(edit rng, percent_free, are_unlike))) }
+  for name in names {
+    catalog.put(name, :panel(draw_panel(edit rng, percent_free, are_unlike)))
+  }
+
   add_permits(edit rng, edit hall, names, permit_count)
 
   var attendances = List<Attendance>()
   for at in 0..pick(edit rng, [1, 1, 2, 3, 6, 24]) {
     people = rng.between(0, 2000)
-    attendances.push(Attendance { name: "crowd-{at}", people, occupant: "seated", target: "sermon" })
+    attendances.push(Attendance {
+      name: "crowd-{at}",
+      people,
+      occupant: "seated",
+      target: "sermon",
+    })
   }
 
   hall.attendances = attendances
@@ -46,8 +54,11 @@ pub fn draw(seed: Int) -> LargeHall {
 fn pick(edit rng: Rng, choices: [Int]) -> Int { choices[rng.below(choices.size)] }
 
 // The example's bass, slotted and wool panels, in hundredths.
-const families: [[Int; 6]; 3] =
-  [[75, 40, 15, 10, 8, 5], [45, 80, 70, 50, 35, 30], [25, 65, 95, 100, 95, 90]]
+const families: [[Int; 6]; 3] = [
+  [75, 40, 15, 10, 8, 5],
+  [45, 80, 70, 50, 35, 30],
+  [25, 65, 95, 100, 95, 90],
+]
 
 // It's close to one of the families, unless it `is_unlike` them.
 fn draw_panel(edit rng: Rng, percent_free: Int, is_unlike: Bool) -> Panel {

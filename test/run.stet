@@ -1,14 +1,20 @@
-// Runs the built server: the README's example across a kill, the largest hall and designs that are
-// allowed, and a search that uses all of its work.
+// Runs the built server: an older version's data, the README's example across a kill, the largest
+// hall and designs that are allowed, and a search that uses all of its work.
 //
 // It starts in an empty folder, with the program's path in PROGRAM and its address in URL.
 import exec
+import io
 import json { Json }
 import settings
 import web
 
 const entry_files = embed "../example/catalog/"
 const example_hall: Str = embed "../example/hall.json"
+
+// The server at f893103 wrote these. They hold the example catalog and two of the admin's halls,
+// each with the design `stage-1`. One leaves its qibla wall no area, and one joins its drum to the
+// floor.
+const old_data = embed "old-data/"
 
 type Money = Decimal(2)
 type SquareMeters = Decimal(4)
@@ -245,11 +251,48 @@ fn try_largest_designs(api: web.Client) {
   try_full_tax(api, id, matted_hall(494, permits), 900_000, keep: "19")
 }
 
+data Halls is Json { items: List<Saved> }
+data Refusal is Json { error: Text, field: Text }
+
+// A hall that would now be refused still works, until it's sent back.
+fn try_old_hall(api: web.Client, id: Str, times: Str, cost: Money, field: Str) {
+  if not api.get("/halls/{id}/estimate").body.contains(times) {
+    panic("an old hall's estimate changed")
+  }
+
+  design = api.get_json<Design>("/halls/{id}/designs/stage-1")
+  if design.status != "misses" or design.cost != 252_000 { panic("an old hall's design changed") }
+  put(api, "/halls/{id}/designs/bare", `{"panels":[]}`)
+
+  proposal = api.get_json<Proposal>("/halls/{id}/proposal?budget=900000")
+  if not proposal.after.passes or proposal.cost != cost { panic("an old hall's proposal changed") }
+
+  unchanged = web.Request {
+    method: "PUT",
+    body: :bytes("application/json", api.get("/halls/{id}").body),
+  }
+
+  :response(reply) = api.send("/halls/{id}", unchanged) else panic("there's no reply")
+  if reply.status != 400
+      or json.decode<Refusal>(reply.body) != (Refusal { error: "invalid_hall", field }) {
+    panic("an old hall wasn't refused for its slip")
+  }
+
+  put(api, "/halls/{id}", example_hall)
+}
+
 fn main() {
+  io.make_folders("data")
+  for (file, bytes) in old_data { io.save("data/{file}", bytes) }
+
   url = settings.url("URL") else panic("URL isn't set")
   var api = web.Client { site: web.site(url) }, server = start()
   token = api.post_json<Joined>("/login", `{"name":"ayse","password":"a long password"}`).token
   api.auth = web.bearer_from_secret(copy token, url)
+  old_halls = api.get_json<Halls>("/halls").items
+  try_old_hall(api, old_halls[0].id, "[6.646,4.175,2.746,", 531_100, "surfaces[1].area")
+  try_old_hall(api, old_halls[1].id, "[7.591,5.657,4.105,", 643_500, "parts[1].joins[0].to_face")
+
   for (file, entry) in entry_files { save_entry(api, file.trim_suffix(".json"), entry) }
   id = api.post_json<Saved>("/halls", example_hall).id
   stage = `{"panels":[{"surface":"back wall","panel":"slotted-wood","count":60}]}`
