@@ -32,18 +32,22 @@ None.
 ## Other rules
 - A formula is Sabine's or Eyring's equation. Acousticians can't type in one of their own.
 - An acoustician may protect a material in every hall, and an architect may protect one surface.
-  Neither can lift the other's protection.
+  Neither can lift the other's protection, but a material's ends when the surface's material changes.
 - The first version saved a `protected` that was left out as `false`. Its halls read that way until
   they're revised.
 - A proposal that can't pass may give up a target that was met before it, and shows that miss.
 - A time is rounded to the millisecond before it's judged, and both ends of a target's range pass.
   One that's exactly halfway may go either way, as it's worked out in floats.
 - Eyring's time is 0 once the absorption, with the people's, is as much as the hall's whole area.
+- Nothing checks that a crowd fits the floor.
 - A panel takes the place of the absorption of the finish that it hides. People hide nothing.
 - Panels and joins are fitted by area alone, as parts have no positions and surfaces no outlines.
   A curved face's area is rounded down to the square centimeter.
 - A hall is refused if a face isn't covered exactly, or its joins leave too little to enclose it. But
   if a face has no surface, its openings may leave 0.0001 m² of it, which counts toward no area.
+- A face that its openings take entirely can't have a surface, as that would have no area.
+- A join of two floors or two ceilings is reported before any other `invalid_hall`, and a query's
+  `unknown_name` before a missing `budget`. An empty name, as in `?=1`, gets it with no `field`.
 - A permit on a protected surface is accepted and never used. The proposal names that surface in
   `skipped_as_protected`.
 - Estimates and proposals aren't saved. Each is worked out from the catalog as it is then, and the
@@ -58,13 +62,17 @@ None.
 - Catalog entries of all kinds share one set of names, and one can't replace another kind's.
 - A change to the catalog that's under way when its author is dismissed is refused, with 403 or 503.
 - A member's name may look like an email address, but nothing checks that the address is theirs.
+- Members' names may look alike, so the admin should confirm who joined before admitting them.
+- No route changes a password.
 - Waiting accounts don't expire, and there's no limit on their number.
 - Members are listed in the order that they joined.
 - The admin may delete their own account. To add another, restart with an `ADMIN_NAME` that no
   member has had.
 - When two people save the same hall or entry, the later save wins.
+- After a crash, a data file that was cut short opens without what it lost.
 - A design that only fits the budget before tax gets 409 `over_budget` when a proposal would keep it.
-- A `tax_percent` of `null` counts as leaving it out.
+- A `tax_percent` of `null` counts as leaving it out. A surface's `area` and `protected` can't be
+  `null`.
 - All money is in one unnamed currency, with two decimal places. A price may be 0.
 - A number with more decimal places than its field has is refused. Lengths have two, and areas four.
 - Lengths are 0.1 to 200 m, coefficients 0.001 to 1.5, and target times 0.1 to 60 s.

@@ -110,6 +110,9 @@ lists.
   to 0.0001 m². The estimate shows each surface's area.
 - `attendances`, each with a number of `people`, their kind of `occupant`, and its own `target`.
 
+A hall that an earlier version saved with such a join, or with a surface of no area, still reads and
+keeps its estimates, proposals and designs. A revision has to mend it.
+
 **A revision** replaces the whole hall. If a saved surface has `protected` true, the surface of that
 name has to give it again, as `true` to keep it or `false` to lift it. Leaving it out gets 400
 `invalid_hall`. This goes by name alone: a renamed surface is a new one, and isn't protected unless
@@ -118,10 +121,26 @@ copy only lifts a newer protection if it was saved with `false` there.
 
 **A proposal** is the cheapest layout that passes. If none within the budget does, it's the cheapest
 with the least `absorption_gap`, which is the square meters of absorption that are lacking or in
-excess, added up over the misses. The search does a fixed amount of work, which takes well under a
+excess, added up over the misses. The search does a fixed amount of work, which takes under a
 second. If it hasn't ruled out every better layout by then, it returns the best that it found, with
 `is_best` false. That happens most with dozens of permits. Such a proposal may cost more than it has
 to, or miss a target that another layout within the budget would meet.
+
+A generous budget should pass for at most 15% more than a smaller one does. That's measured, and isn't
+guaranteed. src/large_halls.tests draws halls of up to ten times the example's size, with up to 100
+permits and 24 attendances, prices from 0 to about 5,000, and targets 0.1 to 0.4 s wide. Its seeds
+100,000 to 119,999 gave these proposals on a budget of 1,000,000,000, and the slowest took 0.65 s:
+
+| Halls | Result |
+|-|-|
+| 19,762 | Passed, with `is_best` true or within 15% of the lowest cost if panels could be cut to size |
+| 23 | Passed, within 15% of any that passed on nine smaller budgets |
+| 1 | Passed for 13,290.99, though a smaller budget passed for 4,931.98 (seed 115,959) |
+| 214 | Couldn't pass with any layout |
+
+The few known exceptions pass almost wholly on free panels, so that a few paid ones too many are a
+large share of the cost. Nothing was measured of other prices or narrower targets, or of how close a
+hall that can't pass comes.
 
 Taking off any one panel that a proposal adds would widen its `absorption_gap`, even if the panel is
 free or `is_best` is false. Another layout may still do as well with fewer panels.
@@ -217,6 +236,8 @@ ever broke one of them, the request would fail.
 - (9) If a saved surface has `protected` true, a revision has to say `true` or `false` for the surface
   with exactly that name. This doesn't cover a surface whose name changes at all, or one that only its
   material protects.
+- (17) No hall is submitted or revised with a surface that measures 0 m², or with a `floor` joined to
+  a `floor` or a `ceiling` to a `ceiling`.
 
 **Proved** of removal:
 
@@ -241,6 +262,8 @@ design, or never proposed a panel. So these are only tested:
   target. Two things rest on these: that the gap is 0 just when every target is met, and that a hall
   which already passes is proposed no panels.
 - That valid halls are accepted, and that an invalid one is refused with the right field.
+- That a hall which was saved before rule 17 still works.
+- That an unknown name in a proposal's or an estimate's query is refused.
 - That sound designs are accepted and don't read as `broken`, and which problem each line is given.
 - Writing a design's `tax` and whole `cost` out as digits, and what goes in `when_saved`.
 - That the list of designs, and the reply to saving one, agree with reading that design.
@@ -251,12 +274,14 @@ design, or never proposed a panel. So these are only tested:
   layout in small rooms, with and without tax or a design to keep.
 - That a search which can't finish still comes close. In 33 halls with 40 to 100 permits, it passes
   for less than 15% over the lowest cost if panels could be cut to size. Other halls may do worse.
+  In 49 of the drawn large halls, a generous budget costs at most 15% more than a smaller one.
 - How long a search takes, and that 500 surfaces don't make it much slower than 6.
 - That taking off the spare panels, which follows the search, never widens the gap or adds to the
   cost. It has no limit on its work, and is tested to be quick on billions that cancel each other.
 - The pitch of each band.
 - The `volume` and `surfaces` that are shown beside an estimate.
-- That the routes save what was sent, and that a hall's JSON leaves out a `protected` that wasn't.
+- That the routes save what was sent, and (16) that a hall's JSON has `protected` just where it was
+  saved.
 - That only the admin appoints acousticians, and that an account's halls are deleted with it.
 - (8) That whoever joins starts out waiting, that an admin can't be removed, and the list of members.
 - (6) That the list of halls, and replies as a whole, give away nothing of other people's halls or
