@@ -30,52 +30,71 @@ None.
 17. No hall is newly saved with a surface of no area, or with two floors or two ceilings joined.
 
 ## Other rules
-- A formula is Sabine's or Eyring's equation. Acousticians can't type in one of their own.
+
+### Protection
 - An acoustician may protect a material in every hall, and an architect may protect one surface.
   Neither can lift the other's protection, but a material's ends when the surface's material changes.
-- The first version saved a `protected` that was left out as `false`. Its halls read that way until
-  they're revised.
-- A proposal that can't pass may give up a target that was met before it, and shows that miss.
+  A permit on a protected surface is accepted and never used, and a proposal names that surface in
+  `skipped_as_protected`.
+- A hall that the first version saved reads with `false` wherever `protected` was left out, until
+  it's revised.
+
+### Measuring a hall
+- Panels and joins are fitted by area alone, as parts have no positions and surfaces no outlines. A
+  curved face's area is rounded down to the square centimeter.
+- A face's surfaces and openings have to cover it exactly, so one that its openings take entirely has
+  no surface. The openings may also leave 0.0001 m² of a face with no surface, which counts toward
+  no area. A hall is refused if its joins leave too little surface to enclose it.
+
+### Estimates, proposals and designs
+- A panel takes the place of the absorption of the finish that it hides. People hide nothing, and
+  nothing checks that they fit the floor.
 - A time is rounded to the millisecond before it's judged, and both ends of a target's range pass.
   One that's exactly halfway may go either way, as it's worked out in floats.
 - Eyring's time is 0 once the absorption, with the people's, is as much as the hall's whole area.
-- Nothing checks that a crowd fits the floor.
-- A panel takes the place of the absorption of the finish that it hides. People hide nothing.
-- Panels and joins are fitted by area alone, as parts have no positions and surfaces no outlines.
-  A curved face's area is rounded down to the square centimeter.
-- A hall is refused if a face isn't covered exactly, or its joins leave too little to enclose it. But
-  if a face has no surface, its openings may leave 0.0001 m² of it, which counts toward no area.
-- A face that its openings take entirely can't have a surface, as that would have no area.
-- A join of two floors or two ceilings is reported before any other `invalid_hall`, and a query's
-  `unknown_name` before a missing `budget`. An empty name, as in `?=1`, gets it with no `field`.
-- A permit on a protected surface is accepted and never used. The proposal names that surface in
-  `skipped_as_protected`.
 - Estimates and proposals aren't saved. Each is worked out from the catalog as it is then, and the
   same hall, catalog, budget and kept design give the same proposal.
-- A design's lines go by name, so renaming a surface gives its lines `no_surface`.
-- An unknown design gets 404 even while its hall gets `not_in_catalog`. So does reading, deleting or
-  keeping one by a name that isn't allowed, such as an empty `keep=`.
-- A design that has a problem gets `invalid_design`, even if it would also be its hall's 21st.
-- A catalog entry may be deleted while halls use it. Their estimates, proposals and designs then get
-  409 `not_in_catalog`, until it's put back or they're revised. A design can still be deleted.
-- An entry's or a design's name is 1 to 64 of a-z, 0-9 and hyphens. Saving under any other gets 400.
-- Catalog entries of all kinds share one set of names, and one can't replace another kind's.
-- A change to the catalog that's under way when its author is dismissed is refused, with 403 or 503.
-- A member's name may look like an email address, but nothing checks that the address is theirs.
-- Members' names may look alike, so the admin should confirm who joined before admitting them.
-- No route changes a password.
-- Waiting accounts don't expire, and there's no limit on their number.
-- Members are listed in the order that they joined.
+- A design's lines go by name, so renaming a surface gives them `no_surface` until its name is back.
+
+### The catalog
+- Entries of all kinds share one set of names, and one can't replace another kind's.
+- An entry may be deleted while halls use it. Their estimates, proposals and designs then get 409
+  `not_in_catalog`, until it's put back or they're revised. A design can still be deleted.
+
+### Members
+- Nothing checks whose a name is. It may look like an email address or another member's name, so the
+  admin should confirm who joined before admitting them. Joining under a name that's in use gets 409
+  `taken`.
+- A wrong password gets 401 `bad_password`, and a password can't be changed. Logging out leaves the
+  member's other sessions open.
+- Members are listed in the order that they joined. Any number may be waiting, for any length of time.
 - The admin may delete their own account. To add another, restart with an `ADMIN_NAME` that no
   member has had.
+
+### Races and crashes
 - When two people save the same hall or entry, the later save wins.
+- A change to the catalog that's under way when its author is dismissed is refused, with 403 or 503.
 - After a crash, a data file that was cut short opens without what it lost.
-- A design that only fits the budget before tax gets 409 `over_budget` when a proposal would keep it.
-- A `tax_percent` of `null` counts as leaving it out. A surface's `area` and `protected` can't be
-  `null`.
-- All money is in one unnamed currency, with two decimal places. A price may be 0.
-- A number with more decimal places than its field has is refused. Lengths have two, and areas four.
-- Lengths are 0.1 to 200 m, coefficients 0.001 to 1.5, and target times 0.1 to 60 s.
-- A hall has at most 50 parts, 500 surfaces, 100 permits and 24 attendances, in 512 KiB of JSON. A
-  member has at most 500 halls, and 8 requests open at once.
-- A hall has at most 20 designs, each of at most 100 lines in 512 KiB of JSON. Their cost has no limit.
+
+### Which refusal comes first
+- A hall with several faults is refused for the first of these: a join of two floors or two
+  ceilings, parts or surfaces that don't fit together, a surface of no area, a repeated attendance or
+  too many permits, a name that the catalog lacks, and a protection that a revision leaves out.
+- A query's `unknown_name` comes before a missing `budget`. An empty name, as in `?=1`, gets it with
+  no `field`.
+- An unknown design gets 404 even while its hall gets `not_in_catalog`.
+- A design that has a problem gets `invalid_design`, even if it would also be its hall's 21st.
+
+### Values and limits
+- An entry's or a design's name is 1 to 64 of a-z, 0-9 and hyphens. Saving under any other gets 400.
+  Reading, deleting or keeping by one, such as an empty `keep=`, gets 404.
+- A `tax_percent` or a `max_count` of `null` counts as leaving it out. A surface's `area` and
+  `protected` can't be `null`.
+- Money is in one unnamed currency, and has two decimal places, as lengths do. Areas have four. A
+  number with more places than its field has is refused.
+- Lengths are 0.1 to 200 m, coefficients 0.001 to 1.5, and target times 0.1 to 60 s. A price or a
+  `max_count` may be 0. A `budget` is given once, and is 0 to 1,000,000,000,000.
+- A hall has at most 50 parts, 500 surfaces, 100 permits and 24 attendances. A hall or a design is
+  sent in at most 512 KiB of JSON, and a design's cost has no limit.
+- A list's `limit` is 1 to 200, and is 50 if it's left out.
+- A member has at most 8 requests open at once.
