@@ -1,11 +1,8 @@
-import ./examples { bass, slotted, wool }
+import ./examples { bass, counts_at, slotted, wool }
 import ./layout { added_by, is_allowed, placements_for, slots_in }
-import ./room { room_for }
-
-fn example_room() -> Room { room_for(examples.hall(), examples.catalog()) }
 
 fn problems_with(lines: Lines) -> Text {
-  :broken(problems) = lay_out(example_room(), lines) else return ""
+  :broken(problems) = lay_out(examples.room(), lines) else return ""
   problems.map(it => "{it.field} {it.problem}").join(", ")
 }
 
@@ -39,12 +36,13 @@ test "a repeat has both the surface and the panel of an earlier line" {
   expect first_repeat([bass(1, "a"), bass(1, "b"), bass(2, "a")]) == 2
 }
 
-type Percent = Int where 0 <= it <= 105
+// Over 100, a line exceeds its permit or its surface by itself.
+type Share = Int where 0 <= it <= 105
 
-test "a design is sound just when a proposal could have its lines" (shares: [Percent; 7]) {
-  room = example_room()
+test "a design is sound just when a proposal could have its lines" (shares: [Share; 7]) {
+  room = examples.room()
   slots = slots_in(room, 10_000_000)
-  counts = List.filled_by(slots.size, at => slots[at].most * shares[at] / 100)
+  counts = counts_at(slots, shares)
   placements = placements_for(room, slots, counts)
   lines = placements.map(it => Line { surface: it.surface, panel: it.panel, count: it.count })
   if is_allowed(room, 10_000_000, placements) {

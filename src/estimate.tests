@@ -2,8 +2,6 @@ import ./catalog { Target }
 import ./examples
 import ./room { room_for }
 
-fn example_room() -> Room { room_for(examples.hall(), examples.catalog()) }
-
 // The example's times with 350 people, which were worked out separately.
 const friday: [Seconds; band_count] = [4.871, 3.259, 2.221, 1.784, 1.601, 1.337]
 
@@ -22,7 +20,7 @@ fn against_friday(people: Int, change: fn(edit Target)) -> Estimate {
 }
 
 test "the example is too live, above all when it's empty" {
-  bare = estimate(example_room(), no_panels)
+  bare = estimate(examples.room(), no_panels)
   expect bare.cases.map(case => case.attendance) == ["empty", "evening", "Friday"]
   expect bare.cases[0].seconds == [7.006, 4.314, 2.806, 2.297, 2.053, 1.638]
     and bare.cases[2].seconds == friday
@@ -53,7 +51,7 @@ test "one attendance fails the design" {
 }
 
 test "adding a miss's gap just meets its target" {
-  room = example_room()
+  room = examples.room()
   miss = estimate(room, no_panels).misses[0]
   expect miss.attendance == "empty" and miss.hz == 125
 

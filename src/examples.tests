@@ -5,6 +5,8 @@ import server/store
 import ./catalog { Catalog, Entry }
 import ./design { Line, LineCount, Lines }
 import ./hall { Attendance, GivenArea, Hall, Join, Part, Surface }
+import ./layout { Slot }
+import ./room { Room, room_for }
 import ./shapes { Cuboid, Cylinder, Dome, Face, Shape }
 
 const entry_files = embed "../example/catalog/"
@@ -55,6 +57,15 @@ pub fn catalog() -> Catalog {
   stocked
 }
 
+pub fn room() -> Room { room_for(hall(), catalog()) }
+
+pub type Percent = Int where 0 <= it <= 100
+
+// Returns a count for each slot, which is its percentage of what that slot could hold alone.
+pub fn counts_at(slots: [Slot], percents: [Int]) -> List<Int> {
+  List.filled_by(slots.size, at => slots[at].most * percents[at] / 100)
+}
+
 pub fn bass(count: LineCount, surface: Str) -> Line { Line { surface, panel: "bass-panel", count } }
 
 pub fn wool(count: LineCount, surface: Str) -> Line { Line { surface, panel: "wool-panel", count } }
@@ -76,14 +87,7 @@ pub fn even(left: LineCount, right: LineCount) -> Lines {
 // A hall of one part, with plaster on every face. It only names entries of the example catalog.
 pub fn plastered(name: Str, shape: Shape) -> Hall {
   surfaces = Face.all.filter(face => shape.area(face) is not none).map(face => {
-    Surface {
-      name: face.name,
-      part: "only",
-      face,
-      material: "plaster",
-      area: none,
-      protected: false,
-    }
+    Surface { name: face.name, part: "only", face, material: "plaster", area: none }
   })
 
   Hall {

@@ -1,6 +1,5 @@
-import ./examples
+import ./examples { counts_at, Percent }
 import ./layout { added_by, is_allowed, placements_for, slots_in }
-import ./room { room_for }
 import ./simplex { Solver }
 
 // Returns the least that the objective can be once the counts are fixed, in its smallest units.
@@ -14,13 +13,11 @@ fn least_at(relaxed: Relaxation, objective: Objective, counts: [Int]) -> F64 {
   F64(objective.base) + objective.scale * solver.solve(bounds).floor
 }
 
-type Percent = Int where 0 <= it <= 100
-
 test "at whole counts, the program has the layout's own gap and cost" (shares: [Percent; 7]) {
-  room = room_for(examples.hall(), examples.catalog())
+  room = examples.room()
   budget: Budget = 1_200_000
   slots = slots_in(room, budget)
-  counts = List.filled_by(slots.size, at => slots[at].most * shares[at] / 100)
+  counts = counts_at(slots, shares)
   placements = placements_for(room, slots, counts)
   gap = total_gap(room, added_by(slots, counts))
 

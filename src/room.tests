@@ -11,7 +11,7 @@ fn refusal_after(change: fn(edit Hall)) -> Text {
 }
 
 test "a case's absorption is that of the surfaces and the people" {
-  room = room_for(examples.hall(), examples.catalog())
+  room = examples.room()
 
   // At 125 Hz: carpet 25.92, tile 1.44, plaster 31.643892, glass 16.8, stone 1.75929, calligraphy
   // 0.9.
@@ -21,7 +21,7 @@ test "a case's absorption is that of the surfaces and the people" {
 }
 
 test "a surface is protected by its material or by its architect" {
-  room = room_for(examples.hall(), examples.catalog())
+  room = examples.room()
   protected = room.finishes.filter(finish => finish.is_protected).map(finish => finish.name)
   expect protected == ["qibla wall", "medallion", "painted dome"]
 }

@@ -263,25 +263,23 @@ test "a layout that's rounded to a miss loses to a dearer one that passes" {
   expect estimate(room, search(room, 2, ample_work).plan.added).cases[0].seconds[5] == 0.403
 }
 
-fn example_room() -> Room { room_for(examples.hall(), examples.catalog()) }
-
 test "the example passes at its price, and not for a coin less" {
-  enough = search(example_room(), 2_000_000, ample_work)
+  enough = search(examples.room(), 2_000_000, ample_work)
   expect enough.is_best and enough.plan.gap == 0
 
-  expect search(example_room(), enough.plan.cost, ample_work).plan.gap == 0
-  short = search(example_room(), enough.plan.cost - 0.01, ample_work)
+  expect search(examples.room(), enough.plan.cost, ample_work).plan.gap == 0
+  short = search(examples.room(), enough.plan.cost - 0.01, ample_work)
   expect short.is_best and short.plan.gap > 0
 }
 
 test "with no budget, the hall is left as it is" {
-  found = search(example_room(), 0, ample_work)
+  found = search(examples.room(), 0, ample_work)
   expect found.is_best and found.plan.placements.is_empty()
 }
 
 test "a search that runs out of work keeps what it has found, and says so" {
-  found = search(example_room(), 300_000, 1)
-  expect not found.is_best and found.plan.gap < total_gap(example_room(), no_panels)
+  found = search(examples.room(), 300_000, 1)
+  expect not found.is_best and found.plan.gap < total_gap(examples.room(), no_panels)
 }
 
 test "topping up keeps the rules, and stops when no one panel would help" (world: World) {
@@ -325,7 +323,7 @@ test "a hurried search only says that it's the best if it is" (world: World, wor
 }
 
 test "a tighter budget replaces a layout that's far too dear, and keeps the design" {
-  room = example_room()
+  room = examples.room()
   :sound(design) = lay_out(room, [examples.slotted(60, "back wall")]) else panic("it's permitted")
   slots = slots_in(room, 2_000_000, design)
   var counts: List<Int> = [60, 13, 100, 0, 70, 0, 0]

@@ -1,6 +1,6 @@
 import ./catalog { Range, Target }
 import ./estimate { estimate, no_panels }
-import ./examples
+import ./examples { counts_at, Percent }
 import ./layout { slots_in }
 import ./room { room_for }
 import ./shapes { Cuboid }
@@ -19,12 +19,10 @@ fn expect_spares_removed(room: Room, slots: [Slot], before: [Int]) {
   }
 }
 
-type Percent = Int where 0 <= it <= 100
-
 test "removing spares leaves none, adds no panel and never widens the gap" (shares: [Percent; 7]) {
-  room = room_for(examples.hall(), examples.catalog())
+  room = examples.room()
   slots = slots_in(room, 10_000_000)
-  expect_spares_removed(room, slots, List.filled_by(7, at => slots[at].most * shares[at] / 100))
+  expect_spares_removed(room, slots, counts_at(slots, shares))
 }
 
 // Its target is just the times that it has.
@@ -42,7 +40,7 @@ type Gain = Int where -1000 <= it <= 1000
 // Each pair of slots cancels out, three panels to seven. The counts are far over any hall's, so
 // that sweeps alone would take hours.
 test "panels that cancel each other come off quickly" (pairs: [[Gain; 6]; 2]) {
-  model = slots_in(room_for(examples.hall(), examples.catalog()), 10_000_000)[0]
+  model = slots_in(examples.room(), 10_000_000)[0]
   var slots = List<Slot>(), counts = List<Int>()
   for gains in pairs {
     for (size, count) in [(7, 3), (-3, 7)] {

@@ -113,7 +113,7 @@ test "only false lifts a surface's protection, wherever it moves in the list" {
 }
 
 fn even_design(owner: Str) -> Private<Design> {
-  Private(owner, design_for(room_for(examples.hall(), examples.catalog()), examples.even(68, 68)))
+  Private(owner, design_for(examples.room(), examples.even(68, 68)))
 }
 
 // Returns a State in which Ann's hall 0 has this many designs, numbered from 0.

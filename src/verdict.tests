@@ -7,21 +7,19 @@ import ./proposal { build_on }
 import ./room { room_for }
 import ./shapes { Cylinder, Shape }
 
-fn example_room() -> Room { room_for(examples.hall(), examples.catalog()) }
-
 // Judges, in `room`, a design that was saved in the example.
 fn verdict_on(lines: Lines, room: Room) -> Verdict {
-  judge(room, "mine", design_for(example_room(), lines))
+  judge(room, "mine", design_for(examples.room(), lines))
 }
 
 test "a sound design has its lines' areas and costs, and their estimate" {
-  verdict = verdict_on(even(68, 68), example_room())
+  verdict = verdict_on(even(68, 68), examples.room())
   expect verdict.status is :passes and verdict.problems.is_empty()
   expect json.encode(verdict.cost) == "552650.00"
   expect verdict.panels[3].area == 10.08 and verdict.panels[3].cost == 29_400
   expect verdict.after is some(after)
     and after.cases[2].seconds == [2.399, 2.000, 1.598, 1.382, 1.294, 1.136]
-  expect verdict_on(even(68, 67), example_room()).status is :misses
+  expect verdict_on(even(68, 67), examples.room()).status is :misses
 }
 
 test "a broken design has just its lines, its problems and how it was when saved" {
