@@ -1,18 +1,20 @@
-// Draws halls that are hard to search: up to ten times the example's size, with up to 100 permits
-// for similar panels at ordinary prices, and targets 0.1 to 0.4 s wide.
+// Halls that are hard to search, for proposal.tests.
 
 import random { Rng }
-import ./catalog { Coefficient, Panel, Range, Target, TargetTime }
+import ./catalog { Coefficient, Panel, PanelArea, Price, Range, Target, TargetTime }
 import ./estimate { estimate }
 import ./examples
 import ./hall { Attendance, Hall, Permit, Surface }
 import ./layout { added_by, cost_of, Slot, slots_in }
 import ./room { Room, room_for }
+import ./shapes { Cuboid, Face }
 import ./units { by_band, Fraction, Money, Seconds, SquareMeters }
 
 // Its targets are centered on the times of a layout that costs `known_cost`.
 pub data LargeHall { room: Room, known_cost: Money }
 
+// Draws a hall of up to ten times the example's size, with up to 100 permits for similar panels at
+// ordinary prices, and targets 0.1 to 0.4 s wide.
 pub fn draw(seed: Int) -> LargeHall {
   var rng = random.new(seed), catalog = examples.catalog()
   var hall = examples.enlarged(pick(edit rng, [1, 2, 3, 3, 4, 6, 10]))
@@ -120,3 +122,83 @@ fn around(times: [Seconds; 6], leeway: Seconds) -> Target {
 
 // A few halls have a time that no target allows, and so may be unable to pass.
 fn as_target(time: Seconds) -> TargetTime { min(max(time, 0.1), 60) }
+
+// A hall whose ceiling has many patches, each of which permits `choices` of 20 kinds of panel. Its
+// target is within 5% of the times that it has with those patches full, so it can pass.
+pub fn patchwork(seed: u64, patches: Size, choices: Size) -> Room {
+  var rng = random.new(seed), catalog = examples.catalog()
+  names = List.filled_by(20, at => "panel-{at}")
+  for name in names {
+    var absorption: [Coefficient; 6] = [1; 6]
+    for band in 0..6 { absorption[band] = Fraction.units(10 * rng.between(10, 100)) }
+    area = SquareMeters.units(3600 * rng.between(1, 8))
+    catalog.put(name, :panel(Panel { absorption, area, price: Money(50 * rng.between(10, 80)) }))
+  }
+
+  var hall = examples.plastered("patchwork", :box(Cuboid { length: 25, width: 25, height: 8 }))
+  for at in 0..patches {
+    hall.surfaces.push(Surface {
+      ..hall.surfaces[Int(Face.ceiling)],
+      name: "patch {at}",
+      area: SquareMeters.units(rng.between(3_000_000, 6_000_000) / patches),
+      panels: rng.sample(names, choices).map(panel => Permit { panel, max_count: none }),
+    })
+  }
+
+  bare = room_for(hall, catalog)
+  slots = slots_in(bare, 1_000_000_000)
+  var free = bare.finishes.map(finish => finish.area.units), counts = List<Int>()
+  for at, slot in slots {
+    most = free[slot.finish] / slot.permit.panel.area.units
+    count = if (at + 1) % choices == 0 { most } else { rng.between(0, most) }
+    free[slot.finish] -= count * slot.permit.panel.area.units
+    counts.push(count)
+  }
+
+  times = estimate(bare, added_by(slots, counts)).cases[0].seconds
+  catalog.put("sermon", :target(Target {
+    bands: by_band(band => Range {
+      min: Seconds.units(times[band].units * 95 / 100),
+      max: Seconds.units(times[band].units * 105 / 100),
+    }),
+  }))
+
+  room_for(hall, catalog)
+}
+
+// The example at three times its size, with twelve kinds of panel, of which three are free.
+pub fn tripled() -> Room {
+  panels: List<(Text, [Coefficient; 6], PanelArea, Price, List<Text>)> = [
+    ("a", [0.77, 0.46, 0.17, 0.15, 0.04, 0.01], 0.09, 4740, ["floor", "back wall"]),
+    ("b", [0.34, 0.75, 0.91, 1, 0.99, 0.9], 1, 0, ["floor"]),
+    ("c", [0.2, 0.6, 0.88, 0.98, 0.95, 0.95], 1, 380, ["left windows"]),
+    ("d", [0.72, 0.48, 0.25, 0.19, 0.02, 0.05], 0.72, 3430, ["drum"]),
+    ("e", [0.79, 0.43, 0.16, 0.06, 0.01, 0.01], 1.44, 2150, ["right windows", "drum"]),
+    ("f", [0.24, 0.75, 1, 0.92, 0.92, 0.94], 1.44, 2370.99, ["right windows"]),
+    ("g", [0.79, 0.35, 0.06, 0.13, 0.09, 0.06], 2.88, 600.99, ["right wall"]),
+    ("h", [0.69, 0.49, 0.08, 0.2, 0.05, 0.03], 1.44, 4310, ["right wall"]),
+    ("i", [0.22, 0.64, 1.03, 0.9, 0.92, 0.82], 2.88, 4680, ["right wall"]),
+    ("j", [0.72, 0.31, 0.07, 0.03, 0.14, 0.01], 1.44, 0, ["right wall"]),
+    ("k", [0.51, 0.71, 0.63, 0.58, 0.4, 0.28], 1.44, 0, ["ceiling"]),
+    ("l", [0.51, 0.74, 0.77, 0.54, 0.39, 0.32], 1, 320, ["drum"]),
+  ]
+
+  var hall = examples.enlarged(3), catalog = examples.catalog()
+  for (name, absorption, area, price, surfaces) in panels {
+    catalog.put(name, :panel(Panel { absorption, area, price }))
+    for edit surface in hall.surfaces {
+      if surfaces.has(surface.name) { surface.panels.push(Permit { panel: name, max_count: none }) }
+    }
+  }
+
+  times: [Seconds; 6] = [5.022, 3.719, 3.163, 2.965, 2.874, 2.342]
+  catalog.put("sermon", :target(Target {
+    bands: by_band(band => Range { min: times[band] - 0.1, max: times[band] + 0.1 }),
+  }))
+
+  hall.formula = "eyring"
+  hall.attendances = [
+    Attendance { name: "all", people: 1574, occupant: "seated", target: "sermon" },
+  ]
+  room_for(hall, catalog)
+}

@@ -1,19 +1,14 @@
-import random
 import server/store
-import ./catalog {
-  Catalog, Coefficient, Formula, Material, Occupant, Panel, PanelArea, Price, Range, Target,
-  TargetTime,
-}
+import ./catalog { Catalog, Formula, Material, Occupant, Panel, Range, Target, TargetTime }
 import ./design { lay_out, Line }
 import ./examples
 import ./hall { Attendance, Count, Hall, Part, People, Permit, Surface }
 import ./large_halls
-import ./layout { added_by, cost_of, placements_for, slots_in }
+import ./layout { added_by, placements_for, slots_in }
 import ./relaxation { relax }
 import ./room { absorbed, room_for }
-import ./shapes { Cuboid, Face, Shape }
+import ./shapes { Face, Shape }
 import ./simplex { Solver }
-import ./units { by_band, Fraction, Seconds, SquareMeters }
 
 // Any values that the service accepts, however unlike a real hall's they are.
 type Extremes {
@@ -172,51 +167,8 @@ test "any hall's proposal keeps a design, and needs every panel that it adds" (
 
 const ample_budget: Budget = 1_000_000_000
 
-// A hall whose ceiling has many patches, each of which permits `choices` of 20 kinds of panel. Its
-// target is within 5% of the times that it has with those patches full, so it can pass.
-fn patchwork(seed: u64, patches: Size, choices: Size) -> Room {
-  var rng = random.new(seed), catalog = examples.catalog()
-  names = List.filled_by(20, at => "panel-{at}")
-  for name in names {
-    var absorption: [Coefficient; 6] = [1; 6]
-    for band in 0..6 { absorption[band] = Fraction.units(10 * rng.between(10, 100)) }
-    area = SquareMeters.units(3600 * rng.between(1, 8))
-    catalog.put(name, :panel(Panel { absorption, area, price: Money(50 * rng.between(10, 80)) }))
-  }
-
-  var hall = examples.plastered("patchwork", :box(Cuboid { length: 25, width: 25, height: 8 }))
-  for at in 0..patches {
-    hall.surfaces.push(Surface {
-      ..hall.surfaces[Int(Face.ceiling)],
-      name: "patch {at}",
-      area: SquareMeters.units(rng.between(3_000_000, 6_000_000) / patches),
-      panels: rng.sample(names, choices).map(panel => Permit { panel, max_count: none }),
-    })
-  }
-
-  bare = room_for(hall, catalog)
-  slots = slots_in(bare, ample_budget)
-  var free = bare.finishes.map(finish => finish.area.units), counts = List<Int>()
-  for at, slot in slots {
-    most = free[slot.finish] / slot.permit.panel.area.units
-    count = if (at + 1) % choices == 0 { most } else { rng.between(0, most) }
-    free[slot.finish] -= count * slot.permit.panel.area.units
-    counts.push(count)
-  }
-
-  times = estimate(bare, added_by(slots, counts)).cases[0].seconds
-  catalog.put("sermon", :target(Target {
-    bands: by_band(band => Range {
-      min: Seconds.units(times[band].units * 95 / 100),
-      max: Seconds.units(times[band].units * 105 / 100),
-    }),
-  }))
-
-  room_for(hall, catalog)
-}
-
 test "a larger budget isn't spent just because it's there" {
-  room = patchwork(2, patches: 10, choices: 10)
+  room = large_halls.patchwork(2, patches: 10, choices: 10)
   (modest, ample) = (propose(room, 400_000), propose(room, ample_budget))
   expect modest.after.passes and ample.after.passes
   expect ample.cost <= 400_000
@@ -242,19 +194,19 @@ fn expect_fair_cost(room: Room, design: Layout? = none) {
 test "a hall with many permits passes for little more than cut panels would cost" {
   set_time_limit(5m)
   (patches, choices) = each((10, 10), (20, 2), (50, 2))
-  expect_fair_cost(patchwork(u64(each(0..10)), patches, choices))
+  expect_fair_cost(large_halls.patchwork(u64(each(0..10)), patches, choices))
 }
 
 test "a hall passes at a fair cost though its search meets many dead ends" {
   set_time_limit(2m)
   (seed, patches, choices) = each((19, 5, 20), (29, 10, 10), (53, 20, 5))
-  expect_fair_cost(patchwork(u64(seed), patches, choices))
+  expect_fair_cost(large_halls.patchwork(u64(seed), patches, choices))
 }
 
 test "a hall with many permits passes at a fair cost from a design of half of a proposal" {
   set_time_limit(2m)
   (patches, choices) = each((10, 10), (50, 2))
-  room = patchwork(u64(each(0..3)), patches, choices)
+  room = large_halls.patchwork(u64(each(0..3)), patches, choices)
   half = propose(room, ample_budget).panels.map(line => {
     Line { surface: line.surface, panel: line.panel, count: line.count.ceil_div(2) }
   })
@@ -263,44 +215,8 @@ test "a hall with many permits passes at a fair cost from a design of half of a 
   expect_fair_cost(room, design)
 }
 
-fn tripled_room() -> Room {
-  panels: List<(Text, [Coefficient; 6], PanelArea, Price, List<Text>)> = [
-    ("a", [0.77, 0.46, 0.17, 0.15, 0.04, 0.01], 0.09, 4740, ["floor", "back wall"]),
-    ("b", [0.34, 0.75, 0.91, 1, 0.99, 0.9], 1, 0, ["floor"]),
-    ("c", [0.2, 0.6, 0.88, 0.98, 0.95, 0.95], 1, 380, ["left windows"]),
-    ("d", [0.72, 0.48, 0.25, 0.19, 0.02, 0.05], 0.72, 3430, ["drum"]),
-    ("e", [0.79, 0.43, 0.16, 0.06, 0.01, 0.01], 1.44, 2150, ["right windows", "drum"]),
-    ("f", [0.24, 0.75, 1, 0.92, 0.92, 0.94], 1.44, 2370.99, ["right windows"]),
-    ("g", [0.79, 0.35, 0.06, 0.13, 0.09, 0.06], 2.88, 600.99, ["right wall"]),
-    ("h", [0.69, 0.49, 0.08, 0.2, 0.05, 0.03], 1.44, 4310, ["right wall"]),
-    ("i", [0.22, 0.64, 1.03, 0.9, 0.92, 0.82], 2.88, 4680, ["right wall"]),
-    ("j", [0.72, 0.31, 0.07, 0.03, 0.14, 0.01], 1.44, 0, ["right wall"]),
-    ("k", [0.51, 0.71, 0.63, 0.58, 0.4, 0.28], 1.44, 0, ["ceiling"]),
-    ("l", [0.51, 0.74, 0.77, 0.54, 0.39, 0.32], 1, 320, ["drum"]),
-  ]
-
-  var hall = examples.enlarged(3), catalog = examples.catalog()
-  for (name, absorption, area, price, surfaces) in panels {
-    catalog.put(name, :panel(Panel { absorption, area, price }))
-    for edit surface in hall.surfaces {
-      if surfaces.has(surface.name) { surface.panels.push(Permit { panel: name, max_count: none }) }
-    }
-  }
-
-  times: [Seconds; 6] = [5.022, 3.719, 3.163, 2.965, 2.874, 2.342]
-  catalog.put("sermon", :target(Target {
-    bands: by_band(band => Range { min: times[band] - 0.1, max: times[band] + 0.1 }),
-  }))
-
-  hall.formula = "eyring"
-  hall.attendances = [
-    Attendance { name: "all", people: 1574, occupant: "seated", target: "sermon" },
-  ]
-  room_for(hall, catalog)
-}
-
 test "a large hall with free panels passes for the same cost on any budget that covers it" {
-  proposal = propose(tripled_room(), each<Budget>(58_340, 100_000, 900_000, 1_000_000_000))
+  proposal = propose(large_halls.tripled(), each<Budget>(58_340, 100_000, 900_000, 1_000_000_000))
   expect proposal.after.passes and proposal.cost == 58_340
 }
 
