@@ -4,39 +4,23 @@ import tasks
 import server/access_test { Customer }
 import server/request_search
 import server/scenarios {
-  Reply, TestClient, anonymous, as_user, day, kill, power_loss, start, stored_rows, wait,
+  Reply, TestClient, anonymous, day, kill, power_loss, start, stored_rows, wait,
 }
 import server/two_worlds
 import ./design { Line }
 import ./examples { bass, even, slotted, wool }
-import ./hall { Hall, Join, Part, Permit, Surface }
+import ./hall { Join, Part, Permit, Surface }
 import ./layout { Placement }
+import ./scenes/helpers {
+  add_design, admin, design_of, even_when_saved, join, log_in, niche, refusal_in, sign_up, standing,
+  stock_catalog, submit, submit_with_even, taxed_at, tile, totals_in, try_to_save,
+}
 import ./shapes { Cuboid, Cylinder, Dome, Face, Shape }
 import ./units { Money }
 
-fn with_server(scenario: fn()) {
+pub fn with_server(scenario: fn()) {
   scenarios.run(main, settings: ["ADMIN_NAME=ayse", "ADMIN_PASSWORD=ayse password"], scenario)
 }
-
-fn join(name: Str) -> TestClient {
-  as_user(name).with_login(anonymous().post("/join", "name={name}&password={name}+password", :form))
-}
-
-fn log_in(name: Str) -> TestClient {
-  as_user(name)
-    .with_login(anonymous().post("/login", "name={name}&password={name}+password", :form))
-}
-
-fn admin() -> TestClient { log_in("ayse") }
-
-// Returns a new member, whom the admin has admitted.
-fn sign_up(name: Str) -> TestClient {
-  member = join(name)
-  expect admin().put("/architects/{name}", "").status() == 204
-  member
-}
-
-const tile = `{"kind":"material","absorption":[0.01,0.01,0.01,0.01,0.02,0.02],"protected":true}`
 
 test "staff maintain materials, which any member reads and a crash keeps" with scenarios {
   with_server(() => {
@@ -80,8 +64,7 @@ test "saving an entry under a name that isn't allowed gives the rule for names" 
     for name in ["Iznik", "çini", "a".repeat(65), "iznik tile", "iznik_tile"] {
       path = "/catalog/{name.percent_encode()}"
       refusal = ayse.put(path, tile)
-      expect refusal.status() == 400 and refusal.text_at("error") == "bad_request"
-      expect refusal.text_at("field") == "name"
+      expect refusal_in(refusal) == "400 bad_request name"
       expect refusal.text_at("message")
         .contains("1 to 64 lower-case letters (a-z), digits or hyphens")
       expect ayse.get(path).status() == 404 and ayse.delete(path).status() == 404
@@ -90,14 +73,6 @@ test "saving an entry under a name that isn't allowed gives the rule for names" 
     expect stored_rows("catalog").is_empty()
     expect ayse.put("/catalog/{"a".repeat(64)}", tile).status() == 201
   })
-}
-
-// Returns the admin, who has saved the example catalog.
-fn stock_catalog() -> TestClient {
-  ayse = admin()
-  for (name, entry) in examples.entries() { _ = ayse.put("/catalog/{name}", entry) }
-
-  ayse
 }
 
 test "the catalog lists one kind at a time, in pages" with scenarios {
@@ -115,7 +90,7 @@ test "the catalog lists one kind at a time, in pages" with scenarios {
 test "an entry can't replace one of another kind" with scenarios {
   with_server(() => {
     ayse = stock_catalog()
-    expect ayse.put("/catalog/sabine", tile).text_at("error") == "other_kind"
+    expect refusal_in(ayse.put("/catalog/sabine", tile)) == "409 other_kind"
     expect ayse.get("/catalog/sabine").text_at("kind") == "formula"
   })
 }
@@ -184,18 +159,12 @@ test "a dismissed acoustician can't finish a change that they began before" with
   })
 }
 
-// Submits the example hall, and returns its path.
-fn submit(architect: TestClient) -> Text {
-  "/halls/{architect.post("/halls", examples.hall_json).text_at("id")}"
-}
-
 test "whoever joins may read the catalog and leave, but can't submit a hall" with scenarios {
   with_server(() => {
     (_, sinan) = (stock_catalog(), join("sinan"))
     expect sinan.get("/catalog/plaster").status() == 200
     for body in [examples.hall_json, `{}`] {
-      refusal = sinan.post("/halls", body)
-      expect refusal.status() == 403 and refusal.text_at("error") == "not_admitted"
+      expect refusal_in(sinan.post("/halls", body)) == "403 not_admitted"
     }
 
     expect stored_rows("halls").is_empty()
@@ -342,21 +311,19 @@ test "a hall that can't be estimated isn't saved, and the reply says where it's 
   with_server(() => {
     (_, ann) = (stock_catalog(), sign_up("ann"))
     hall = submit(ann)
-    saved = ann.get(hall).body
-    for (good, bad, status, field) in [
-      (`"area": 30`, `"area": 300`, 400, "surfaces[9]"),
-      (`"max_count": 60`, `"max_count": 1.5`, 400, "surfaces[2].panels[0].max_count"),
-      (`"people": 60`, `"people": -1`, 400, "attendances[1].people"),
-      (`"protected"`, `"protect"`, 400, "surfaces[10].protect"),
-      (`"carpet"`, `"kilim"`, 409, "surfaces[0].material"),
+    for (good, bad, refusal) in [
+      (`"area": 30`, `"area": 300`, "400 invalid_hall surfaces[9]"),
+      (`"max_count": 60`, `"max_count": 1.5`, "400 bad_request surfaces[2].panels[0].max_count"),
+      (`"people": 60`, `"people": -1`, "400 bad_request attendances[1].people"),
+      (`"protected"`, `"protect"`, "400 unknown_name surfaces[10].protect"),
+      (`"carpet"`, `"kilim"`, "409 not_in_catalog surfaces[0].material"),
     ] {
-      body = examples.hall_json.replace(good, bad)
-      for reply in [ann.post("/halls", body), ann.put(hall, body)] {
-        expect reply.status() == status and reply.text_at("field") == field
+      for reply in try_to_save(ann, hall, examples.hall_json.replace(good, bad)) {
+        expect refusal_in(reply) == refusal
       }
     }
 
-    expect ann.get("/halls").int_at("items.size") == 1 and ann.get(hall).body == saved
+    expect ann.get("/halls").int_at("items.size") == 1
   })
 }
 
@@ -366,7 +333,7 @@ test "an estimate follows the catalog" with scenarios {
     hall = submit(ann)
     sabine = ayse.get("/catalog/sabine").body
     expect ayse.delete("/catalog/sabine").status() == 204
-    expect ann.get("{hall}/estimate").text_at("error") == "not_in_catalog"
+    expect refusal_in(ann.get("{hall}/estimate")) == "409 not_in_catalog formula"
 
     expect ayse.put("/catalog/sabine", sabine.replace("0.1610", "0.163")).status() == 201
     expect ann.get("{hall}/estimate").json_at("estimate.cases.0.seconds.0") == "7.093"
@@ -422,7 +389,7 @@ test "a revision lifts a surface's protection only by saying false" with scenari
 
   with_server(() => {
     (_, sinan) = (stock_catalog(), sign_up("sinan"))
-    hall = "/halls/{sinan.post("/halls", body).text_at("id")}"
+    hall = submit(sinan, body)
     path = "{hall}/proposal?budget=600000"
     before = sinan.get(path)
     expect before.json_at("cost") == "575800.00" and before.json_at("after.passes") == "true"
@@ -430,8 +397,7 @@ test "a revision lifts a surface's protection only by saying false" with scenari
 
     for (unsaid, code) in [("", "invalid_hall"), (`"protected":null,`, "bad_request")] {
       refusal = sinan.put(hall, body.replace(`"protected":true,`, unsaid))
-      expect refusal.status() == 400 and refusal.text_at("error") == code
-      expect refusal.text_at("field") == "surfaces[10].protected"
+      expect refusal_in(refusal) == "400 {code} surfaces[10].protected"
       expect sinan.get(path).body == before.body
     }
 
@@ -455,7 +421,8 @@ test "`protected` is only needed for a surface that its architect has protected"
     for edit surface in revised.surfaces { surface.protected = none }
     revised.surfaces.reverse()
     for at in [0, 2] {
-      expect ann.put(hall, json.encode(revised)).text_at("field") == "surfaces[{at}].protected"
+      expect refusal_in(ann.put(hall, json.encode(revised)))
+        == "400 invalid_hall surfaces[{at}].protected"
       revised.surfaces[at].name = "renamed {at}"
     }
 
@@ -527,7 +494,7 @@ test "whatever fails, an acknowledged hall is kept and a retry doesn't save it t
 test "whatever fails, an acknowledged revision, deletion or protection is kept" with scenarios {
   with_server(() => {
     (ayse, ann) = (stock_catalog(), sign_up("ann"))
-    paths = ["old", "gone"].map(name => "/halls/{ann.post("/halls", niche(name)).text_at("id")}")
+    paths = ["old", "gone"].map(name => submit(ann, niche(name)))
     protected = ayse.get("/catalog/plaster").body.replace("false", "true")
     replies = simulate(() => tasks.map_index(3, i => match i {
       0 => ann.put(paths[0], niche("new"))
@@ -543,17 +510,6 @@ test "whatever fails, an acknowledged revision, deletion or protection is kept" 
     expect status == 404 or (status == 200 and replies[1].end is not :status(204))
     if replies[2].end is :status(200) { expect ann.get("/catalog/plaster").body == protected }
   })
-}
-
-// A small hall, for the tests that send thousands of requests.
-fn niche(name: Str) -> Text {
-  body = `{"name":"NAME","formula":"sabine","parts":[`
-    + `{"name":"a","shape":{"type":"dome","radius":2,"rise":2,"half":true}}],"surfaces":[`
-    + `{"name":"floor","part":"a","face":"floor","material":"carpet"},`
-    + `{"name":"shell","part":"a","face":"shell","material":"plaster"},`
-    + `{"name":"NAME","part":"a","face":"cut","material":"plaster"}],"attendances":[`
-    + `{"name":"NAME","people":1,"occupant":"seated","target":"sermon"}]}`
-  body.replace("NAME", name)
 }
 
 // The access test below notes that it couldn't try some `shape`. When it changes a hall's shape it
@@ -572,7 +528,7 @@ test "a hall of any shape is only its architect's" with scenarios {
     for shape in shapes {
       body = json.encode(examples.plastered("first", shape))
       revised = json.encode(examples.plastered("second", shape))
-      hall = "/halls/{ann.post("/halls", body).text_at("id")}"
+      hall = submit(ann, body)
       expect anonymous().post("/halls", body).status() == 401
       for (outsider, status) in [(bo, 404), (ayse, 404), (anonymous(), 401)] {
         expect outsider.put(hall, revised).status() == status
@@ -602,7 +558,7 @@ test "nobody else can tell that Ann has a hall or a design" with scenarios {
       submitted
     })
 
-    hall = "/halls/{bo.post("/halls", niche("bo")).text_at("id")}"
+    hall = submit(bo, niche("bo"))
     _ = bo.put(hall, niche("bo"))
     _ = bo.put("{hall}/designs/ann", design_of([]))
   })
@@ -615,7 +571,7 @@ fn set_up_customer(name: Str) -> Customer {
   _ = join("{name}-waiting")  // so that there's someone left to admit
   _ = ayse.delete("/acousticians/{name}-waiting")
   for body in [taxed_at("20").replace("Yeni Mahalle", name).replace("Friday", name), niche(name)] {
-    hall = "/halls/{owner.post("/halls", body).text_at("id")}"
+    hall = submit(owner, body)
     _ = owner.put(hall, body)
     _ = owner.get("{hall}/proposal?budget=5000")
     lines: List<Line> = if body == niche(name) { [] } else { [wool(1, "back wall")] }
@@ -815,31 +771,6 @@ test "the server agrees with a plain list of halls and roles" (actions: Actions)
   })
 }
 
-// The body that saves these lines as a design.
-fn design_of(lines: [Line]) -> Text {
-  written = lines.map((Line { surface, panel, count }) => {
-    json.object().put("surface", surface).put("panel", panel).put("count", count).finish()
-  })
-
-  `{"panels":[` + written.join(",") + "]}"
-}
-
-// A sound design's status, its cost and the number of its misses.
-fn standing(design: Reply) -> Text {
-  "{design.text_at("status")} {design.json_at("cost")} {design.int_at("after.misses.size")}"
-}
-
-fn refusal_in(reply: Reply) -> Text { "{reply.status()} {reply.text_at("error")}" }
-
-const even_when_saved = `{"cost":552650.00,"status":"passes"}`
-
-// Submits the example hall with the design `even`, and returns the hall's path.
-fn submit_with_even(architect: TestClient) -> Text {
-  hall = submit(architect)
-  expect architect.put("{hall}/designs/even", design_of(even(68, 68))).status() == 201
-  hall
-}
-
 test "an architect saves a design, reads it and replaces it" with scenarios {
   with_server(() => {
     (_, sinan) = (stock_catalog(), sign_up("sinan"))
@@ -927,7 +858,7 @@ test "each hall has its own designs, up to 20, which go when it does" with scena
 
     expect refusal_in(sinan.put("{first}/designs/21", design_of([]))) == "409 conflict"
     expect refusal_in(sinan.put("{first}/designs/21", design_of([wool(1, "minaret")])))
-      == "400 invalid_design"
+      == "400 invalid_design panels[0]"
     expect sinan.put("{first}/designs/even", design_of(even(68, 68))).status() == 200
     expect sinan.get("{first}/designs").int_at("items.size") == 20
 
@@ -955,7 +886,7 @@ test "while the catalog lacks a hall's entry, its designs can only be deleted" w
       sinan.get("{designs}/even"),
       sinan.put("{designs}/even", design_of([])),
     ] {
-      expect refusal_in(reply) == "409 not_in_catalog"
+      expect refusal_in(reply) == "409 not_in_catalog surfaces[2].panels[1].panel"
     }
 
     expect sinan.delete("{designs}/offered").status() == 204
@@ -985,7 +916,7 @@ test "a design that's refused leaves the saved one as it was" with scenarios {
 
     for (lines, at, problem) in unsound {
       reply = sinan.put(path, design_of(lines))
-      expect refusal_in(reply) == "400 invalid_design" and reply.text_at("field") == "panels[{at}]"
+      expect refusal_in(reply) == "400 invalid_design panels[{at}]"
       expect reply.text_at("message").contains(problem)
     }
 
@@ -997,11 +928,11 @@ test "a design that's refused leaves the saved one as it was" with scenarios {
       (design_of(List.filled_by(101, at => wool(1, "{at}"))), "panels"),
     ] {
       reply = sinan.put(path, body)
-      expect refusal_in(reply) == "400 bad_request" and reply.text_at("field") == field
+      expect refusal_in(reply) == "400 bad_request {field}"
     }
 
-    expect refusal_in(sinan.put(path, `{}`)) == "400 bad_request"
-    expect refusal_in(sinan.put("{hall}/designs/Even", one)) == "400 bad_request"
+    expect refusal_in(sinan.put(path, `{}`)) == "400 bad_request panels"
+    expect refusal_in(sinan.put("{hall}/designs/Even", one)) == "400 bad_request name"
     expect sinan.get(path).body == saved and stored_rows("designs").size == 1
   })
 }
@@ -1064,21 +995,6 @@ test "a design is broken for as long as a revision or the catalog gives it a pro
     _ = ayse.put("/catalog/plaster", plaster)
     expect sinan.get(path).body == sound
   })
-}
-
-// How many slotted, wool and bass panels a proposal has in all.
-fn totals_in(proposal: Reply) -> List<Int> {
-  lines = json.decode<List<Placement>>(proposal.json_at("panels"))
-  ["slotted-wood", "wool-panel", "bass-panel"].map(panel => {
-    lines.filter(line => line.panel == panel).sum(line => line.count)
-  })
-}
-
-// Saves a new design, and returns its standing.
-fn add_design(architect: TestClient, path: Str, lines: [Line]) -> Text {
-  reply = architect.put(path, design_of(lines))
-  expect reply.status() == 201
-  standing(reply)
 }
 
 test "a proposal adds a second stage to a design, within one budget" with scenarios {
@@ -1209,7 +1125,7 @@ test "whatever fails, an acknowledged change to a design is kept whole" with sce
 test "of the designs that race to be a hall's 20th, one is saved" with scenarios {
   with_server(() => {
     (_, ann) = (stock_catalog(), sign_up("ann"))
-    designs = "/halls/{ann.post("/halls", niche("full")).text_at("id")}/designs"
+    designs = "{submit(ann, niche("full"))}/designs"
     for name in 0..19 { _ = add_design(ann, "{designs}/{name}", []) }
     statuses = simulate(only: [], () => tasks.map_index(2, i => {
       ann.put("{designs}/last-{i}", design_of([])).status()
@@ -1251,11 +1167,6 @@ test "a design that races with a protection is refused or broken" with scenarios
   })
 }
 
-// The example hall, with this JSON for its rate.
-fn taxed_at(percent: Str) -> Text {
-  examples.hall_json.replace(`"formula"`, `"tax_percent": ` + percent + `, "formula"`)
-}
-
 test "a revision adds, changes or removes a hall's tax rate, and leaves its estimate alone"
     with scenarios {
   with_server(() => {
@@ -1279,10 +1190,10 @@ test "a revision adds, changes or removes a hall's tax rate, and leaves its esti
 test "a tax rate is from 0 to 100 with at most two places, or nothing is saved" with scenarios {
   with_server(() => {
     (_, sinan) = (stock_catalog(), sign_up("sinan"))
-    hall = "/halls/{sinan.post("/halls", taxed_at("10")).text_at("id")}"
+    hall = submit(sinan, taxed_at("10"))
     for percent in ["-1", "-0.01", "100.01", "8.255", "1e30", `"twenty"`, "true"] {
-      for reply in [sinan.post("/halls", taxed_at(percent)), sinan.put(hall, taxed_at(percent))] {
-        expect refusal_in(reply) == "400 bad_request" and reply.text_at("field") == "tax_percent"
+      for reply in try_to_save(sinan, hall, taxed_at(percent)) {
+        expect refusal_in(reply) == "400 bad_request tax_percent"
       }
     }
 
@@ -1453,8 +1364,7 @@ test "a copy of a hall that was read before a protection doesn't lift it" with s
     set_back_wall(sinan, hall, protected: true)
 
     refusal = sinan.put(hall, first_copy.replace(`"formula"`, `"tax_percent":20,"formula"`))
-    expect refusal.status() == 400 and refusal.text_at("error") == "invalid_hall"
-    expect refusal.text_at("field") == "surfaces[2].protected"
+    expect refusal_in(refusal) == "400 invalid_hall surfaces[2].protected"
     expect first_copy.count(`"protected"`) == 1
 
     proposal = sinan.get("{hall}/proposal?budget=900000")
@@ -1485,18 +1395,6 @@ test "a lifted protection reads as false, and an estimate shows every surface's"
   })
 }
 
-// Neither submitting this hall nor revising another to it saves anything.
-fn expect_refused(architect: TestClient, flawed: Hall, field: Str, reason: Str) {
-  (hall, body) = (submit(architect), json.encode(flawed))
-  (saved, listed) = (architect.get(hall).body, architect.get("/halls").body)
-  for reply in [architect.post("/halls", body), architect.put(hall, body)] {
-    expect reply.status() == 400 and reply.text_at("error") == "invalid_hall"
-    expect reply.text_at("field") == field and reply.text_at("message").contains(reason)
-  }
-
-  expect architect.get(hall).body == saved and architect.get("/halls").body == listed
-}
-
 test "a surface that takes the rest of its face has to be left some area" with scenarios {
   var glazed = examples.hall(), both = examples.with_front_plaster(144)
   glazed.surfaces[3].area = 144
@@ -1504,22 +1402,17 @@ test "a surface that takes the rest of its face has to be left some area" with s
 
   with_server(() => {
     (_, sinan) = (stock_catalog(), sign_up("sinan"))
+    hall = submit(sinan)
     for (flawed, at) in [(examples.with_front_plaster(144), 1), (glazed, 4), (both, 1)] {
-      expect_refused(sinan, flawed, "surfaces[{at}].area", "nothing is left")
+      for reply in try_to_save(sinan, hall, json.encode(flawed)) {
+        expect refusal_in(reply) == "400 invalid_hall surfaces[{at}].area"
+        expect reply.text_at("message").contains("nothing is left")
+      }
     }
 
-    id = sinan.post("/halls", json.encode(examples.with_front_plaster(143.9999))).text_at("id")
-    expect sinan.get("/halls/{id}/estimate").json_at("surfaces.1.area") == "0.0001"
+    sliver = submit(sinan, json.encode(examples.with_front_plaster(143.9999)))
+    expect sinan.get("{sliver}/estimate").json_at("surfaces.1.area") == "0.0001"
   })
-}
-
-fn expect_unknown(reply: Reply, name: Str) {
-  expect reply.status() == 400 and reply.text_at("error") == "unknown_name"
-  if name.is_empty() {
-    expect not reply.body.contains(`"field"`)
-  } else {
-    expect reply.text_at("field") == name
-  }
 }
 
 test "a misspelled `keep` or a rate in the query is refused, and not ignored" with scenarios {
@@ -1528,10 +1421,11 @@ test "a misspelled `keep` or a rate in the query is refused, and not ignored" wi
     hall = submit(sinan)
     _ = add_design(sinan, "{hall}/designs/stage-1", [slotted(60, "back wall")])
     path = "{hall}/proposal?budget=900000"
-    expect_unknown(sinan.get("{path}&Keep=stage-1"), "Keep")
-    expect_unknown(sinan.get("{path}&tax_percent=20&Keep=stage-1"), "tax_percent")
-    expect_unknown(sinan.get("{hall}/proposal?Budget=900000"), "Budget")
-    expect_unknown(sinan.get("{hall}/estimate?keep=stage-1"), "keep")
+    expect refusal_in(sinan.get("{path}&Keep=stage-1")) == "400 unknown_name Keep"
+    expect refusal_in(sinan.get("{path}&tax_percent=20&Keep=stage-1"))
+      == "400 unknown_name tax_percent"
+    expect refusal_in(sinan.get("{hall}/proposal?Budget=900000")) == "400 unknown_name Budget"
+    expect refusal_in(sinan.get("{hall}/estimate?keep=stage-1")) == "400 unknown_name keep"
 
     for spelling in ["keep", "%6Beep"] {
       proposal = sinan.get("{path}&{spelling}=stage-1&")
@@ -1552,14 +1446,15 @@ test "an estimate or a proposal refuses any name that it doesn't take" (
   has_value: Bool,
 ) with scenarios {
   pair = name.percent_encode() + if has_value { "=1" } else { "=" }
+  refusal = if name.is_empty() { "400 unknown_name" } else { "400 unknown_name {name}" }
   with_server(() => {
     ayse = stock_catalog()
     hall = submit(ayse)
-    expect_unknown(ayse.get("{hall}/estimate?{pair}"), name)
+    expect refusal_in(ayse.get("{hall}/estimate?{pair}")) == refusal
     if name == "budget" or name == "keep" { return }
 
     for query in [pair, "budget=0&{pair}", "{pair}&budget=0", "budget=0&{pair}&keep=none"] {
-      expect_unknown(ayse.get("{hall}/proposal?{query}"), name)
+      expect refusal_in(ayse.get("{hall}/proposal?{query}")) == refusal
     }
   })
 }
@@ -1572,8 +1467,13 @@ test "a floor isn't joined to a floor, or a ceiling to a ceiling" with scenarios
 
   with_server(() => {
     (_, sinan) = (stock_catalog(), sign_up("sinan"))
-    expect_refused(sinan, sunken, "parts[1].joins[0].to_face", "another floor")
-    expect_refused(sinan, upended, "parts[1].joins[0].to_face", "another ceiling")
+    hall = submit(sinan)
+    for (flawed, reason) in [(sunken, "another floor"), (upended, "another ceiling")] {
+      for reply in try_to_save(sinan, hall, json.encode(flawed)) {
+        expect refusal_in(reply) == "400 invalid_hall parts[1].joins[0].to_face"
+        expect reply.text_at("message").contains(reason)
+      }
+    }
   })
 }
 
