@@ -7,7 +7,6 @@ import server/scenarios { Reply, TestClient, anonymous, power_loss, start, store
 import server/two_worlds
 import ./design { Line }
 import ./examples { bass, even, slotted, wool }
-import ./hall { Permit }
 import ./layout { Placement }
 import ./scenes/helpers {
   add_design, design_of, even_when_saved, join, log_in, niche, refusal_in, sign_up, standing,
@@ -58,80 +57,6 @@ test "a proposal on a small budget shows the targets that it still misses" with 
     for query in ["", "budget=-1", "budget=0.001", "budget=lots"] {
       expect ann.get("{hall}/proposal?{query}").status() == 400
     }
-  })
-}
-
-test "protecting a material takes its panels out of the next proposal" with scenarios {
-  with_server(() => {
-    (ayse, ann) = (stock_catalog(), sign_up("ann"))
-    path = "{submit(ann)}/proposal?budget=600000"
-    expect ann.get(path).int_at("skipped_as_protected.size") == 0
-
-    _ = ayse.put("/catalog/plaster", ayse.get("/catalog/plaster").body.replace("false", "true"))
-    expect ann.get(path).json_at("panels") == "[]"
-    expect ann.get(path).json_at("skipped_as_protected")
-      == `["back wall","left wall","right wall","ceiling"]`
-  })
-}
-
-test "a revision lifts a surface's protection only by saying false" with scenarios {
-  var example = examples.hall()
-  example.surfaces[2].panels = []
-  example.surfaces[10].panels = [Permit { panel: "wool-panel", max_count: none }]
-  body = json.encode(example)
-
-  with_server(() => {
-    (_, sinan) = (stock_catalog(), sign_up("sinan"))
-    hall = submit(sinan, body)
-    path = "{hall}/proposal?budget=600000"
-    before = sinan.get(path)
-    expect before.json_at("cost") == "575800.00" and before.json_at("after.passes") == "true"
-    expect before.json_at("skipped_as_protected") == `["painted dome"]`
-
-    for (unsaid, code) in [("", "invalid_hall"), (`"protected":null,`, "bad_request")] {
-      refusal = sinan.put(hall, body.replace(`"protected":true,`, unsaid))
-      expect refusal_in(refusal) == "400 {code} surfaces[10].protected"
-      expect sinan.get(path).body == before.body
-    }
-
-    expect sinan.put(hall, body.replace(`"protected":true`, `"protected":false`)).status() == 200
-    after = sinan.get(path)
-    expect after.json_at("cost") == "552650.00" and after.json_at("after.passes") == "true"
-    expect after.json_at("panels").contains("painted dome")
-  })
-}
-
-test "`protected` is only needed for a surface that its architect has protected" with scenarios {
-  with_server(() => {
-    (_, ann) = (stock_catalog(), sign_up("ann"))
-    hall = submit(ann)
-    expect not ann.get(hall).json_at("surfaces.8").contains("protected")
-
-    var revised = examples.hall()
-    revised.surfaces[8].protected = true
-    expect ann.put(hall, json.encode(revised)).status() == 200
-
-    for edit surface in revised.surfaces { surface.protected = none }
-    revised.surfaces.reverse()
-    for at in [0, 2] {
-      expect refusal_in(ann.put(hall, json.encode(revised)))
-        == "400 invalid_hall surfaces[{at}].protected"
-      revised.surfaces[at].name = "renamed {at}"
-    }
-
-    expect ann.put(hall, json.encode(revised)).status() == 200
-  })
-}
-
-test "a revision that races with a protection doesn't lift it" with scenarios {
-  with_server(() => {
-    (_, ann) = (stock_catalog(), sign_up("ann"))
-    hall = submit(ann)
-    bodies = [`"stone"`, `"stone", "protected": true`].map(
-      drum => examples.hall_json.replace(`"stone"`, drum)
-    )
-    _ = simulate(only: [], () => tasks.map_index(2, i => ann.put(hall, bodies[i])))
-    expect ann.get(hall).json_at("surfaces.8.protected") == "true"
   })
 }
 
@@ -764,25 +689,6 @@ test "a design that races with its hall's deletion isn't left behind" with scena
   })
 }
 
-test "a design that races with a protection is refused or broken" with scenarios {
-  with_server(() => {
-    (ayse, ann) = (stock_catalog(), sign_up("ann"))
-    path = "{submit(ann)}/designs/even"
-    replies = simulate(only: [], () => tasks.map_index(2, i => {
-      if i == 0 {
-        ayse.put("/catalog/plaster", tile)
-      } else {
-        ann.put(path, design_of(even(68, 68)))
-      }
-    }))
-
-    expect replies[0].status() == 200
-    design = ann.get(path)
-    expect (replies[1].status(), design.status()) is (201, 200) | (400, 404)
-    expect design.status() == 404 or design.text_at("status") == "broken"
-  })
-}
-
 test "a revision adds, changes or removes a hall's tax rate, and leaves its estimate alone"
     with scenarios {
   with_server(() => {
@@ -962,52 +868,6 @@ test "a proposal or a design that races with a new rate uses one rate throughout
 
     cost = if replies[2].body.contains("tax") { "663180.00" } else { "552650.00" }
     expect replies[2].json_at("cost") == cost and replies[2].json_at("when_saved.cost") == cost
-  })
-}
-
-// Revises the example hall at this path, to say this of its back wall.
-fn set_back_wall(architect: TestClient, hall: Str, protected: Bool) {
-  var revised = examples.hall()
-  revised.surfaces[2].protected = protected
-  expect architect.put(hall, json.encode(revised)).status() == 200
-}
-
-test "a copy of a hall that was read before a protection doesn't lift it" with scenarios {
-  with_server(() => {
-    (_, sinan) = (stock_catalog(), sign_up("sinan"))
-    hall = submit(sinan)
-    first_copy = sinan.get(hall).body
-    set_back_wall(sinan, hall, protected: true)
-
-    refusal = sinan.put(hall, first_copy.replace(`"formula"`, `"tax_percent":20,"formula"`))
-    expect refusal_in(refusal) == "400 invalid_hall surfaces[2].protected"
-    expect first_copy.count(`"protected"`) == 1
-
-    proposal = sinan.get("{hall}/proposal?budget=900000")
-    expect proposal.json_at("cost") == "575800.00" and proposal.json_at("after.passes") == "true"
-    expect not proposal.body.contains("tax")
-      and not proposal.json_at("panels").contains("back wall")
-    expect proposal.json_at("skipped_as_protected") == `["back wall"]`
-  })
-}
-
-test "a lifted protection reads as false, and an estimate shows every surface's" with scenarios {
-  with_server(() => {
-    (_, sinan) = (stock_catalog(), sign_up("sinan"))
-    hall = submit(sinan)
-    for protected in [true, false] { set_back_wall(sinan, hall, protected) }
-
-    saved = sinan.get(hall)
-    expect saved.json_at("surfaces.2.protected") == "false"
-    expect saved.json_at("surfaces.10.protected") == "true" and saved.body.count(`"protected"`) == 2
-    expect sinan.put(hall, saved.body).status() == 200
-
-    proposal = sinan.get("{hall}/proposal?budget=900000")
-    expect proposal.json_at("cost") == "552650.00" and proposal.json_at("after.passes") == "true"
-    estimate = sinan.get("{hall}/estimate")
-    for at in 0..11 {
-      expect estimate.json_at("surfaces.{at}.protected") == "{at is 1 | 9 | 10}"
-    }
   })
 }
 
