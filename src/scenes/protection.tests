@@ -2,7 +2,6 @@
 import json
 import tasks
 import server/scenarios { TestClient }
-import ../design
 import ../examples { even }
 import ../hall { Permit }
 import ../main { with_server }
