@@ -88,3 +88,19 @@ test "the catalog lists one kind at a time, in pages" {
     expect ayse.get("/catalog?kind=carpet").status() == 400
   })
 }
+
+test "a page has 50 entries, unless its limit asks for 1 to 200" {
+  with_server(() => {
+    ayse = stock_catalog()
+    for at in examples.entries().size..51 {
+      expect ayse.put("/catalog/tile-{at}", tile).status() == 201
+    }
+
+    (usual, largest) = (ayse.get("/catalog"), ayse.get("/catalog?limit=200"))
+    expect usual.int_at("items.size") == 50 and usual.json_at("next") != "null"
+    expect largest.int_at("items.size") == 51 and largest.json_at("next") == "null"
+    for limit in [0, 201] {
+      expect refusal_in(ayse.get("/catalog?limit={limit}")) == "400 bad_request limit"
+    }
+  })
+}

@@ -214,6 +214,26 @@ test "a design is broken for as long as a revision or the catalog gives it a pro
   })
 }
 
+test "a design keeps a surface's old name, and is broken until that's back" {
+  with_server(() => {
+    (_, sinan) = (stock_catalog(), sign_up("sinan"))
+    hall = submit(sinan)
+    (path, keeping) = ("{hall}/designs/stage-1", "{hall}/proposal?budget=900000&keep=stage-1")
+    _ = add_design(sinan, path, [slotted(60, "back wall")])
+
+    expect sinan.put(hall, examples.hall_json.replace("back wall", "rear wall")).status() == 200
+    design = sinan.get(path)
+    expect design.text_at("status") == "broken"
+      and design.text_at("panels.0.surface") == "back wall"
+    expect design.json_at("problems") == `[{"field":"panels[0]","problem":"no_surface"}]`
+    expect refusal_in(sinan.get(keeping)) == "409 broken_design"
+
+    expect sinan.put(hall, examples.hall_json).status() == 200
+    proposal = sinan.get(keeping)
+    expect proposal.json_at("cost") == "567250.00" and proposal.json_at("after.passes") == "true"
+  })
+}
+
 test "while the catalog lacks a hall's entry, its designs can only be deleted" {
   with_server(() => {
     (ayse, sinan) = (stock_catalog(), sign_up("sinan"))

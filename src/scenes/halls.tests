@@ -34,6 +34,7 @@ test "a hall that can't be estimated isn't saved, and the reply says where it's 
     hall = submit(ann)
     for (good, bad, refusal) in [
       (`"area": 30`, `"area": 300`, "400 invalid_hall surfaces[9]"),
+      (`"carpet"`, `"carpet", "area": null`, "400 bad_request surfaces[0].area"),
       (`"max_count": 60`, `"max_count": 1.5`, "400 bad_request surfaces[2].panels[0].max_count"),
       (`"people": 60`, `"people": -1`, "400 bad_request attendances[1].people"),
       (`"protected"`, `"protect"`, "400 unknown_name surfaces[10].protect"),
@@ -45,6 +46,33 @@ test "a hall that can't be estimated isn't saved, and the reply says where it's 
     }
 
     expect ann.get("/halls").int_at("items.size") == 1
+  })
+}
+
+test "a revision with five faults is refused for the first that's left" {
+  with_server(() => {
+    (_, ann) = (stock_catalog(), sign_up("ann"))
+    hall = submit(ann)
+    saved = ann.get(hall).body
+    for mended, refusal in [
+      "400 invalid_hall parts[1].joins[0].to_face",
+      "400 invalid_hall surfaces[4].area",
+      "400 invalid_hall attendances[2]",
+      "409 not_in_catalog surfaces[0].material",
+      "400 invalid_hall surfaces[10].protected",
+    ] {
+      var revised = examples.hall()
+      if mended < 1 { revised.parts[1].joins[0].to_face = :floor }
+      if mended < 2 { revised.surfaces[3].area = 144 }
+      if mended < 3 { revised.attendances[2].name = "empty" }
+      if mended < 4 { revised.surfaces[0].material = "kilim" }
+      revised.surfaces[10].protected = none
+
+      expect refusal_in(ann.put(hall, json.encode(revised))) == refusal
+      expect ann.get(hall).body == saved
+    }
+
+    expect ann.put(hall, examples.hall_json).status() == 200
   })
 }
 

@@ -1,6 +1,6 @@
 // Joining and leaving, and the admin's say over who is admitted, appointed or removed.
 import tasks
-import server/scenarios { day, power_loss, start, stored_rows, wait }
+import server/scenarios { anonymous, day, power_loss, start, stored_rows, wait }
 import ../examples
 import ../main { with_server }
 import ./helpers { admin, join, log_in, niche, refusal_in, sign_up, stock_catalog, submit, tile }
@@ -20,6 +20,23 @@ test "whoever joins may read the catalog and leave, but can't submit a hall" {
     expect log_in("sinan").delete("/me").status() == 204
     wait(1m)
     expect stored_rows("waiting").is_empty()
+  })
+}
+
+test "logging out ends just that session" {
+  with_server(() => {
+    (first, second) = (join("ann"), log_in("ann"))
+    expect second.post("/logout", "").status() == 204
+    expect second.get("/halls").status() == 401 and first.get("/halls").status() == 200
+  })
+}
+
+test "nobody else gets a member's name, by a wrong password or by joining again" {
+  with_server(() => {
+    _ = join("ann")
+    login = `{"name":"ann","password":"another password"}`
+    expect refusal_in(anonymous().post("/login", login)) == "401 bad_password"
+    expect refusal_in(anonymous().post("/join", login)) == "409 taken"
   })
 }
 

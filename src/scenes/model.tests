@@ -1,8 +1,6 @@
 // Takes drawn actions on both the server and a plain model of it, and compares the two.
 import json
 import server/scenarios { power_loss, start, TestClient }
-import ../design
-import ../hall
 import ../main { with_server }
 import ./helpers { design_of, join, niche, stock_catalog, submit, tile }
 

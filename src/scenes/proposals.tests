@@ -1,9 +1,10 @@
 // Estimates and proposals, with and without a design to keep, and the queries that they take.
+import json
 import tasks
 import server/scenarios
-import ../examples { even, slotted }
+import ../examples { even, slotted, wool }
 import ../main { with_server }
-import ./helpers { add_design, refusal_in, sign_up, stock_catalog, submit, totals_in }
+import ./helpers { add_design, design_of, refusal_in, sign_up, stock_catalog, submit, totals_in }
 
 with scenarios
 
@@ -45,6 +46,36 @@ test "a proposal on a small budget shows the targets that it still misses" {
     for query in ["", "budget=-1", "budget=0.001", "budget=lots"] {
       expect ann.get("{hall}/proposal?{query}").status() == 400
     }
+  })
+}
+
+test "a budget is given once, and is at most a trillion" {
+  with_server(() => {
+    (_, ann) = (stock_catalog(), sign_up("ann"))
+    path = "{submit(ann)}/proposal"
+    proposal = ann.get("{path}?budget=1000000000000")
+    expect proposal.json_at("cost") == "552650.00" and proposal.json_at("after.passes") == "true"
+    for query in ["budget=1000000000000.01", "budget=1&budget=900000"] {
+      expect refusal_in(ann.get("{path}?{query}")) == "400 bad_request budget"
+    }
+  })
+}
+
+test "a permit for no panels is accepted, and neither a proposal nor a design uses it" {
+  var no_wool = examples.hall()
+  no_wool.surfaces[2].panels[1].max_count = 0
+
+  with_server(() => {
+    (_, sinan) = (stock_catalog(), sign_up("sinan"))
+    hall = submit(sinan)
+    expect sinan.put(hall, json.encode(no_wool)).status() == 200
+    proposal = sinan.get("{hall}/proposal?budget=900000")
+    expect proposal.json_at("cost") == "575800.00" and proposal.json_at("after.passes") == "true"
+    expect not proposal.json_at("panels").contains("wool-panel")
+
+    refusal = sinan.put("{hall}/designs/wool", design_of([wool(1, "back wall")]))
+    expect refusal_in(refusal) == "400 invalid_design panels[0]"
+    expect refusal.text_at("message").contains("over_max_count")
   })
 }
 

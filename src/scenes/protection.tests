@@ -2,7 +2,7 @@
 import json
 import tasks
 import server/scenarios { TestClient }
-import ../examples { even }
+import ../examples { even, wool }
 import ../hall { Permit }
 import ../main { with_server }
 import ./helpers { design_of, refusal_in, sign_up, stock_catalog, submit, tile }
@@ -19,6 +19,29 @@ test "protecting a material takes its panels out of the next proposal" {
     expect ann.get(path).json_at("panels") == "[]"
     expect ann.get(path).json_at("skipped_as_protected")
       == `["back wall","left wall","right wall","ceiling"]`
+  })
+}
+
+test "false doesn't lift a material's protection, but another material does" {
+  with_server(() => {
+    (_, sinan) = (stock_catalog(), sign_up("sinan"))
+    hall = submit(sinan)
+    (path, design) = ("{hall}/designs/qibla", design_of([wool(1, "qibla wall")]))
+    var revised = examples.hall()
+    revised.surfaces[1].panels = [Permit { panel: "wool-panel", max_count: none }]
+    revised.surfaces[1].protected = false
+    expect sinan.put(hall, json.encode(revised)).status() == 200
+    expect refusal_in(sinan.put(path, design)) == "400 invalid_design panels[0]"
+
+    proposal = sinan.get("{hall}/proposal?budget=900000")
+    expect proposal.json_at("cost") == "552650.00" and proposal.json_at("after.passes") == "true"
+    expect proposal.json_at("skipped_as_protected") == `["qibla wall"]`
+
+    revised.surfaces[1].material = "plaster"
+    expect sinan.put(hall, json.encode(revised)).status() == 200
+    expect sinan.get("{hall}/estimate").json_at("surfaces.1.protected") == "false"
+    saved = sinan.put(path, design)
+    expect saved.status() == 201 and saved.json_at("cost") == "1450.00"
   })
 }
 
