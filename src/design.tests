@@ -1,5 +1,6 @@
 import ./examples { bass, counts_at, slotted, wool }
-import ./layout { added_by, is_allowed, placements_for, slots_in }
+import ./layout { is_allowed }
+import ./slots { added_by, placements_for, slots_in }
 
 fn problems_with(lines: Lines) -> Text {
   :broken(problems) = lay_out(examples.room(), lines) else return ""

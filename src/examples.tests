@@ -4,10 +4,10 @@ import json
 import server/store
 import ./catalog { Catalog, Entry }
 import ./design { Line, LineCount, Lines }
-import ./hall { Attendance, GivenArea, Hall, Join, Part, Surface }
-import ./layout { Slot }
+import ./hall { Attendance, GivenArea, Hall, Join, Part, Permit, Surface }
 import ./room { Room, room_for }
 import ./shapes { Cuboid, Cylinder, Dome, Face, Shape }
+import ./slots { Slot }
 
 const entry_files = embed "../example/catalog/"
 pub const hall_json: Str = embed "../example/hall.json"
@@ -58,6 +58,18 @@ pub fn catalog() -> Catalog {
 }
 
 pub fn room() -> Room { room_for(hall(), catalog()) }
+
+// The example, with wool permitted on every surface that had no permits, protected or not.
+pub fn careless_room() -> Room {
+  var careless = hall()
+  for edit surface in careless.surfaces {
+    if surface.panels.is_empty() {
+      surface.panels = [Permit { panel: "wool-panel", max_count: none }]
+    }
+  }
+
+  room_for(careless, catalog())
+}
 
 pub type Percent = Int where 0 <= it <= 100
 

@@ -5,9 +5,9 @@ import ./catalog { Coefficient, Panel, PanelArea, Price, Range, Target, TargetTi
 import ./estimate { estimate }
 import ./examples
 import ./hall { Attendance, Hall, Permit, Surface }
-import ./layout { added_by, cost_of, Slot, slots_in }
 import ./room { Room, room_for }
 import ./shapes { Cuboid, Face }
+import ./slots { added_by, cost_of, Slot, slots_in }
 import ./units { by_band, Fraction, Money, Seconds, SquareMeters }
 
 // Its targets are centered on the times of a layout that costs `known_cost`.

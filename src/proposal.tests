@@ -4,11 +4,11 @@ import ./design { lay_out, Line }
 import ./examples
 import ./hall { Attendance, Count, Hall, Part, People, Permit, Surface }
 import ./large_halls
-import ./layout { added_by, placements_for, slots_in }
 import ./relaxation { relax }
 import ./room { absorbed, room_for }
 import ./shapes { Face, Shape }
 import ./simplex { Solver }
+import ./slots { added_by, placements_for, slots_in }
 
 // Any values that the service accepts, however unlike a real hall's they are.
 type Extremes {

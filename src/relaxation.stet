@@ -5,9 +5,10 @@
 // a total first saves trying every way to spread the same panels over several similar walls.
 import ./branching { Program }
 import ./estimate { no_panels, total_gap }
-import ./layout { Budget, Slot }
+import ./layout { Budget }
 import ./room { Room }
 import ./simplex { Bounds, Constraint, Term }
+import ./slots { Slot }
 import ./units { Band, band_count, Money, Sabins }
 
 // A quantity that can be minimized. It's `base`, plus `scale` times the sum of `terms`, and it

@@ -1,6 +1,7 @@
 import ./examples { counts_at, Percent }
-import ./layout { added_by, is_allowed, placements_for, slots_in }
+import ./layout { is_allowed }
 import ./simplex { Solver }
+import ./slots { added_by, placements_for, slots_in }
 
 // Returns the least that the objective can be once the counts are fixed, in its smallest units.
 fn least_at(relaxed: Relaxation, objective: Objective, counts: [Int]) -> F64 {

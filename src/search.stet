@@ -7,12 +7,12 @@
 import ./branching { Tree }
 import ./estimate { room_gap, total_gap }
 import ./layout {
-  added_by, adds_exactly, Budget, cost_of, fits_surfaces, has_kept, has_space_for, is_allowed,
-  keeps, keeps_to_permits, Layout, needs_every_panel, Placement, placements_for, Slot, slots_in,
-  space_left, spares_protected, untreated,
+  adds_exactly, Budget, fits_surfaces, has_kept, is_allowed, keeps, keeps_to_permits, Layout,
+  needs_every_panel, Placement, spares_protected, untreated,
 }
 import ./relaxation { Objective, relax, relax_to_pass }
 import ./room { Absorption, Room }
+import ./slots { added_by, cost_of, has_space_for, placements_for, Slot, slots_in, space_left }
 import ./spares { remove_spares }
 import ./units { by_band, Money, Sabins }
 

@@ -1,8 +1,9 @@
 // Takes the spare panels off a layout, which are those that it can lose without widening its gap.
 // A design's panels stay, spare or not.
 import ./estimate { total_gap }
-import ./layout { added_by, Slot, would_be_missed }
+import ./layout { would_be_missed }
 import ./room { Absorption, Room }
+import ./slots { added_by, Slot }
 import ./units { by_band }
 
 // Returns whether the next panel to come off this slot would widen the gap.

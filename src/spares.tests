@@ -1,9 +1,9 @@
 import ./catalog { Range, Target }
 import ./estimate { estimate, no_panels }
 import ./examples { counts_at, Percent }
-import ./layout { slots_in }
 import ./room { room_for }
 import ./shapes { Cuboid }
+import ./slots { slots_in }
 import ./units { Sabins }
 
 fn expect_spares_removed(room: Room, slots: [Slot], before: [Int]) {
