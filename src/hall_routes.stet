@@ -145,10 +145,10 @@ fn show_proposal(
 }
 
 fn proposal_for(caller: SignedIn<Text>, request: Request, id: Str, spending: Spending) -> Proposal {
-  claim before propose(room, budget, _, design) {
+  claim before propose(room, budget, _, kept) {
     spending.keep is not none
       or (budget == spending.budget
-        and design is none
+        and kept is none
         and last current_room(caller, _, id) returned current
         and identical(room, current))
   }

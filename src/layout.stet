@@ -1,6 +1,6 @@
 // Where panels may go, and the check that a layout of them has to pass before it's proposed.
 import json { Json }
-import ./estimate { no_panels, room_gap }
+import ./estimate { room_gap }
 import ./room { absorbed, Absorption, Finish, PermittedPanel, Room }
 import ./units { Band, band_count, Money, SquareMeters }
 
@@ -19,11 +19,10 @@ pub data Placement is Json {
 // Panels that are in place, and the absorption that they add.
 pub data Layout { placements: List<Placement>, added: Absorption }
 
-pub const untreated = Layout { placements: [], added: no_panels }
-
-// Every panel of the design is there, and each placement says how many of its panels those are.
-pub spec fn keeps(design: Layout?, placements: [Placement]) -> Bool {
-  layout = design else return every placement in placements { placement.kept is none }
+// `kept` is the layout of the design that a proposal keeps, if it keeps one, here and in the
+// search. All of its panels are there, and each placement says how many of its own those are.
+pub spec fn keeps(kept: Layout?, placements: [Placement]) -> Bool {
+  layout = kept else return every placement in placements { placement.kept is none }
   (every line in layout.placements {
     any placement in placements { placement.includes(line) }
   })
@@ -36,10 +35,10 @@ spec fn Placement.includes(self, line: Placement) -> Bool {
   @surface == line.surface and @panel == line.panel and @count >= line.count and @kept == line.count
 }
 
-pub fn has_kept(design: Layout?, placements: [Placement]) -> Bool {
-  claim result == keeps(design, placements)
+pub fn has_kept(kept: Layout?, placements: [Placement]) -> Bool {
+  claim result == keeps(kept, placements)
 
-  layout = design else return placements.all(placement => placement.kept is none)
+  layout = kept else return placements.all(placement => placement.kept is none)
   layout.placements.all(line => placements.any(placement => adds_to(line, placement)))
     and placements.all(placement => {
       placement.kept == 0 or layout.placements.any(line => adds_to(line, placement))

@@ -24,7 +24,7 @@ pub proof fn nothing_protected_is_covered(
   kept: Layout?,
 ) {
   claim if room_for(hall, catalog) returns room {
-    if propose(room, budget, design: kept) returns proposal {
+    if propose(room, budget, kept: kept) returns proposal {
       every placement in proposal.panels {
         every surface in hall.surfaces {
           if surface.name == placement.surface { not is_protected(surface, catalog) }
@@ -60,7 +60,7 @@ pub proof fn only_permitted_panels_are_bought(
   kept: Layout?,
 ) {
   claim if room_for(hall, catalog) returns room {
-    if propose(room, budget, design: kept) returns proposal {
+    if propose(room, budget, kept: kept) returns proposal {
       every placement in proposal.panels {
         any surface in hall.surfaces { permits(surface, placement, catalog) }
       }
@@ -68,7 +68,7 @@ pub proof fn only_permitted_panels_are_bought(
   }
 
   if room_for(hall, catalog) returns room {
-    if propose(room, budget, design: kept) returns proposal {
+    if propose(room, budget, kept: kept) returns proposal {
       permits_are_the_halls(proposal.panels, room, hall, catalog)
     }
   }
@@ -76,7 +76,7 @@ pub proof fn only_permitted_panels_are_bought(
 
 pub proof fn panels_fit_their_surface(hall: Hall, catalog: Catalog, budget: Budget, kept: Layout?) {
   claim if room_for(hall, catalog) returns room {
-    if propose(room, budget, design: kept) returns proposal {
+    if propose(room, budget, kept: kept) returns proposal {
       are_areas_of(room.areas(), hall) and every at, surface in hall.surfaces {
         area_on(surface.name, proposal.panels) <= room.areas()[at].units
       }
@@ -91,7 +91,7 @@ pub proof fn a_proposal_is_taxed_at_its_halls_rate_within_the_budget(
   kept: Layout?,
 ) {
   claim if room_for(hall, catalog) returns room {
-    if propose(room, budget, design: kept) returns proposal {
+    if propose(room, budget, kept: kept) returns proposal {
       proposal.is_priced_at(hall.tax_percent)
         and proposal.panels.sum(line => line.cost.units) + (proposal.tax?.units else 0)
           <= budget.units
@@ -123,7 +123,7 @@ pub proof fn a_pass_meets_every_target(
   }
 
   claim if room_for(hall, catalog) returns room {
-    if propose(room, budget, design: kept) returns proposal {
+    if propose(room, budget, kept: kept) returns proposal {
       proposal.after.passes == meets_targets(proposal.after, hall, catalog)
     }
   }

@@ -32,20 +32,20 @@ pub spec fn Proposal.is_priced_at(self, rate: TaxPercent?) -> Bool {
 // A search that uses all of this, and then tries again, still takes under a second.
 const usual_work = 500_000_000
 
-// The budget covers the tax too. `design` has to be allowed in this room, on this budget.
+// The budget covers the tax too. `kept` has to be allowed in this room, on this budget.
 pub fn propose(
   room: Room,
   budget: Budget,
   max_work: Int = usual_work,
-  design: Layout? = none,
+  kept: Layout? = none,
 ) -> Proposal {
-  claim keeps(design, result.panels)
+  claim keeps(kept, result.panels)
   claim spares_protected(room, result.panels)
   claim fits_surfaces(room, result.panels)
   claim keeps_to_permits(room, result.panels)
   claim result.is_priced_at(room.tax_percent)
   claim result.cost <= budget
-  claim result.before.judges(room, design?.added else no_panels)
+  claim result.before.judges(room, kept?.added else no_panels)
   claim any added: Absorption {
     adds_exactly(room, result.panels, added)
       and result.after.judges(room, added)
@@ -61,7 +61,7 @@ pub fn propose(
     }
   }
 
-  found = search(room, net_within(budget, room.tax_percent), max_work, design)
+  found = search(room, net_within(budget, room.tax_percent), max_work, kept)
   bill = bill_for(found.plan.cost.units, room.tax_percent)
   skipped = room.finishes.filter(finish => finish.is_protected and not finish.permits.is_empty())
   Proposal {
@@ -70,7 +70,7 @@ pub fn propose(
     cost: Money.units(Int(bill.cost)),
     is_best: found.is_best,
     skipped_as_protected: skipped.map(finish => finish.name),
-    before: estimate(room, design?.added else no_panels),
+    before: estimate(room, kept?.added else no_panels),
     after: estimate(room, found.plan.added),
   }
 }
@@ -91,10 +91,10 @@ pub fn build_on(room: Room, budget: Budget, lines: Lines) -> Proposal {
     any layout: Layout { is_layout_of(layout, lines, room) }
   }
 
-  claim before propose(same_room, same_budget, _, design) {
+  claim before propose(same_room, same_budget, _, kept) {
     identical(same_room, room)
       and same_budget == budget
-      and design is some(layout)
+      and kept is some(layout)
       and is_layout_of(layout, lines, room)
   }
 
@@ -108,5 +108,5 @@ pub fn build_on(room: Room, budget: Budget, lines: Lines) -> Proposal {
     fail error.conflict("that design costs more than the budget", code: "over_budget")
   }
 
-  propose(room, budget, design: layout)
+  propose(room, budget, kept: layout)
 }

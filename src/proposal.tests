@@ -159,9 +159,9 @@ test "any hall's proposal keeps a design, and needs every panel that it adds" (
   if is_free { priced.panels[0].price = 0 }
 
   room = priced.room()
-  design = share_of_each_slot(room, budget, percent)
-  proposal = propose(room, budget, if is_hurried { 1 } else { 1_000_000 }, design)
-  expect proposal.panels.filter_map(it => it.kept).sum() == design.placements.sum(it => it.count)
+  kept = share_of_each_slot(room, budget, percent)
+  proposal = propose(room, budget, if is_hurried { 1 } else { 1_000_000 }, kept)
+  expect proposal.panels.filter_map(it => it.kept).sum() == kept.placements.sum(it => it.count)
   expect_every_panel_needed(room, proposal)
 }
 
@@ -175,17 +175,17 @@ test "a larger budget isn't spent just because it's there" {
 }
 
 // What it would cost to pass if panels could be cut, which no real layout can beat.
-fn cost_with_cut_panels(room: Room, design: Layout?) -> F64 {
-  relaxed = relax(room, slots_in(room, ample_budget, design), ample_budget, max_gap: 0)
+fn cost_with_cut_panels(room: Room, kept: Layout?) -> F64 {
+  relaxed = relax(room, slots_in(room, ample_budget, kept), ample_budget, max_gap: 0)
   program = relaxed.program
   var solver = Solver(program.variables.size, relaxed.cost.terms, program.constraints)
   relaxed.cost.scale * solver.solve(program.variables).floor / 100.0
 }
 
-fn expect_fair_cost(room: Room, design: Layout? = none) {
-  proposal = propose(room, ample_budget, design: design)
+fn expect_fair_cost(room: Room, kept: Layout? = none) {
+  proposal = propose(room, ample_budget, kept: kept)
   expect proposal.after.passes
-  expect 1.0 <= F64(proposal.cost) / cost_with_cut_panels(room, design) < 1.15
+  expect 1.0 <= F64(proposal.cost) / cost_with_cut_panels(room, kept) < 1.15
   expect_every_panel_needed(room, proposal)
 }
 
@@ -211,8 +211,8 @@ test "a hall with many permits passes at a fair cost from a design of half of a 
     Line { surface: line.surface, panel: line.panel, count: line.count.ceil_div(2) }
   })
 
-  :sound(design) = lay_out(room, half) else panic("half of a proposal is allowed")
-  expect_fair_cost(room, design)
+  :sound(kept) = lay_out(room, half) else panic("half of a proposal is allowed")
+  expect_fair_cost(room, kept)
 }
 
 test "a large hall with free panels passes for the same cost on any budget that covers it" {

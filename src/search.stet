@@ -5,10 +5,10 @@
 // The linear program only suggests layouts. Each is judged in exact arithmetic, and the best has to
 // pass `is_allowed`, so a slip in the floats can cost a better answer but can't break a rule.
 import ./branching { Tree }
-import ./estimate { room_gap, total_gap }
+import ./estimate { no_panels, room_gap, total_gap }
 import ./layout {
   adds_exactly, Budget, fits_surfaces, has_kept, is_allowed, keeps, keeps_to_permits, Layout,
-  needs_every_panel, Placement, spares_protected, untreated,
+  needs_every_panel, Placement, spares_protected,
 }
 import ./relaxation { Objective, relax, relax_to_pass }
 import ./room { Absorption, Room }
@@ -19,10 +19,10 @@ import ./units { by_band, Money, Sabins }
 pub data Plan { placements: List<Placement>, added: Absorption, gap: Sabins, cost: Money }
 
 // The plan keeps every rule, its totals are true, and any panels that it adds do better than none.
-pub spec fn Plan.is_sound(self, room: Room, budget: Budget, design: Layout?) -> Bool {
-  gap_before = room_gap(room, (design else untreated).added)
+pub spec fn Plan.is_sound(self, room: Room, budget: Budget, kept: Layout?) -> Bool {
+  gap_before = room_gap(room, kept?.added else no_panels)
   spares_protected(room, @placements)
-    and keeps(design, @placements)
+    and keeps(kept, @placements)
     and fits_surfaces(room, @placements)
     and keeps_to_permits(room, @placements)
     and @cost.units == @placements.sum(placement => placement.cost.units)
@@ -43,8 +43,8 @@ type Goal = least_gap | least_cost | cheapest_pass(margin: F64)
 
 // The least gap and the least cost each get `max_work`, in the solver's units. If that isn't
 // enough, the further tries get shares of it.
-pub fn search(room: Room, budget: Budget, max_work: Int, design: Layout? = none) -> Found {
-  claim result.plan.is_sound(room, budget, design)
+pub fn search(room: Room, budget: Budget, max_work: Int, kept: Layout? = none) -> Found {
+  claim result.plan.is_sound(room, budget, kept)
 
   // These go through the surfaces and their names, which `max_work` doesn't count. So they run just
   // once, however many layouts are tried.
@@ -52,16 +52,16 @@ pub fn search(room: Room, budget: Budget, max_work: Int, design: Layout? = none)
   claim is_allowed.calls.size <= 1
   claim has_kept.calls.size <= 1
 
-  slots = slots_in(room, budget, design)
+  slots = slots_in(room, budget, kept)
   var counts = slots.map(slot => slot.least())
   is_best = choose(room, slots, budget, max_work, edit counts)
-    or tighten_budget(room, slots, max_work, design, edit counts)
+    or tighten_budget(room, slots, max_work, kept, edit counts)
   remove_spares(room, slots, edit counts)
 
   (placements, added) = (placements_for(room, slots, counts), added_by(slots, counts))
-  (gap, gap_before) = (total_gap(room, added), total_gap(room, (design else untreated).added))
+  (gap, gap_before) = (total_gap(room, added), total_gap(room, kept?.added else no_panels))
   helps = gap < gap_before or (gap == gap_before and placements.all(it => it.kept == it.count))
-  if not (helps and has_kept(design, placements) and is_allowed(room, budget, placements)) {
+  if not (helps and has_kept(kept, placements) and is_allowed(room, budget, placements)) {
     panic("a layout is only replaced by one that's allowed, and no worse")
   }
 
@@ -123,7 +123,7 @@ fn tighten_budget(
   room: Room,
   slots: [Slot],
   max_work: Int,
-  design: Layout?,
+  kept: Layout?,
   edit counts: List<Int>,
 ) -> Bool {
   if not passes(room, slots, counts) { return false }
@@ -133,7 +133,7 @@ fn tighten_budget(
   loop {
     budget = Money.units(cost_of(slots, counts).units * 100 / (100 + max_excess_percent))
     if budget < kept_cost { return false }
-    affordable = slots_in(room, budget, design)
+    affordable = slots_in(room, budget, kept)
     if not may_pass(room, affordable, budget) { return false }
 
     work /= 2

@@ -182,15 +182,15 @@ fn counts_in(placements: [Placement]) -> List<Int> {
   counts
 }
 
-fn has_all(counts: [Int], kept: [Int]) -> Bool {
-  every at, count in kept { counts[at] >= count }
+fn has_all(counts: [Int], least: [Int]) -> Bool {
+  every at, count in least { counts[at] >= count }
 }
 
 // Compares the proposal with every layout that has the design's panels.
-fn expect_best_plan(world: World, room: Room, design: Layout?) {
-  proposal = propose(room, Money(world.budget), ample_work, design)
-  (chosen, kept) = (counts_in(proposal.panels), counts_in((design else untreated).placements))
-  expect has_all(chosen, kept)
+fn expect_best_plan(world: World, room: Room, kept: Layout?) {
+  proposal = propose(room, Money(world.budget), ample_work, kept)
+  (chosen, least) = (counts_in(proposal.panels), counts_in(kept?.placements else []))
+  expect has_all(chosen, least)
   cost = world.cost(chosen) else panic("the plan breaks a rule")
   expect proposal.is_best and proposal.cost == cost
 
@@ -202,7 +202,7 @@ fn expect_best_plan(world: World, room: Room, design: Layout?) {
   // A wall takes seven panels at most.
   for n in 0..4096 {
     counts = [n % 8, n / 8 % 8, n / 64 % 8, n / 512]
-    if not has_all(counts, kept) { continue }
+    if not has_all(counts, least) { continue }
     other_cost = world.cost(counts) else continue
     other_gap = world.gap(counts, ranges)
     expect other_gap > gap - 2e-6
@@ -238,8 +238,8 @@ test "in a small room, no layout that keeps a design beats the plan" (
   }
 
   room = room_for(world.hall(), world.catalog())
-  :sound(design) = lay_out(room, lines) else panic("the model allows these lines")
-  expect_best_plan(world, room, design)
+  :sound(kept) = lay_out(room, lines) else panic("the model allows these lines")
+  expect_best_plan(world, room, kept)
 }
 
 // Two of each panel would cost 2, but leave exactly 402.5 ms where the target ends at 402.
@@ -324,11 +324,11 @@ test "a hurried search only says that it's the best if it is" (world: World, wor
 
 test "a tighter budget replaces a layout that's far too dear, and keeps the design" {
   room = examples.room()
-  :sound(design) = lay_out(room, [examples.slotted(60, "back wall")]) else panic("it's permitted")
-  slots = slots_in(room, 2_000_000, design)
+  :sound(kept) = lay_out(room, [examples.slotted(60, "back wall")]) else panic("it's permitted")
+  slots = slots_in(room, 2_000_000, kept)
   var counts: List<Int> = [60, 13, 100, 0, 70, 0, 0]
   expect passes(room, slots, counts) and cost_of(slots, counts) == 712_850
 
-  expect tighten_budget(room, slots, ample_work, design, edit counts)
+  expect tighten_budget(room, slots, ample_work, kept, edit counts)
   expect passes(room, slots, counts) and cost_of(slots, counts) == 567_250 and counts[0] == 60
 }

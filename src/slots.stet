@@ -1,6 +1,6 @@
 // A layout as the search sees it: a slot for each permit that can be used, and a count for each
 // slot.
-import ./layout { absorption_from, Budget, is_gain_of, Layout, Placement, untreated }
+import ./layout { absorption_from, Budget, is_gain_of, Layout, Placement }
 import ./room { absorbed, Absorption, PermittedPanel, Room }
 import ./units { Band, band_count, by_band, Money, SquareMeters }
 
@@ -26,16 +26,16 @@ pub spec fn Slot.is_in(self, room: Room) -> Bool {
     }
 }
 
-// `design` has to be allowed in this room, on this budget.
-pub fn slots_in(room: Room, budget: Budget, design: Layout? = none) -> List<Slot> {
+// `kept` has to be allowed in this room, on this budget.
+pub fn slots_in(room: Room, budget: Budget, kept: Layout? = none) -> List<Slot> {
   claim every slot in result { slot.is_in(room) }
 
-  start = design else untreated
-  unspent = budget - start.placements.sum(line => line.cost)
+  lines = kept?.placements else []
+  unspent = budget - lines.sum(line => line.cost)
   var slots = List<Slot>()
   for at, finish in room.finishes {
     if finish.is_protected { continue }
-    here = start.placements.filter(line => line.surface == finish.name)
+    here = lines.filter(line => line.surface == finish.name)
     bare = finish.area - here.sum(line => line.area)
     for permit in finish.permits {
       panel = permit.panel
@@ -48,8 +48,9 @@ pub fn slots_in(room: Room, budget: Budget, design: Layout? = none) -> List<Slot
         absorbed(panel.area, panel.absorption[band]) - absorbed(panel.area, finish.absorption[band])
       })
 
-      kept = design.map(_ => least)
-      if most > 0 { slots.push(Slot { finish: at, permit, kept, most, gain }) }
+      if most > 0 {
+        slots.push(Slot { finish: at, permit, kept: kept.map(_ => least), most, gain })
+      }
     }
   }
 
