@@ -176,10 +176,11 @@ test "a larger budget isn't spent just because it's there" {
 
 // What it would cost to pass if panels could be cut, which no real layout can beat.
 fn cost_with_cut_panels(room: Room, kept: Layout?) -> F64 {
-  relaxed = relax(room, slots_in(room, ample_budget, kept), ample_budget, max_gap: 0)
+  slots = slots_in(room, ample_budget, kept)
+  relaxed = relax(room, slots, ample_budget, max_gap: 0, minimize: :cost)
   program = relaxed.program
-  var solver = Solver(program.variables.size, relaxed.cost.terms, program.constraints)
-  relaxed.cost.scale * solver.solve(program.variables).floor / 100.0
+  var solver = Solver(program.variables.size, relaxed.objective.terms, program.constraints)
+  relaxed.objective.scale * solver.solve(program.variables).floor / 100.0
 }
 
 fn expect_fair_cost(room: Room, kept: Layout? = none) {

@@ -1,8 +1,5 @@
 // The choice of panels as a linear program. A room's absorption is linear in the counts, and its
 // gap is convex and piecewise linear in the absorption, so nothing is approximated.
-//
-// The whole variables are the total of each kind of panel, and then each slot's count. Splitting on
-// a total first saves trying every way to spread the same panels over several similar walls.
 import ./branching { Program }
 import ./estimate { no_panels, total_gap }
 import ./layout { Budget }
@@ -21,11 +18,23 @@ pub fn Objective.level(self, units: Int) -> F64 { F64(units - @base) / @scale }
 // Returns the highest sum of the terms at which the quantity is less than `units`.
 pub fn Objective.level_under(self, units: Int) -> F64 { @level(units - @step) }
 
-pub data Relaxation { program: Program, first_count: Size, gap: Objective, cost: Objective }
+// The program's whole variables end with each slot's count, starting at `first_count`.
+pub data Relaxation { program: Program, first_count: Size, objective: Objective }
+
+pub type Quantity = gap | cost
 
 // Its whole points are the layouts that have the slots' kept panels, fit the surfaces and the
 // budget, and leave at most `max_gap`.
-pub fn relax(room: Room, slots: [Slot], budget: Budget, max_gap: Sabins) -> Relaxation {
+//
+// Before the counts, it has a whole variable for the total of each kind of panel. Splitting on a
+// total first saves trying every way to spread the same panels over several similar walls.
+pub fn relax(
+  room: Room,
+  slots: [Slot],
+  budget: Budget,
+  max_gap: Sabins,
+  minimize: Quantity,
+) -> Relaxation {
   var kinds = List<Text>()
   for slot in slots { kinds.push_unique(slot.permit.name) }
 
@@ -33,12 +42,16 @@ pub fn relax(room: Room, slots: [Slot], budget: Budget, max_gap: Sabins) -> Rela
   for kind in kinds { builder.add_total(kind) }
   cost = builder.add_slots(room, budget)
   gap = builder.limit_gap(room, max_gap)
-  builder.finish(gap, cost)
+  builder.finish(match minimize {
+    :gap => gap
+    :cost => cost
+  })
 }
 
 // Its whole points are the layouts that are allowed as in `relax`, and pass with `margin` square
-// meters of absorption to spare in each band. It has no totals or stretches, so it's much quicker
-// to solve. Returns none if the attendances' targets rule each other out.
+// meters of absorption to spare in each band. Its objective is the cost. It has no totals or
+// stretches, so it's much quicker to solve. Returns none if the attendances' targets rule each
+// other out.
 pub fn relax_to_pass(room: Room, slots: [Slot], budget: Budget, margin: F64) -> Relaxation? {
   var builder = Builder { slots, first_count: 0 }
   cost = builder.add_slots(room, budget)
@@ -56,7 +69,7 @@ pub fn relax_to_pass(room: Room, slots: [Slot], budget: Budget, margin: F64) -> 
     builder.constrain(builder.counts(slot => F64(slot.gain[band])), least + spare, most - spare)
   }
 
-  builder.finish(gap: Objective { terms: [], base: 0, scale: 1.0, step: 1 }, cost)
+  builder.finish(cost)
 }
 
 type Builder {
@@ -66,10 +79,10 @@ type Builder {
   constraints: List<Constraint> = [],
 }
 
-fn Builder.finish(take self, take gap: Objective, take cost: Objective) -> Relaxation {
+fn Builder.finish(take self, take objective: Objective) -> Relaxation {
   whole_count = @first_count + @slots.size
   program = Program { variables: @variables, whole_count, constraints: @constraints }
-  Relaxation { program, first_count: @first_count, gap, cost }
+  Relaxation { program, first_count: @first_count, objective }
 }
 
 fn Builder.add_variable(edit self, low: F64, high: F64) -> Size {

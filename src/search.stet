@@ -148,7 +148,7 @@ fn tighten_budget(
 // Returns false if not even panels that can be cut would pass on this budget.
 fn may_pass(room: Room, slots: [Slot], budget: Budget) -> Bool {
   relaxed = relax_to_pass(room, slots, budget, margin: 0.0) else return false
-  var tree = Tree(relaxed.program, relaxed.cost.terms, max_work: 1)
+  var tree = Tree(relaxed.program, relaxed.objective.terms, max_work: 1)
   tree.next_point(F64.max_value()) is not none
 }
 
@@ -197,14 +197,14 @@ fn improve(
   }
 
   relaxed = match goal {
-    :least_gap | :least_cost => relax(room, slots, budget, max_gap: best.gap)
+    :least_gap => relax(room, slots, budget, max_gap: best.gap, minimize: :gap)
+    :least_cost => relax(room, slots, budget, max_gap: best.gap, minimize: :cost)
     :cheapest_pass(margin) => relax_to_pass(room, slots, budget, margin) else return true
   }
 
-  objective = if goal is :least_gap { relaxed.gap } else { relaxed.cost }
-  var tree = Tree(relaxed.program, objective.terms, max_work)
+  var tree = Tree(relaxed.program, relaxed.objective.terms, max_work)
   var top_up_work = 0
-  while best.cutoff(goal, objective) is some(cutoff) {
+  while best.cutoff(goal, relaxed.objective) is some(cutoff) {
     point = tree.next_point(cutoff) else return tree.is_finished(cutoff)
 
     // The nearest counts may not fit, and those that are rounded down may fall short. Topping them
