@@ -2,6 +2,13 @@
 // cheapest. Given a design, it only considers layouts that keep that design's panels. Budgets and
 // costs here are before tax.
 //
+// It has three stages, and stops after the first that rules out every better layout:
+// 1. `try_in_full` looks for the least gap, and then for the least cost. Each gets `max_work`.
+// 2. `aim_inside` makes five short tries at the cheapest pass. Each gets a sixteenth of `max_work`.
+// 3. `tighten_budget` goes through the first two again on ever tighter budgets, with half of the
+//    work, then a quarter, and so on.
+// So all of them together take less than five times `max_work`.
+//
 // The linear program only suggests layouts. Each is judged in exact arithmetic, and the best has to
 // pass `is_allowed`, so a slip in the floats can cost a better answer but can't break a rule.
 import ./branching { Tree }
@@ -37,12 +44,7 @@ pub spec fn Plan.is_sound(self, room: Room, budget: Budget, kept: Layout?) -> Bo
 // `is_best` is false if the work ran out before every better plan had been ruled out.
 pub data Found { plan: Plan, is_best: Bool }
 
-// `least_cost` is among the layouts that are as close as the best so far, and `cheapest_pass` among
-// those that pass with a margin, as in `relax_to_pass`.
-type Goal = least_gap | least_cost | cheapest_pass(margin: F64)
-
-// The least gap and the least cost each get `max_work`, in the solver's units. If that isn't
-// enough, the further tries get shares of it.
+// `max_work` is in the solver's units.
 pub fn search(room: Room, budget: Budget, max_work: Int, kept: Layout? = none) -> Found {
   claim result.plan.is_sound(room, budget, kept)
 
@@ -53,9 +55,12 @@ pub fn search(room: Room, budget: Budget, max_work: Int, kept: Layout? = none) -
   claim has_kept.calls.size <= 1
 
   slots = slots_in(room, budget, kept)
-  var counts = slots.map(slot => slot.least())
-  is_best = choose(room, slots, budget, max_work, edit counts)
-    or tighten_budget(room, slots, max_work, kept, edit counts)
+  var choice = choose_on_budget(room, slots, budget, max_work)
+  if not choice.is_best {
+    choice = tighten_budget(room, slots, max_work, kept, choice.counts)
+  }
+
+  var counts = choice.counts
   remove_spares(room, slots, edit counts)
 
   (placements, added) = (placements_for(room, slots, counts), added_by(slots, counts))
@@ -66,89 +71,98 @@ pub fn search(room: Room, budget: Budget, max_work: Int, kept: Layout? = none) -
   }
 
   cost = placements.sum(placement => placement.cost)
-  Found { plan: Plan { placements, added, gap, cost }, is_best }
+  Found { plan: Plan { placements, added, gap, cost }, is_best: choice.is_best }
 }
 
-// Replaces `counts` by the best layout that it finds, and returns whether it ruled out any better.
-fn choose(
-  room: Room,
-  slots: [Slot],
-  budget: Budget,
-  max_work: Int,
-  edit counts: List<Int>,
-) -> Bool {
-  is_closest = improve(room, slots, budget, :least_gap, max_work, edit counts)
-  is_cheapest = improve(room, slots, budget, :least_cost, max_work, edit counts)
-  (is_closest and is_cheapest) or aim_inside(room, slots, budget, max_work, edit counts)
+// What a stage ends with: the best counts so far, and whether every better layout is ruled out.
+data Choice { counts: List<Int>, is_best: Bool }
+
+// Goes through the first two stages.
+fn choose_on_budget(room: Room, slots: [Slot], budget: Budget, max_work: Int) -> Choice {
+  first = try_in_full(room, slots, budget, max_work)
+  if first.is_best { return first }
+  aim_inside(room, slots, budget, max_work, first.counts)
+}
+
+// The first stage, which is all that most halls need.
+fn try_in_full(room: Room, slots: [Slot], budget: Budget, max_work: Int) -> Choice {
+  var counts = slots.map(slot => slot.least())
+  for_gap = improve(room, slots, budget, :least_gap, max_work, edit counts)
+  for_cost = improve(room, slots, budget, :least_cost, max_work, edit counts)
+  Choice { counts, is_best: for_gap is :finished and for_cost is :finished }
 }
 
 // In square meters of absorption. The widest allows for rounding several large panels down.
 const margins = [10.0, 1.5, 0.3, 0.06]
 
-// For a search that ran out of work, which may be far from the best. With panels that can be cut,
-// the cheapest way to pass is at the very edge of several targets, so whole counts near it nearly
-// always miss one. This aims inside the targets, where rounding does no harm, and then ever nearer
-// their edges. Each try has a new solver, as rounding errors build up in one that has run for long.
-//
-// Replaces `best_counts` by any better layout, and returns whether it's the cheapest that passes.
-fn aim_inside(
-  room: Room,
-  slots: [Slot],
-  budget: Budget,
-  max_work: Int,
-  edit best_counts: List<Int>,
-) -> Bool {
+// Each of `aim_inside`'s tries gets the work divided by this. Their programs are much quicker to
+// solve, and all five add less than a sixth to the work that the first stage may take.
+const short_try_divisor = 16
+
+// The second stage, for a search that ran out of work and may be far from the best. With panels
+// that can be cut, the cheapest way to pass is at the very edge of several targets, so whole counts
+// near it nearly always miss one. This aims inside the targets, where rounding does no harm, and
+// then ever nearer their edges. Each try has a new solver, as rounding errors build up in one that
+// has run for long.
+fn aim_inside(room: Room, slots: [Slot], budget: Budget, max_work: Int, so_far: [Int]) -> Choice {
   // Large panels are settled first, which leaves the small ones to make up the difference.
   by_size = slots.sorted_by(slot => -slot.permit.panel.area.units)
-  var counts = counts_for(by_size, slots, best_counts)
+  var counts = counts_for(by_size, slots, so_far)
 
-  work = max_work / 16
+  work = max_work / short_try_divisor
   for margin in margins {
     _ = improve(room, by_size, budget, :cheapest_pass(margin), work, edit counts)
   }
 
-  is_finished = improve(room, by_size, budget, :cheapest_pass(0.0), work, edit counts)
-  best_counts = counts_for(slots, by_size, counts)
-  is_finished and passes(room, slots, best_counts)
+  // Only a try with no margin covers every layout that passes. If none does, one may still be
+  // closer.
+  ending = improve(room, by_size, budget, :cheapest_pass(0.0), work, edit counts)
+  is_best = ending is :finished and passes(room, by_size, counts)
+  Choice { counts: counts_for(slots, by_size, counts), is_best }
 }
 
 // A layout shouldn't cost more than this much over one that passes on a smaller budget.
 const max_excess_percent = 15
 
-// Where only a few panels have to be paid for, one too many is a large share of the cost. A tighter
-// budget rules out most of the slots, so a search on that may do better with less work.
-//
-// Replaces `counts` by any that pass for much less, and returns whether those are the cheapest.
+// The third stage, which looks for a layout that passes for much less. Where only a few panels have
+// to be paid for, one too many is a large share of the cost. A tighter budget rules out most of the
+// slots, so a search on that may do better with less work.
 fn tighten_budget(
   room: Room,
   slots: [Slot],
   max_work: Int,
   kept: Layout?,
-  edit counts: List<Int>,
-) -> Bool {
-  if not passes(room, slots, counts) { return false }
+  take so_far: List<Int>,
+) -> Choice {
+  var choice = Choice { counts: so_far, is_best: false }
+  if not passes(room, slots, choice.counts) { return choice }
 
   kept_cost = cost_of(slots, slots.map(slot => slot.least()))
   var work = max_work
-  loop {
-    budget = Money.units(cost_of(slots, counts).units * 100 / (100 + max_excess_percent))
-    if budget < kept_cost { return false }
+  while not choice.is_best {
+    budget = Money.units(cost_of(slots, choice.counts).units * 100 / (100 + max_excess_percent))
+    if budget < kept_cost { break }
     affordable = slots_in(room, budget, kept)
-    if not may_pass(room, affordable, budget) { return false }
+    if not may_pass(room, affordable, budget) { break }
 
+    // However many rounds there are, halving keeps them all within the first two stages' work.
     work /= 2
-    var cheaper = affordable.map(slot => slot.least())
-    is_best = choose(room, affordable, budget, work, edit cheaper)
-    if not passes(room, affordable, cheaper) { return false }
-    counts = counts_for(slots, affordable, cheaper)
-    if is_best { return true }
+    cheaper = choose_on_budget(room, affordable, budget, work)
+    if not passes(room, affordable, cheaper.counts) { break }
+    choice = Choice { ..cheaper, counts: counts_for(slots, affordable, cheaper.counts) }
   }
+
+  choice
 }
+
+// A Tree looks at its work before it solves each node, so this lets it solve just the first, in
+// which no count has to be whole yet.
+const work_for_one_node = 1
 
 // Returns false if not even panels that can be cut would pass on this budget.
 fn may_pass(room: Room, slots: [Slot], budget: Budget) -> Bool {
   relaxed = relax_to_pass(room, slots, budget, margin: 0.0) else return false
-  var tree = Tree(relaxed.program, relaxed.objective.terms, max_work: 1)
+  var tree = Tree(relaxed.program, relaxed.objective.terms, work_for_one_node)
   tree.next_point(F64.max_value()) is not none
 }
 
@@ -163,6 +177,13 @@ fn counts_for(slots: [Slot], others: [Slot], counts: [Int]) -> List<Int> {
     counts[at else return 0]
   })
 }
+
+// `least_cost` is among the layouts that are as close as the best so far, and `cheapest_pass` among
+// those that pass with a margin, as in `relax_to_pass`.
+type Goal = least_gap | least_cost | cheapest_pass(margin: F64)
+
+// A try is `finished` if no layout is left that would do better for its goal.
+type Ending = finished | out_of_work
 
 data Score { gap: Sabins, cost: Money }
 
@@ -181,8 +202,8 @@ fn Score.cutoff(self, goal: Goal, objective: Objective) -> F64? {
   if units > 0 { objective.level_under(units) } else { none }
 }
 
-// Replaces `best_counts` by any better layout that it finds, and returns whether it's now the best
-// for this goal. It may try a few hundred thousand, so it judges each by its slots alone.
+// Makes one try at a goal, and replaces `best_counts` by any better layout that it finds. It may
+// look at a few hundred thousand, so it judges each by its slots alone.
 fn improve(
   room: Room,
   slots: [Slot],
@@ -190,7 +211,7 @@ fn improve(
   goal: Goal,
   max_work: Int,
   edit best_counts: List<Int>,
-) -> Bool {
+) -> Ending {
   var best = Score {
     gap: total_gap(room, added_by(slots, best_counts)),
     cost: cost_of(slots, best_counts),
@@ -199,13 +220,15 @@ fn improve(
   relaxed = match goal {
     :least_gap => relax(room, slots, budget, max_gap: best.gap, minimize: :gap)
     :least_cost => relax(room, slots, budget, max_gap: best.gap, minimize: :cost)
-    :cheapest_pass(margin) => relax_to_pass(room, slots, budget, margin) else return true
+    :cheapest_pass(margin) => relax_to_pass(room, slots, budget, margin) else return :finished
   }
 
   var tree = Tree(relaxed.program, relaxed.objective.terms, max_work)
   var top_up_work = 0
   while best.cutoff(goal, relaxed.objective) is some(cutoff) {
-    point = tree.next_point(cutoff) else return tree.is_finished(cutoff)
+    point = tree.next_point(cutoff) else {
+      return if tree.is_finished(cutoff) { :finished } else { :out_of_work }
+    }
 
     // The nearest counts may not fit, and those that are rounded down may fall short. Topping them
     // up is slow, so it's kept to about a third of the work.
@@ -229,7 +252,7 @@ fn improve(
     }
   }
 
-  true
+  :finished
 }
 
 fn rounded(counts: [F64], bias: F64) -> List<Int> {

@@ -305,11 +305,11 @@ test "aiming inside the targets finds a small room's cheapest pass, if it has on
   (room, budget) = (room_for(world.hall(), world.catalog()), Money(world.budget))
   best = search(room, budget, ample_work).plan
   slots = slots_in(room, budget)
-  var counts = List.filled(slots.size, 0)
-  is_cheapest_pass = aim_inside(room, slots, budget, ample_work, edit counts)
+  Choice { counts, is_best } =
+    aim_inside(room, slots, budget, ample_work, List.filled(slots.size, 0))
   expect is_allowed(room, budget, placements_for(room, slots, counts))
-  expect is_cheapest_pass == (best.gap == 0)
-  if is_cheapest_pass { expect cost_of(slots, counts) == best.cost }
+  expect is_best == (best.gap == 0)
+  if is_best { expect cost_of(slots, counts) == best.cost }
 }
 
 type LittleWork = Int where 1 <= it <= 60
@@ -326,9 +326,10 @@ test "a tighter budget replaces a layout that's far too dear, and keeps the desi
   room = examples.room()
   :sound(kept) = lay_out(room, [examples.slotted(60, "back wall")]) else panic("it's permitted")
   slots = slots_in(room, 2_000_000, kept)
-  var counts: List<Int> = [60, 13, 100, 0, 70, 0, 0]
-  expect passes(room, slots, counts) and cost_of(slots, counts) == 712_850
+  dear: List<Int> = [60, 13, 100, 0, 70, 0, 0]
+  expect passes(room, slots, dear) and cost_of(slots, dear) == 712_850
 
-  expect tighten_budget(room, slots, ample_work, kept, edit counts)
+  Choice { counts, is_best } = tighten_budget(room, slots, ample_work, kept, dear)
+  expect is_best
   expect passes(room, slots, counts) and cost_of(slots, counts) == 567_250 and counts[0] == 60
 }
