@@ -56,22 +56,6 @@ pub fn flaw(field: Str, take reason: error.Sentence) -> error.Error {
   error.with_field(error.bad_request(reason, code: "invalid_hall"), field)
 }
 
-// Fails at the first surface that leaves out `protected`, though it's saved as true for that name.
-pub fn check_revision(saved: Hall, revised: Hall) {
-  claim succeeds == every surface in revised.surfaces {
-    every was in saved.surfaces {
-      if was.name == surface.name and was.protected == true { surface.protected is not none }
-    }
-  }
-
-  for at, surface in revised.surfaces {
-    if surface.protected is not none { continue }
-    if saved.surfaces.any(was => was.protected == true and was.name == surface.name) {
-      fail flaw("surfaces[{at}].protected", "this surface is protected, so say true or false")
-    }
-  }
-}
-
 pub spec fn are_distinct(names: [Text]) -> Bool {
   every at, name in names {
     every earlier in 0..at { names[earlier] != name }

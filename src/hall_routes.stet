@@ -8,13 +8,13 @@ import server/verbs { Verbs }
 import ./access
 import ./design_routes { current_design }
 import ./estimate { Estimate, estimate, no_panels }
-import ./hall { check_revision, Hall }
+import ./hall { Hall }
 import ./layout { Budget }
 import ./paging { Page, PageWanted }
 import ./proposal { build_on, Proposal, propose }
 import ./room { Room, room_for }
+import ./saving { check_fit_to_save }
 import ./state { database }
-import ./survey { check_no_slips }
 import ./units { CubicMeters, SquareMeters }
 
 pub fn add_routes(edit router: http.Router<Text>) {
@@ -69,8 +69,7 @@ fn create(caller: SignedIn<Text>, request: Request, body: http.Later<Hall>) -> R
   hall = body.read()
   database.write(request, caller, (state, tx) => {
     access.check_admitted(state, tx.user_id)
-    check_no_slips(hall)
-    _ = room_for(hall, state.catalog)  // This fails unless the hall can be estimated.
+    check_fit_to_save(hall, state.catalog, replaces: none)
     id = tx.new_id()
     state.halls.insert(access.writer_for(tx).key(id), Private(tx.user_id, hall))
     Created(Summary { id, name: hall.name }).respond()
@@ -80,10 +79,7 @@ fn create(caller: SignedIn<Text>, request: Request, body: http.Later<Hall>) -> R
 fn update(caller: SignedIn<Text>, request: Request, id: Str, hall: Hall) -> Response {
   database.write(request, caller, (state, tx) => {
     viewer = access.writer_for(tx)
-    saved = access.hall(state, viewer, id)
-    check_no_slips(hall)
-    _ = room_for(hall, state.catalog)
-    check_revision(saved, hall)
+    check_fit_to_save(hall, state.catalog, replaces: access.hall(state, viewer, id))
     state.halls.put(viewer.key(id), Private(tx.user_id, hall))
     http.json_of(200, Summary { id, name: hall.name })
   })

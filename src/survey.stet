@@ -122,33 +122,6 @@ pub fn survey(hall: Hall) -> Survey {
   Survey { volume, areas }
 }
 
-// Fails if a hall that's about to be saved has a likely slip. This isn't part of `survey`, which
-// still has to measure the halls that were saved before these were refused.
-pub fn check_no_slips(hall: Hall) {
-  // The joins come first, since a wrong one may be why a face's areas don't work out.
-  check_upright(hall.parts)
-  if survey(hall).areas.find_where(area => area == 0) is some(at) {
-    fail flaw("surfaces[{at}].area", "it takes the rest of its face, but nothing is left")
-  }
-}
-
-fn check_upright(parts: [Part]) {
-  claim succeeds == every part in parts {
-    every join in part.joins {
-      join.face != join.to_face or join.face is not :floor | :ceiling
-    }
-  }
-
-  for at, part in parts {
-    for join_at, join in part.joins {
-      if join.face == join.to_face and join.face is :floor | :ceiling {
-        field = "parts[{at}].joins[{join_at}].to_face"
-        fail flaw(field, "a {join.face} can't be joined to another {join.face}")
-      }
-    }
-  }
-}
-
 fn whole_faces(parts: [Part]) -> Map<FaceId, SquareMeters> {
   claim every at, part in parts {
     every face: Face { left_of(result, at, face) == whole(part, face) }

@@ -136,18 +136,6 @@ fn flat_face(shape: Shape, pick: u8) -> Face {
   flat[Int(pick) % flat.size]
 }
 
-test "the only joins that count as slips are of two floors or two ceilings" {
-  (face, to_face) = (Face.all[each(0..6)], Face.all[each(0..6)])
-  var refusal = ""
-  check_no_slips(examples.twin_cubes(face, to_face)) catch e { refusal = e.public_message() }
-  expect refusal == match (face, to_face) {
-    (:floor, :floor) => "parts[1].joins[1].to_face: a floor can't be joined to another floor"
-    (:ceiling, :ceiling) =>
-      "parts[1].joins[1].to_face: a ceiling can't be joined to another ceiling"
-    else => ""
-  }
-}
-
 // The claims only cover the halls that are accepted.
 test "any two shapes that meet at flat faces are measured" (shapes: [Shape; 2], picks: [u8; 2]) {
   (far, near) = (flat_face(shapes[0], picks[0]), flat_face(shapes[1], picks[1]))

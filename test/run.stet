@@ -275,7 +275,7 @@ fn try_old_hall(api: web.Client, id: Str, times: Str, cost: Money, field: Str) {
   :response(reply) = api.send("/halls/{id}", unchanged) else panic("there's no reply")
   if reply.status != 400
       or json.decode<Refusal>(reply.body) != (Refusal { error: "invalid_hall", field }) {
-    panic("an old hall wasn't refused for its slip")
+    panic("an old hall wasn't refused for its fault")
   }
 
   put(api, "/halls/{id}", example_hall)
