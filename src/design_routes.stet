@@ -6,9 +6,9 @@ import server/private_rows { Private }
 import server/verbs { Verbs }
 import ./access
 import ./catalog { check_name }
-import ./design { Design, design_for, first_repeat, Line, LineCount, Lines, Outcome, Status }
+import ./current { current_design, room_in }
+import ./design { design_for, first_repeat, Line, LineCount, Lines, Outcome, Status }
 import ./paging { Page, PageWanted }
-import ./room { Room, room_for }
 import ./state { database }
 import ./verdict { judge, Verdict }
 
@@ -52,7 +52,7 @@ fn save(caller: SignedIn<Text>, request: Request, id: Str, name: Str, sent: Sent
   lines = sent.lines()
   database.write(request, caller, (state, tx) => {
     viewer = access.writer_for(tx)
-    room = room_for(access.hall(state, viewer, id), state.catalog)
+    room = room_in(state, viewer, id)
     design = design_for(room, lines)
     key = viewer.design_key(id, name)
     status: u16 = if state.designs.has(key) { 200 } else { 201 }
@@ -76,7 +76,7 @@ data Summary is Json { name: Text, status: Status, cost: json.Number?, when_save
 fn list(caller: SignedIn<Text>, request: Request, id: Str, wanted: PageWanted) -> Page<Summary> {
   database.read(request, state => {
     viewer = access.viewer_for(caller)
-    room = room_for(access.hall(state, viewer, id), state.catalog)
+    room = room_in(state, viewer, id)
     rows = state.designs.all().under(viewer.key(id))
     page = rows.page(wanted.from, wanted.limit, ((_, _, name), stored) => {
       design = try access.read_design(viewer, stored)
@@ -99,39 +99,4 @@ fn show(caller: SignedIn<Text>, request: Request, id: Str, name: Str) -> Verdict
 
   (room, design) = current_design(caller, request, id, name)
   judge(room, name, design)
-}
-
-// The hall, the catalog and the design are read at one moment.
-pub fn current_design(
-  caller: SignedIn<Text>,
-  request: Request,
-  id: Str,
-  name: Str,
-) -> (Room, Design) {
-  claim before access.design(_, viewer, asked_id, asked_name) {
-    viewer.architect() == caller.id and asked_id == id and asked_name == name
-  }
-
-  claim before access.hall(state, viewer, asked_id) {
-    viewer.architect() == caller.id
-      and asked_id == id
-      and any access.design(earlier, _, _, _) returned _ { identical(state, earlier) }
-  }
-
-  claim before room_for(hall, catalog) {
-    any access.hall(state, _, _) returned stored {
-      identical(hall, stored) and identical(catalog, state.catalog)
-    }
-  }
-
-  claim if succeeds {
-    (any room_for(_, _) returned room { identical(result.0, room) })
-      and any access.design(_, _, _, _) returned design { identical(result.1, design) }
-  }
-
-  database.read(request, state => {
-    viewer = access.viewer_for(caller)
-    design = access.design(state, viewer, id, name)
-    (room_for(access.hall(state, viewer, id), state.catalog), design)
-  })
 }

@@ -2,17 +2,16 @@
 import error
 import json { Json }
 import url
-import server/http { Created, Reply, Request, Response, SignedIn }
+import server/http { Created, Request, Response, SignedIn }
 import server/private_rows { Private }
 import server/verbs { Verbs }
 import ./access
-import ./design_routes { current_design }
+import ./current { current_design, current_room }
 import ./estimate { Estimate, estimate, no_panels }
 import ./hall { Hall }
 import ./layout { Budget }
 import ./paging { Page, PageWanted }
 import ./proposal { build_on, Proposal, propose }
-import ./room { Room, room_for }
 import ./saving { check_fit_to_save }
 import ./state { database }
 import ./units { CubicMeters, SquareMeters }
@@ -184,24 +183,4 @@ fn check_query_names(request: Request, known: [Str]) {
       fail error.with_field(refusal, param.name)
     }
   }
-}
-
-// The hall and the catalog are read at one moment.
-fn current_room(caller: SignedIn<Text>, request: Request, id: Str) -> Room {
-  claim before room_for(hall, catalog) {
-    any access.hall(state, viewer, asked) returned stored {
-      viewer.architect() == caller.id
-        and asked == id
-        and identical(hall, stored)
-        and identical(catalog, state.catalog)
-    }
-  }
-
-  claim if succeeds {
-    any room_for(_, _) returned room { identical(result, room) }
-  }
-
-  database.read(request, state => {
-    room_for(access.hall(state, access.viewer_for(caller), id), state.catalog)
-  })
 }
