@@ -15,9 +15,11 @@ import ./accounts
 import ./catalog_routes
 import ./access
 import ./design_routes
+import ./estimate_routes
 import ./hall_routes
 import ./privacy
 import ./promises
+import ./proposal_routes
 import ./roles
 import ./state { database }
 
@@ -35,6 +37,8 @@ fn add_routes(edit router: http.Router<Text>) {
   accounts.add_routes(edit router)
   catalog_routes.add_routes(edit router)
   hall_routes.add_routes(edit router)
+  estimate_routes.add_routes(edit router)
+  proposal_routes.add_routes(edit router)
   design_routes.add_routes(edit router)
   router.health("/healthz", () => true)
 }
