@@ -7,6 +7,8 @@ import ./survey { survey }
 
 // Fails at the hall's first fault. For a revision, `replaces` is the hall as it's saved.
 pub fn check_fit_to_save(hall: Hall, catalog: Catalog, replaces: Hall?) {
+  claim if succeeds and replaces is some(saved) { restates_protection(saved, hall) }
+
   // The joins come first, since a wrong one may be why a face's areas don't work out.
   check_no_upended_join(hall.parts)
   check_every_surface_has_area(hall)
@@ -38,13 +40,17 @@ fn check_every_surface_has_area(hall: Hall) {
   }
 }
 
-// Fails at the first surface that leaves out `protected`, though it's saved as true for that name.
-fn check_keeps_protection(saved: Hall, revised: Hall) {
-  claim succeeds == every surface in revised.surfaces {
+spec fn restates_protection(saved: Hall, revised: Hall) -> Bool {
+  every surface in revised.surfaces {
     every was in saved.surfaces {
       if was.name == surface.name and was.protected == true { surface.protected is not none }
     }
   }
+}
+
+// Fails at the first surface that leaves out `protected`, though it's saved as true for that name.
+fn check_keeps_protection(saved: Hall, revised: Hall) {
+  claim succeeds == restates_protection(saved, revised)
 
   for at, surface in revised.surfaces {
     if surface.protected is not none { continue }

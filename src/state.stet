@@ -41,98 +41,86 @@ pub State is saved_state.Stored {
 
   fn rules(before: State, after: State, edit tx: Tx) {
     // A new table won't compile until it's listed here.
-    State { catalog, halls, designs, waiting } = after
+    State { catalog, halls: _, designs: _, waiting: _ } = after
 
+    // This one stays here. Without a `proved require` of its own, `rules` wouldn't pass those of
+    // the functions below on to each route.
     may_change =
       tx.role >= roles.acoustician or catalog.all_changes(before.catalog, (_, _, _) => false)
     kept_may_change = tx.keeps_rule("only acousticians change the catalog", may_change)
     proved require kept_may_change
 
-    only_own_halls = halls.all_changes(before.halls, ((owner, _), _, _) => owner == tx.user_id)
-    kept_only_own_halls =
-      tx.keeps_rule("an architect can change only their own halls", only_own_halls)
-    proved require kept_only_own_halls
-
-    true_owner = halls.all_new_values(before.halls, row => row.owner, id => id == tx.user_id)
-    kept_true_owner = tx.keeps_rule("a hall belongs to the architect who submitted it", true_owner)
-    proved require kept_true_owner
-
-    only_admitted = halls.all_new_values(before.halls, row => row.owner, id => not waiting.has(id))
-    kept_only_admitted = tx.keeps_rule("nobody saves a hall until they're admitted", only_admitted)
-    proved require kept_only_admitted
-
-    admin_admits = tx.role >= roles.admin or waiting.all_changes(before.waiting, (id, _, row) => {
-      row is not none or tx.members.get(id) is none
-    })
-
-    kept_admin_admits = tx.keeps_rule("only an admin admits a member", admin_admits)
-    proved require kept_admin_admits
-
-    writer = access.writer_for(tx)
-    still_protected = halls.all_changes(before.halls, (_, old_row, new_row) => {
-      revised = access.read_hall(writer, new_row else return true) else return false
-      saved = access.read_hall(writer, old_row else return true) else return false
-      keeps_protection(saved, revised)
-    })
-
-    kept_still_protected = tx.keeps_rule("only false lifts a surface's protection", still_protected)
-    proved require kept_still_protected
-
-    none_empty = halls.all_changes(before.halls, (_, _, row) => {
-      gives_every_surface_area(access.read_hall(writer, row else return true) else return false)
-    })
-
-    kept_none_empty = tx.keeps_rule("no hall is saved with a surface of no area", none_empty)
-    proved require kept_none_empty
-
-    none_upended = halls.all_changes(before.halls, (_, _, row) => {
-      not has_upended_join(access.read_hall(writer, row else return true) else return false)
-    })
-
-    kept_none_upended =
-      tx.keeps_rule("no hall is saved with two floors or two ceilings joined", none_upended)
-    proved require kept_none_upended
-
-    only_own_designs = designs.all_changes(before.designs, ((owner, _, _), _, row) => {
-      owner == tx.user_id and (row is none or row?.owner == owner)
-    })
-
-    kept_only_own_designs =
-      tx.keeps_rule("an architect can change only their own designs", only_own_designs)
-    proved require kept_only_own_designs
-
-    only_sound = designs.all_changes(before.designs, ((_, id, _), _, row) => {
-      design = access.read_design(writer, row else return true) else return false
-      room = room_for(access.hall(after, writer, id), catalog) catch _ { return false }
-      lay_out(room, design.lines) is :sound(_)
-    })
-
-    tx.guard_rule("a design has no problem in its hall when it's saved", only_sound)
-
-    none_left = halls.all_changes(before.halls, (key, _, row) => {
-      row is not none or designs.count_under(key) == 0
-    })
-
-    kept_none_left = tx.keeps_rule("a hall's designs are deleted with it", none_left)
-    proved require kept_none_left
-
-    few_designs = designs.all_changes(before.designs, ((owner, id, _), _, _) => {
-      designs.count_under((owner, id)) <= 20
-    })
-
-    tx.guard_rule(
-      "a hall has at most 20 designs",
-      few_designs,
-      message: "This hall has too many designs.",
-    )
-
-    within_limit = halls.count_under(tx.user_id) <= 500
-    tx.guard_rule(
-      "an architect has at most 500 halls",
-      within_limit,
-      message: "You have too many halls.",
-    )
+    admission_rules(before, after, edit tx)
+    hall_owner_rules(before, after, edit tx)
+    hall_content_rules(before, after, edit tx)
+    design_rules(before, after, edit tx)
   }
+}
+
+fn admission_rules(before: State, after: State, edit tx: Tx) {
+  State { halls, waiting, .. } = after
+
+  admin_admits = tx.role >= roles.admin or waiting.all_changes(before.waiting, (id, _, row) => {
+    row is not none or tx.members.get(id) is none
+  })
+
+  kept_admin_admits = tx.keeps_rule("only an admin admits a member", admin_admits)
+  proved require kept_admin_admits
+
+  only_admitted = halls.all_new_values(before.halls, row => row.owner, id => not waiting.has(id))
+  kept_only_admitted = tx.keeps_rule("nobody saves a hall until they're admitted", only_admitted)
+  proved require kept_only_admitted
+}
+
+// Whose a hall is, and how many they may have.
+fn hall_owner_rules(before: State, after: State, edit tx: Tx) {
+  State { halls, .. } = after
+
+  only_own_halls = halls.all_changes(before.halls, ((owner, _), _, _) => owner == tx.user_id)
+  kept_only_own_halls =
+    tx.keeps_rule("an architect can change only their own halls", only_own_halls)
+  proved require kept_only_own_halls
+
+  true_owner = halls.all_new_values(before.halls, row => row.owner, id => id == tx.user_id)
+  kept_true_owner = tx.keeps_rule("a hall belongs to the architect who submitted it", true_owner)
+  proved require kept_true_owner
+
+  within_limit = halls.count_under(tx.user_id) <= 500
+  tx.guard_rule(
+    "an architect has at most 500 halls",
+    within_limit,
+    message: "You have too many halls.",
+  )
+}
+
+// What a hall may say. saving.stet refuses the same halls, by code of its own.
+fn hall_content_rules(before: State, after: State, edit tx: Tx) {
+  State { halls, .. } = after
+  writer = access.writer_for(tx)
+
+  still_protected = halls.all_changes(before.halls, (_, old_row, new_row) => {
+    revised = access.read_hall(writer, new_row else return true) else return false
+    saved = access.read_hall(writer, old_row else return true) else return false
+    keeps_protection(saved, revised)
+  })
+
+  kept_still_protected = tx.keeps_rule("only false lifts a surface's protection", still_protected)
+  proved require kept_still_protected
+
+  none_empty = halls.all_changes(before.halls, (_, _, row) => {
+    gives_every_surface_area(access.read_hall(writer, row else return true) else return false)
+  })
+
+  kept_none_empty = tx.keeps_rule("no hall is saved with a surface of no area", none_empty)
+  proved require kept_none_empty
+
+  none_upended = halls.all_changes(before.halls, (_, _, row) => {
+    not has_upended_join(access.read_hall(writer, row else return true) else return false)
+  })
+
+  kept_none_upended =
+    tx.keeps_rule("no hall is saved with two floors or two ceilings joined", none_upended)
+  proved require kept_none_upended
 }
 
 // Each protected surface whose name is still there is still protected, or now says false.
@@ -152,4 +140,42 @@ fn has_upended_join(hall: Hall) -> Bool {
   hall.parts.any(part => {
     part.joins.any(join => (join.face, join.to_face) is (:floor, :floor) | (:ceiling, :ceiling))
   })
+}
+
+fn design_rules(before: State, after: State, edit tx: Tx) {
+  State { catalog, halls, designs, .. } = after
+  writer = access.writer_for(tx)
+
+  only_own_designs = designs.all_changes(before.designs, ((owner, _, _), _, row) => {
+    owner == tx.user_id and (row is none or row?.owner == owner)
+  })
+
+  kept_only_own_designs =
+    tx.keeps_rule("an architect can change only their own designs", only_own_designs)
+  proved require kept_only_own_designs
+
+  only_sound = designs.all_changes(before.designs, ((_, id, _), _, row) => {
+    design = access.read_design(writer, row else return true) else return false
+    room = room_for(access.hall(after, writer, id), catalog) catch _ { return false }
+    lay_out(room, design.lines) is :sound(_)
+  })
+
+  tx.guard_rule("a design has no problem in its hall when it's saved", only_sound)
+
+  none_left = halls.all_changes(before.halls, (key, _, row) => {
+    row is not none or designs.count_under(key) == 0
+  })
+
+  kept_none_left = tx.keeps_rule("a hall's designs are deleted with it", none_left)
+  proved require kept_none_left
+
+  few_designs = designs.all_changes(before.designs, ((owner, id, _), _, _) => {
+    designs.count_under((owner, id)) <= 20
+  })
+
+  tx.guard_rule(
+    "a hall has at most 20 designs",
+    few_designs,
+    message: "This hall has too many designs.",
+  )
 }

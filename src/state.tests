@@ -15,6 +15,28 @@ fn is_allowed(user_id: Str, before: State, make_edit: fn(edit State)) -> Bool {
   tx.broken_rule is none
 }
 
+// Returns a State in which Ann has this many halls, numbered from 0.
+fn with_halls(count: Int) -> State {
+  var state = State {}
+  hall = examples.hall()
+  for id in 0..count { state.halls.put(("ann", "{id}"), Private("ann", hall)) }
+  state
+}
+
+fn even_design(owner: Str) -> Private<Design> {
+  Private(owner, design_for(examples.room(), examples.even(68, 68)))
+}
+
+// Returns a State in which Ann's hall 0 has this many designs, numbered from 0.
+fn with_designs(count: Int) -> State {
+  var state = State { ..with_halls(1), catalog: examples.catalog() }
+  for name in 0..count {
+    state.designs.put(("ann", "0", "{name}"), even_design("ann"))
+  }
+
+  state
+}
+
 test "only acousticians change the catalog" {
   tile = Material { absorption: [0.01; 6], protected: true }
   var before = State {}
@@ -41,12 +63,26 @@ test "an acoustician or the admin may change the catalog, but nobody else's hall
   expect tx.broken_rule is not none
 }
 
-// Returns a State in which Ann has this many halls, numbered from 0.
-fn with_halls(count: Int) -> State {
-  var state = State {}
-  hall = examples.hall()
-  for id in 0..count { state.halls.put(("ann", "{id}"), Private("ann", hall)) }
-  state
+test "only an admin admits a member" {
+  role = each(roles.architect, roles.acoustician, roles.admin)
+  var tx = saved_state.fake_tx("bo", Moment.epoch(), role), before = State {}
+  ann = members.add_account(edit tx, "ann", members.no_password(), database)
+  if each(false, true) { saved_state.act_as(edit tx, ann.id) }
+  before.waiting.put(ann.id, Moment.epoch())
+
+  var after = copy before
+  after.waiting.remove(ann.id)
+  saved_state.run_rules(before, after, edit tx)
+  expect (tx.broken_rule is none) == (role == roles.admin)
+}
+
+test "nobody saves a hall until they're admitted" {
+  var before = State {}
+  before.waiting.put("ann", Moment.epoch())
+  for (id, is_admitted) in [("ann", false), ("bo", true)] {
+    hall = Private(id, examples.hall())
+    expect is_allowed(id, before, state => state.halls.insert((id, "1"), hall)) == is_admitted
+  }
 }
 
 test "an architect can change only their own halls" {
@@ -65,37 +101,6 @@ test "an architect has at most 500 halls" {
   expect not is_allowed("ann", with_halls(500), state => state.halls.insert(("ann", "new"), hall))
 }
 
-test "a removed member's halls and designs are deleted, and nobody else's are" {
-  var state = with_halls(2), tx = saved_state.fake_tx("ann", Moment.epoch())
-  state.halls.put(("bo", "0"), Private("bo", examples.hall()))
-  for owner in ["ann", "bo"] { state.designs.put((owner, "0", "even"), even_design(owner)) }
-  state.remove_member(edit tx, "ann")
-  expect state.halls.all().keys() == [("bo", "0")]
-  expect state.designs.all().keys() == [("bo", "0", "even")]
-}
-
-test "nobody saves a hall until they're admitted" {
-  var before = State {}
-  before.waiting.put("ann", Moment.epoch())
-  for (id, is_admitted) in [("ann", false), ("bo", true)] {
-    hall = Private(id, examples.hall())
-    expect is_allowed(id, before, state => state.halls.insert((id, "1"), hall)) == is_admitted
-  }
-}
-
-test "only an admin admits a member" {
-  role = each(roles.architect, roles.acoustician, roles.admin)
-  var tx = saved_state.fake_tx("bo", Moment.epoch(), role), before = State {}
-  ann = members.add_account(edit tx, "ann", members.no_password(), database)
-  if each(false, true) { saved_state.act_as(edit tx, ann.id) }
-  before.waiting.put(ann.id, Moment.epoch())
-
-  var after = copy before
-  after.waiting.remove(ann.id)
-  saved_state.run_rules(before, after, edit tx)
-  expect (tx.broken_rule is none) == (role == roles.admin)
-}
-
 test "only false lifts a surface's protection, wherever it moves in the list" {
   (protected, name, is_fair) = each<(Bool?, Text, Bool)>(
     (true, "painted dome", true),
@@ -112,18 +117,17 @@ test "only false lifts a surface's protection, wherever it moves in the list" {
   expect is_allowed("ann", with_halls(1), state => state.halls.put(("ann", "0"), row)) == is_fair
 }
 
-fn even_design(owner: Str) -> Private<Design> {
-  Private(owner, design_for(examples.room(), examples.even(68, 68)))
+test "no hall is saved with a surface of no area" {
+  (area, is_fair) = each<(GivenArea, Bool)>((143.9999, true), (144, false))
+  (id, row) = (each("0", "new"), Private("ann", examples.with_front_plaster(area)))
+  expect is_allowed("ann", with_halls(1), state => state.halls.put(("ann", id), row)) == is_fair
 }
 
-// Returns a State in which Ann's hall 0 has this many designs, numbered from 0.
-fn with_designs(count: Int) -> State {
-  var state = State { ..with_halls(1), catalog: examples.catalog() }
-  for name in 0..count {
-    state.designs.put(("ann", "0", "{name}"), even_design("ann"))
-  }
-
-  state
+test "no hall is saved with two floors or two ceilings joined, but any other faces may be" {
+  (face, to_face) = (Face.all[each(0..6)], Face.all[each(0..6)])
+  is_fair = face != to_face or face is :front | :back | :left | :right
+  (id, row) = (each("0", "new"), Private("ann", examples.twin_cubes(face, to_face)))
+  expect is_allowed("ann", with_halls(1), state => state.halls.put(("ann", id), row)) == is_fair
 }
 
 test "an architect can change only their own designs" {
@@ -148,15 +152,11 @@ test "a hall can't leave its designs behind" {
   expect not is_allowed("ann", with_designs(1), state => state.halls.remove(("ann", "0")))
 }
 
-test "no hall is saved with a surface of no area" {
-  (area, is_fair) = each<(GivenArea, Bool)>((143.9999, true), (144, false))
-  (id, row) = (each("0", "new"), Private("ann", examples.with_front_plaster(area)))
-  expect is_allowed("ann", with_halls(1), state => state.halls.put(("ann", id), row)) == is_fair
-}
-
-test "no hall is saved with two floors or two ceilings joined, but any other faces may be" {
-  (face, to_face) = (Face.all[each(0..6)], Face.all[each(0..6)])
-  is_fair = face != to_face or face is :front | :back | :left | :right
-  (id, row) = (each("0", "new"), Private("ann", examples.twin_cubes(face, to_face)))
-  expect is_allowed("ann", with_halls(1), state => state.halls.put(("ann", id), row)) == is_fair
+test "a removed member's halls and designs are deleted, and nobody else's are" {
+  var state = with_halls(2), tx = saved_state.fake_tx("ann", Moment.epoch())
+  state.halls.put(("bo", "0"), Private("bo", examples.hall()))
+  for owner in ["ann", "bo"] { state.designs.put((owner, "0", "even"), even_design(owner)) }
+  state.remove_member(edit tx, "ann")
+  expect state.halls.all().keys() == [("bo", "0")]
+  expect state.designs.all().keys() == [("bo", "0", "even")]
 }
